@@ -56,14 +56,19 @@ pub fn Layout.is_sorted(self) -> Bool {
   true
 }
 
+// The piece has traded places with the free space, and nothing else has changed.
+pub spec fn Layout.is_one_move_after(self, before: Layout, piece: Int) -> Bool {
+  @links.size == before.links.size
+    and 0 <= piece < @piece_count()
+    and @links[piece] == before.free_block()
+    and @free_block() == before.links[piece]
+    and every other in 0..@piece_count() { other == piece or @links[other] == before.links[other] }
+}
+
 // Links the piece to the free block, and frees its old place.
 pub fn Layout.relink(edit self, piece: Size) {
   require piece < @piece_count()
-  claim @links.size == old @links.size
-  claim @links[piece] == (old self).free_block() and @free_block() == (old @links)[piece]
-  claim every other in 0..@piece_count() {
-    if other != piece { @links[other] == (old @links)[other] }
-  }
+  claim @is_one_move_after(old self, piece)
 
   @links.swap(piece, @piece_count())
 }
