@@ -1,0 +1,38 @@
+import random
+import ./storm { Percent }
+
+// Two pieces that have swapped places, which takes three moves.
+fn swapped(chance: Percent, seed: u64) -> Game {
+  Game(Layout.of([1, 0, 2]) else panic("not a layout"), Storm(chance, random.new(seed)))
+}
+
+test "a move is counted, and says where the piece went" {
+  var game = swapped(0, 1)
+  expect game.play(0) == Attempt { piece: 0, from: 1, to: 2, cut: none, has_moved: true }
+  expect game.moves == 1 and game.strikes == 0 and not game.is_won()
+}
+
+test "a move that's taken back wastes two" {
+  var game = swapped(0, 1)
+  _ = game.play(0)
+  expect game.wasted_moves() == 0
+  _ = game.play(0)
+  expect game.wasted_moves() == 2
+}
+
+test "perfect play finishes at par in any storm" (chance: Percent, seed: u64) {
+  var game = swapped(chance, seed), strikes = 0
+  for piece in [0, 1, 0] {
+    loop {
+      attempt = game.play(piece)
+      if attempt.cut is not none {
+        strikes += 1
+        expect game.disk.blocks[game.disk.layout.free_block()] == 0  // Recovery has run.
+      }
+
+      if attempt.has_moved { break }
+    }
+  }
+
+  expect game.is_won() and game.moves == 3 and game.par == 3 and game.strikes == strikes
+}
