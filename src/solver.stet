@@ -1,0 +1,53 @@
+// Sorts a disk in the fewest moves, by following its permutation.
+import ./game { Attempt, Game }
+import ./layout { Layout }
+
+// Returns a piece whose move is a step of a shortest solution, or none if the disk is sorted.
+pub fn best_move(layout: Layout) -> Size? {
+  var settled: Size = 0
+  next_move(layout, edit settled)
+}
+
+// Plays until the disk is sorted, and shows `watch` each attempt.
+pub fn solve<E>(edit game: Game, watch: fn(Attempt) fails E) {
+  claim if succeeds { are_home(game.disk.layout, game.disk.layout.piece_count()) }
+
+  var settled: Size = 0
+  loop {
+    invariant are_home(game.disk.layout, settled)
+
+    piece = next_move(game.disk.layout, edit settled) else return
+    watch(game.play(piece))
+  }
+}
+
+// The first `count` pieces are where they belong.
+spec fn are_home(layout: Layout, count: Int) -> Bool {
+  count <= layout.piece_count() and every piece in 0..count { layout.links[piece] == piece }
+}
+
+// `settled` counts the first pieces, which are known to be home. They never move again, so a whole
+// solution passes over each just once, and takes linear time.
+fn next_move(layout: Layout, edit settled: Size) -> Size? {
+  proved require are_home(layout, settled)
+  claim are_home(layout, settled)
+  claim if result is some(piece) {
+    settled <= piece < layout.piece_count()
+  } else {
+    settled == layout.piece_count()
+  }
+
+  // If a piece belongs in the free block, bring it home.
+  free = layout.free_block()
+  if free < layout.piece_count() { return free }
+
+  // Otherwise open the next cycle, by parking one of its pieces in the last block.
+  while settled < layout.piece_count() {
+    invariant are_home(layout, settled)
+
+    if layout.links[settled] != settled { return settled }
+    settled += 1
+  }
+
+  none
+}

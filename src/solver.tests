@@ -1,0 +1,44 @@
+import random
+import ./search
+import ./storm { Percent, Storm }
+
+fn layout_of(links: [u32]) -> Layout { Layout.of(links) else panic("not a layout") }
+
+test "every disk of up to 7 blocks is solved in the fewest moves, in calm or storm" {
+  chance: Percent = each(0, 60)
+  for links, fewest in search.fewest_moves(each(1..=7)) {
+    var game = Game(layout_of(links), Storm(chance, random.new(fewest)))
+    solve(edit game, _ => {})
+    expect game.is_won() and game.moves == fewest
+  }
+}
+
+test "the best move always brings the end one move nearer" {
+  distances = search.fewest_moves(each(1..=7))
+  for links, fewest in distances {
+    var layout = layout_of(links)
+    best = best_move(layout)
+    expect (best is none) == (fewest == 0)
+    if best is some(piece) {
+      layout.relink(piece)
+      expect distances.get(layout.links) == fewest - 1
+    }
+  }
+}
+
+test "larger disks are solved at par, and every attempt is shown" (
+  extra_blocks: u8,
+  chance: Percent,
+  seed: u64,
+) {
+  var rng = random.new(seed), links = List.filled_by(Int(extra_blocks) + 1, block => u32(block))
+  rng.shuffle(edit links)
+  var game = Game(layout_of(links), Storm(chance, rng)), moves = 0, strikes = 0
+  solve(edit game, attempt => {
+    if attempt.has_moved { moves += 1 }
+    if attempt.cut is not none { strikes += 1 }
+  })
+
+  expect game.is_won() and game.moves == game.par
+  expect moves == game.moves and strikes == game.strikes
+}
