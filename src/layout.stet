@@ -46,6 +46,13 @@ pub fn Layout.piece_count(self) -> Size { @links.size - 1 }
 
 pub fn Layout.free_block(self) -> Size { @links[@piece_count()] }
 
+// The piece in each block. The free block has `piece_count()`.
+pub fn Layout.owners(self) -> List<u32> {
+  var owners = List.filled(@links.size, u32(0))
+  for piece, block in @links { owners[block] = u32(piece) }
+  owners
+}
+
 pub fn Layout.is_sorted(self) -> Bool {
   claim result == every piece in 0..@piece_count() { @links[piece] == piece }
 
