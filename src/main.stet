@@ -4,6 +4,8 @@ import io
 import random
 import system
 import ./game { Game }
+import ./layout { BlockCount }
+import ./levels { Level }
 import ./puzzle { ParseError, Puzzle }
 import ./solver
 import ./storm { Percent, Storm }
@@ -13,7 +15,14 @@ import ./transcript
 data Options { command: Command }
 
 type Command =
+  | deal(Deal)                           // print a jumbled disk
   | solve(file: cli.FileOrDash?, Solve)  // sort a disk from a file or standard input
+
+data Deal {
+  level: Level?,        // deal this level of the game instead of the first
+  blocks: BlockCount?,  // or shuffle a disk of this many blocks
+  seed: u64 = 1,        // chooses the disk
+} where level is none or blocks is none, "give either --level or --blocks"
 
 data Solve {
   storm: Percent = 0,  // the chance that lightning strikes a move
@@ -22,7 +31,18 @@ data Solve {
 }
 
 Options is cli.Cli { command as "COMMAND" }
+Deal is cli.Cli
 Solve is cli.Cli { storm as "--storm PERCENT", quiet as "-q --quiet" }
+
+fn deal(options: Deal) {
+  puzzle = if options.blocks is some(blocks) {
+    levels.shuffled_puzzle(options.seed, blocks)
+  } else {
+    levels.level_puzzle(options.seed, options.level else 1)
+  }
+
+  io.with_stdout(print => print(puzzle.text()))
+}
 
 fn solve(path: Path?, options: Solve) {
   puzzle = Puzzle.parse(io.reader_or_stdin(path).read_all())
@@ -40,6 +60,7 @@ fn solve(path: Path?, options: Solve) {
 
 fn run(command: Command) {
   match command {
+    :deal(options) => deal(options)
     :solve(file, options) => solve(file?.path(), options)
   }
 }

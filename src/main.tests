@@ -51,3 +51,20 @@ test "solve says what's wrong with its input" with scenarios {
     expect run_command("solve swapped --storm 101").exit_code == 2
   })
 }
+
+test "deal prints a disk that solve can read" with scenarios {
+  with_tool(() => {
+    disk = run_command("deal --blocks 500 --seed 3").stdout
+    expect run_command("solve -q", input: disk).stdout.ends_with("whole: 499 of 499.\n")
+    expect run_command("deal --level 10").stdout.words().count() == 36
+    expect run_command("deal") == run_command("deal --level 1 --seed 1")
+  })
+}
+
+test "deal refuses a disk that it can't make" with scenarios {
+  with_tool(() => {
+    for options in ["--blocks 0", "--blocks 4294967296", "--level 11", "--level 2 --blocks 9"] {
+      expect run_command("deal {options}").exit_code == 2
+    }
+  })
+}

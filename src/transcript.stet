@@ -23,8 +23,9 @@ table moment(cut: Cut) -> Str {
 }
 
 pub fn summary(game: Game) -> Text {
-  pieces = game.disk.layout.piece_count()
-  "Sorted in {game.moves.with_noun("move", "moves")} (par {game.par}), "
+  pieces = game.disk.layout.piece_count().with_commas()
+  whole = game.disk.count_whole_pieces().with_commas()
+  "Sorted in {game.moves.with_noun("move", "moves")} (par {game.par.with_commas()}), "
     + "through {game.strikes.with_noun("strike", "strikes")}. "
-    + "Pieces that read back whole: {game.disk.count_whole_pieces()} of {pieces}.\n"
+    + "Pieces that read back whole: {whole} of {pieces}.\n"
 }

@@ -1,0 +1,71 @@
+// How disks and storms grow from a seed.
+import random { Rng }
+import ./files { Files, max_files }
+import ./layout { BlockCount, Layout }
+import ./puzzle { Puzzle }
+import ./storm { Percent, Storm }
+
+pub const last_level = 10
+
+pub type Level = Int where 1 <= it <= last_level
+
+// `at_home` pieces start where they belong, and the other blocks are split among the cycles.
+pub data Plan { name: Str, blocks: Size, files: Size, at_home: Size, cycles: Size, storm: Percent }
+
+pub table plan(level: Level) -> Plan {
+  1  => Plan { name: "Distant rumble", blocks: 6, files: 2, at_home: 1, cycles: 1, storm: 10 }
+  2  => Plan { name: "First drops", blocks: 8, files: 2, at_home: 1, cycles: 2, storm: 15 }
+  3  => Plan { name: "Rising wind", blocks: 10, files: 3, at_home: 1, cycles: 2, storm: 15 }
+  4  => Plan { name: "Cloudburst", blocks: 12, files: 3, at_home: 1, cycles: 3, storm: 20 }
+  5  => Plan { name: "Squall line", blocks: 16, files: 4, at_home: 2, cycles: 4, storm: 20 }
+  6  => Plan { name: "Hail", blocks: 20, files: 5, at_home: 2, cycles: 5, storm: 25 }
+  7  => Plan { name: "Forked sky", blocks: 24, files: 5, at_home: 3, cycles: 6, storm: 25 }
+  8  => Plan { name: "Anvil cloud", blocks: 27, files: 6, at_home: 3, cycles: 7, storm: 30 }
+  9  => Plan { name: "Supercell", blocks: 30, files: 7, at_home: 3, cycles: 8, storm: 35 }
+  10 => Plan { name: "Right overhead", blocks: 36, files: 8, at_home: 4, cycles: 9, storm: 40 }
+}
+
+// A level's disk and its storm have separate random streams, so neither shifts the other.
+pub fn level_puzzle(seed: u64, level: Level) -> Puzzle {
+  shape = plan(level)
+  var rng = random.stream(seed, 2 * level)
+  files = Files(split(shape.blocks - 1, shape.files, 2, edit rng))
+
+  // The free space goes first, which puts it in a cycle. The pieces left at the end stay home.
+  var order = in_order(shape.blocks), links = in_order(shape.blocks), start = 0
+  order.reverse()
+  rng.shuffle(edit order[1..])
+  for length in split(shape.blocks - shape.at_home, shape.cycles, 2, edit rng) {
+    for step in 0..length {
+      links[order[start + step]] = order[start + (step + 1) % length]
+    }
+
+    start += length
+  }
+
+  Puzzle { files, layout: Layout.of(links) else panic("the cycles share no block") }
+}
+
+pub fn level_storm(seed: u64, level: Level) -> Storm {
+  Storm(plan(level).storm, random.stream(seed, 2 * level + 1))
+}
+
+// A disk of any size, with every layout equally likely.
+pub fn shuffled_puzzle(seed: u64, blocks: BlockCount) -> Puzzle {
+  var rng = random.stream(seed, 0), links = in_order(blocks)
+  pieces = blocks - 1
+  files = Files(split(pieces, min(pieces.isqrt(), max_files), 1, edit rng))
+  rng.shuffle(edit links)
+  Puzzle { files, layout: Layout.of(links) else panic("a shuffle keeps every block") }
+}
+
+fn in_order(blocks: Size) -> List<u32> { List.filled_by(blocks, block => u32(block)) }
+
+// Splits the total at random into parts of at least `smallest`.
+fn split(total: Size, parts: Size, smallest: Size, edit rng: Rng) -> List<Size> {
+  require parts * smallest <= total, parts > 0 or total == 0
+
+  var sizes: List<Size> = List.filled(parts, smallest)
+  for _ in parts * smallest..total { sizes[rng.below(parts)] += 1 }
+  sizes
+}
