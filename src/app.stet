@@ -1,0 +1,89 @@
+// A player's way through the levels, and what each key does. It knows nothing about the screen.
+import ./files { Files }
+import ./game { Attempt, Game }
+import ./layout { Layout }
+import ./levels { Level, last_level }
+import ./solver
+
+// The latest thing that the player should be told. Times count from the program's start.
+pub type News =
+  | fresh_disk
+  | attempt(Attempt, started: Duration)
+  | hint(piece: Size)
+  | chose_free_block
+  | no_such_block(number: Int)
+
+// `cursor` is a block, and `typed` is the block number that's being typed, counting from 1.
+pub type App {
+  pub readonly seed: u64,
+  pub readonly level: Level,
+  pub readonly files: Files,
+  pub readonly game: Game,
+  pub readonly cursor: Size = 0,
+  pub readonly typed: Int? = none,
+  pub readonly news: News = :fresh_disk,
+  pub readonly had_help: Bool = false,
+}
+
+pub fn App.new(seed: u64, level: Level) -> App {
+  puzzle = levels.level_puzzle(seed, level)
+  App {
+    seed,
+    level,
+    files: puzzle.files,
+    game: Game(puzzle.layout, levels.level_storm(seed, level)),
+  }
+}
+
+pub fn App.layout(self) -> read Layout { @game.disk.layout }
+
+pub fn App.restart(edit self) { self = App(@seed, @level) }
+
+// After the last level, the next seed's first one follows.
+pub fn App.next_level(edit self) {
+  self = if @level < last_level { App(@seed, @level + 1) } else { App(@seed +% 1, 1) }
+}
+
+// The cursor stays where it is if the step would take it off the disk.
+pub fn App.step_cursor(edit self, step: Int) {
+  @typed = none
+  if 0 <= @cursor + step < @layout().block_count() { @cursor += step }
+}
+
+// A block's number has two digits at most, so a third begins a new one.
+pub fn App.type_digit(edit self, digit: Int) {
+  number = if @typed is some(tens) and tens < 10 { 10 * tens + digit } else { digit }
+  @typed = number
+  if @has_block(number) { @cursor = number - 1 }
+}
+
+pub fn App.clear_typed(edit self) { @typed = none }
+
+// Moves the piece under the cursor. The cursor stays, so after a strike the same key tries again.
+pub fn App.move_chosen(edit self, now: Duration) {
+  if @game.is_won() { return }
+  if @typed.take() is some(number) and not @has_block(number) {
+    @news = :no_such_block(number)
+  } else if @cursor == @layout().free_block() {
+    @news = :chose_free_block
+  } else {
+    @news = :attempt(@game.play(@layout().owners()[@cursor]), now)
+  }
+}
+
+// Puts the cursor on a piece that's best to move.
+pub fn App.hint(edit self) {
+  piece = solver.best_move(@layout()) else return
+  @cursor = @layout().links[piece]
+  @typed = none
+  @news = :hint(piece)
+  @had_help = true
+}
+
+// Three stars are for reaching par without help.
+pub fn App.stars(self) -> Int {
+  over_par = @game.moves - @game.par
+  if over_par == 0 and not @had_help { 3 } else if over_par <= 2 { 2 } else { 1 }
+}
+
+fn App.has_block(self, number: Int) -> Bool { 1 <= number <= @layout().block_count() }

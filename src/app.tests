@@ -1,0 +1,78 @@
+fn App.enter(edit self, number: Int) {
+  for digit in "{number}".bytes { @type_digit(digit - '0') }
+  @move_chosen(0s)
+}
+
+fn App.finish(edit self) {
+  while solver.best_move(@layout()) is some(piece) { @enter(@layout().links[piece] + 1) }
+}
+
+// Moves the piece, however many tries that takes.
+fn App.insist(edit self, piece: Size) {
+  moves = @game.moves
+  while @game.moves == moves { @enter(@layout().links[piece] + 1) }
+}
+
+test "typing the best moves wins any level at par, with three stars" (seed: u64, level: Level) {
+  var app = App(seed, level)
+  app.finish()
+  expect app.game.is_won() and app.game.moves == app.game.par and app.stars() == 3
+
+  // A sorted disk can't be disturbed.
+  app.enter(1)
+  expect app.game.is_won() and app.game.moves == app.game.par
+}
+
+test "following the hints wins at par, with two stars" (seed: u64, level: Level) {
+  var app = App(seed, level)
+  while not app.game.is_won() {
+    app.hint()
+    app.move_chosen(0s)
+  }
+
+  expect app.game.moves == app.game.par and app.stars() == 2
+}
+
+test "wasted moves cost stars" {
+  (wasted, stars) = each((2, 2), (4, 1))
+  var app = App(1, 3)
+  for _ in 0..wasted { app.insist(0) }
+  app.finish()
+  expect app.game.moves == app.game.par + wasted and app.stars() == stars
+}
+
+test "choosing the free block, or one that isn't there, costs nothing" {
+  var app = App(1, 1)
+  app.enter(app.layout().free_block() + 1)
+  expect app.news == :chose_free_block
+  for number in [0, 7, 19] {
+    app.enter(number)
+    expect app.news == :no_such_block(number)
+  }
+
+  expect app.game.moves == 0 and app.game.strikes == 0
+}
+
+test "the cursor follows the digits, and stays on the disk" {
+  var app = App(1, 10)
+  for (digit, cursor) in [(2, 1), (7, 26), (3, 2), (6, 35)] {
+    app.type_digit(digit)
+    expect app.cursor == cursor
+  }
+
+  app.step_cursor(1)
+  expect app.cursor == 35 and app.typed is none
+  app.step_cursor(-12)
+  expect app.cursor == 23
+}
+
+test "a restart deals the same disk, and the last level leads to a new seed" {
+  var app = App(5, 9)
+  app.insist(0)
+  app.restart()
+  expect app.layout() == App(5, 9).layout() and app.game.moves == 0
+  app.next_level()
+  expect (app.seed, app.level) == (5, 10)
+  app.next_level()
+  expect (app.seed, app.level) == (6, 1)
+}
