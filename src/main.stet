@@ -2,7 +2,11 @@
 import cli
 import io
 import random
+import screen_io { ScreenIo }
 import system
+import terminal
+import extra/term_ui as ui
+import ./app { App }
 import ./game { Game }
 import ./layout { BlockCount }
 import ./levels { Level }
@@ -10,13 +14,20 @@ import ./puzzle { ParseError, Puzzle }
 import ./solver
 import ./storm { Percent, Storm }
 import ./transcript
+import ./view
 
 // Sort the files on a disk that has one free block, while lightning cuts the power.
-data Options { command: Command }
+data Options { command: Command? }
 
 type Command =
+  | play(Play)                           // play the game, which is the default
   | deal(Deal)                           // print a jumbled disk
   | solve(file: cli.FileOrDash?, Solve)  // sort a disk from a file or standard input
+
+data Play {
+  level: Level = 1,  // start at this level
+  seed: u64?,        // chooses the disks and the storms (random by default)
+}
 
 data Deal {
   level: Level?,        // deal this level of the game instead of the first
@@ -31,8 +42,24 @@ data Solve {
 }
 
 Options is cli.Cli { command as "COMMAND" }
+Play is cli.Cli
 Deal is cli.Cli
 Solve is cli.Cli { storm as "--storm PERCENT", quiet as "-q --quiet" }
+
+// A seed that's picked for the player is short enough to pass on to a friend.
+const random_seeds = 100_000
+
+fn play(options: Play) {
+  var state = App(options.seed else u64(Random.below(random_seeds)), options.level)
+  (_, received) = terminal.full_screen(2s, screen => with ScreenIo = screen.io() {
+    ui.run(edit state, ui.Options { uses_mouse: false }, (edit draft, edit provider) => {
+      with ui.View = edit provider { view.show(edit draft) }
+    })
+  })
+
+  if received is some(signal) { Signals.exit_with_signal(signal) }
+  Console.print("To come back to this level: defrag play --seed {state.seed} --level {state.level}")
+}
 
 fn deal(options: Deal) {
   puzzle = if options.blocks is some(blocks) {
@@ -60,6 +87,7 @@ fn solve(path: Path?, options: Solve) {
 
 fn run(command: Command) {
   match command {
+    :play(options) => play(options)
     :deal(options) => deal(options)
     :solve(file, options) => solve(file?.path(), options)
   }
@@ -67,10 +95,11 @@ fn run(command: Command) {
 
 fn main() -> u8 {
   options = cli.read<Options>("defrag") catch e { return cli.report(e) }
-  run(options.command) catch e {
+  run(options.command else :play(Play { seed: none })) catch e {
     return match e {
       ParseError(problem) => io.report(1, "defrag: {system.unquoted_line(problem.message())}")
       io.Error(problem) => io.report(2, "defrag: {problem}")
+      else => io.report(2, "defrag: can't use the terminal: {e}")
     }
   }
 

@@ -1,5 +1,6 @@
 // These tests run the real main on a simulated machine.
-import server/scenarios { CommandResult, run_command }
+import extra/tui
+import server/scenarios { CommandResult, HostProcess, becomes_true, run_command, start_command }
 
 fn with_tool(scene: fn()) {
   scenarios.run(main, autostart: false, files: [("swapped", "A2 A1 .\n")], scene)
@@ -66,5 +67,33 @@ test "deal refuses a disk that it can't make" with scenarios {
     for options in ["--blocks 0", "--blocks 4294967296", "--level 11", "--level 2 --blocks 9"] {
       expect run_command("deal {options}").exit_code == 2
     }
+  })
+}
+
+fn shows(process: HostProcess, expected: Str) -> Bool {
+  becomes_true(2s, () => {
+    var pane = tui.Pane.new(80, 24, 0)
+    _ = pane.push(process.terminal_output().bytes)
+    pane.frame(0).text().contains(expected)
+  })
+}
+
+test "play takes keys from the terminal, and says how to come back" with scenarios {
+  with_tool(() => {
+    process = start_command("play --seed 7 --level 2", has_terminal: true)
+    expect shows(process, "Level 2 of 10")
+    process.type_text("h\r")
+    expect shows(process, "Moves 1")
+    process.type_text("q")
+    expect process.wait_for_exit(1s) == 0
+    expect process.terminal_output().contains("defrag play --seed 7 --level 2")
+  })
+}
+
+test "with no command it plays, which needs a terminal" with scenarios {
+  with_tool(() => {
+    expect shows(start_command("", has_terminal: true), "Level 1 of 10")
+    result = run_command("")
+    expect result.exit_code == 2 and result.stderr.contains("can't use the terminal")
   })
 }

@@ -1,0 +1,134 @@
+// The game's screen and its keys.
+import extra/term_ui as ui
+import extra/tui { Run, Style }
+import ./app { App }
+import ./board
+import ./game { Attempt }
+import ./levels { last_level }
+
+// The title, the score, the news and the help.
+const rows_of_text = 7
+
+const bold = Style { bold: true }
+
+pub fn show(edit state: App) {
+  ui.with_size((columns, rows) => {
+    needed = (board.width + 2, board.height(state) + rows_of_text)
+    if columns < needed.0 or rows < needed.1 {
+      ui.text("This level needs a terminal of {needed.0} by {needed.1}. Enlarge it, or press q.")
+    } else {
+      ui.column(padding: (1, 0), () => page(state))
+      handle_keys(edit state)
+    }
+  })
+
+  if ui.is_pressed(:char('q')) { ui.quit() }
+}
+
+fn page(state: App) {
+  ui.row(() => {
+    ui.label("Level {state.level} of {last_level}: {levels.plan(state.level).name}", style: bold)
+    ui.spacer()
+    ui.label("seed {state.seed}", style: Style { dim: true })
+  })
+
+  ui.canvas(
+    height: :fixed(board.height(state) + 1),
+    (edit frame) => board.draw(edit frame, 1, state),
+  )
+  ui.styled_text(score(state), wraps: false)
+  ui.column(height: :fixed(3), () => ui.text(news(state)))
+  ui.label(help(state), style: Style { dim: true })
+}
+
+fn handle_keys(edit state: App) {
+  if ui.is_pressed(:char('r')) { state.restart() }
+  if state.game.is_won() {
+    if ui.is_pressed(:char('n')) { state.next_level() }
+    return
+  }
+
+  if ui.is_pressed(:left) { state.step_cursor(-1) }
+  if ui.is_pressed(:right) { state.step_cursor(1) }
+  if ui.is_pressed(:up) { state.step_cursor(-board.blocks_per_band) }
+  if ui.is_pressed(:down) { state.step_cursor(board.blocks_per_band) }
+  for digit in 0..=9 {
+    if ui.is_pressed(:char(Char(u8(digit) + '0'))) { state.type_digit(digit) }
+  }
+
+  if ui.is_pressed(:backspace) { state.clear_typed() }
+  if ui.is_pressed(:enter) or ui.is_pressed(:char(' ')) { state.move_chosen(ui.elapsed()) }
+  if ui.is_pressed(:char('h')) { state.hint() }
+}
+
+fn help(state: App) -> Text {
+  if state.game.is_won() {
+    next = if state.level < last_level { "next level" } else { "new storm" }
+    return "n {next}   r replay   q quit"
+  }
+
+  if state.typed is some(number) { return "Block {number}_   Enter move   Backspace cancel" }
+  "Arrows or number choose   Enter move   h hint   r restart   q quit"
+}
+
+fn score(state: App) -> List<Run> {
+  game = state.game
+  wasted = game.wasted_moves()
+  pace = if wasted == 0 {
+    Run { text: "on par", style: Style { color: :green } }
+  } else {
+    Run { text: "{wasted} over", style: Style { color: :red } }
+  }
+
+  [
+    Run { text: "Moves {game.moves}   Par {game.par}   ", style: bold },
+    pace,
+    Run { text: "   Strikes {game.strikes}   Lightning {game.storm.chance}%" },
+  ]
+}
+
+fn news(state: App) -> Text {
+  if state.game.is_won() { return victory(state) }
+  match state.news {
+    :fresh_disk => "Get each piece above its goal. A move copies one piece into the free block, "
+      + "and frees its old place. Lightning may interrupt it, but that costs you nothing."
+    :attempt(attempt, _) => attempt_news(state, attempt)
+    :hint(piece) => if piece == state.layout().free_block() {
+      "{state.files.name(piece)} belongs in the free block, so bring it home."
+    } else {
+      "Nothing belongs in the free block. Park {state.files.name(piece)} there to open its cycle."
+    }
+    :chose_free_block => "That's the free block. Choose the piece to copy into it."
+    :no_such_block(number) => "There's no block {number}."
+  }
+}
+
+fn attempt_news(state: App, attempt: Attempt) -> Text {
+  name = state.files.name(attempt.piece)
+  cut = attempt.cut else return "{name} moved from block {attempt.from + 1} to {attempt.to + 1}."
+  what = match cut {
+    :during_copy(_, _) => "Lightning spoiled the copy of {name}! No move counted, so try again."
+    :before_relink => "Lightning struck before {name} was relinked! No move counted, so try again."
+    :after_relink => "Lightning struck, but {name} had just been relinked. The move stands."
+  }
+
+  "{what}\nAfter recovery, {read_back(state)}."
+}
+
+fn victory(state: App) -> Text {
+  stars = "★".repeat(state.stars()) + "☆".repeat(3 - state.stars())
+  over_par = state.game.moves - state.game.par
+  result = if over_par == 0 { "at par" } else { "in {over_par} over par" }
+  help = if state.had_help { ", with help" } else { "" }
+  ending = if state.level == last_level {
+    "\nThat was the last level. The storm has passed."
+  } else {
+    ""
+  }
+
+  "{stars} Sorted {result}{help}, and {read_back(state)}.{ending}"
+}
+
+fn read_back(state: App) -> Text {
+  "{state.game.disk.count_whole_pieces()} of {state.layout().piece_count()} pieces read back whole"
+}

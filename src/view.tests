@@ -1,0 +1,80 @@
+// A Session runs the view with no terminal.
+import ./levels { Level }
+
+type Player { state: App, session: ui.Session }
+
+fn Player.new(seed: u64, level: Level, size: (Int, Int) = (80, 24)) -> Player {
+  Player { state: App(seed, level), session: ui.Session.new(size) }
+}
+
+fn Player.screen(edit self) -> Text {
+  edit state = @state
+  @session.render((edit provider) => with ui.View = edit provider { show(edit state) }).text()
+}
+
+// Types the keys, and returns the screen.
+fn Player.press(edit self, keys: Str) -> Text {
+  @session.send_keys(keys)
+  @screen()
+}
+
+// The words on the screen's lines that have this label.
+fn words_after(screen: Str, label: Str) -> List<Str> {
+  screen.lines().filter_map(line => line.trim().strip_prefix(label)).flat_map(line => {
+    line.split_in(" ").list().filter(word => not word.is_empty())
+  })
+}
+
+fn without_marks(screen: Str) -> Text {
+  screen.replace("┗", " ").replace("┛", " ").replace("✓", " ").replace("free", ".")
+}
+
+test "every level fits 80 by 24, and shows its disk and its goal" (seed: u64, level: Level) {
+  var player = Player(seed, level)
+  screen = without_marks(player.screen())
+  disk = levels.level_puzzle(seed, level).text()
+  expect words_after(screen, "holds") == disk.words().list()
+
+  goal = disk.words().list().sorted_by(word => (word == ".", word[0], word.size, word))
+  expect words_after(screen, "goal") == goal
+  expect screen.contains("q quit") and not screen.contains("…")
+}
+
+test "a block is chosen by its number or by the arrows" {
+  var player = Player(1, 10)
+  expect player.press("14").contains("Block 14_") and player.state.cursor == 13
+  _ = player.press("\x1b[B\x1b[C\x1b[C\x1b[A\x1b[A\x1b[D")
+  expect player.state.cursor == 2
+  expect player.press("40\r").contains("There's no block 40.")
+}
+
+test "a level is played to its end, through strikes, and the next one begins" {
+  var player = Player(1, 10), screen = player.press("n"), recoveries = 0
+  while not player.state.game.is_won() {
+    screen = player.press("h\r")
+    if screen.contains("After recovery, 35 of 35 pieces read back whole.") { recoveries += 1 }
+  }
+
+  expect recoveries > 0
+  expect screen.contains("Moves 39   Par 39   on par")
+  expect screen.contains("★★☆ Sorted at par, with help, and 35 of 35 pieces read back whole.")
+  expect player.press("n").contains("Level 1 of 10")
+}
+
+test "a terminal that's too small says so, and takes no moves" {
+  var player = Player(1, 1, (60, 20))
+  expect player.press("h\r").contains("needs a terminal of 80 by")
+  expect player.state.news == :fresh_disk
+  _ = player.press("q")
+  expect player.session.has_quit()
+}
+
+test "no keys panic, or push text off the screen" (seed: u64, level: Level, choices: List<u8>) {
+  var player = Player(seed, level)
+  _ = player.screen()
+  for choice in choices.first_items(30) {
+    events = player.session.active_events()
+    player.session.send_event(events[choice % events.size])
+    expect not player.screen().contains("…")
+  }
+}
