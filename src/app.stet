@@ -3,6 +3,7 @@ import ./files { Files }
 import ./game { Attempt, Game }
 import ./layout { Layout }
 import ./levels { Level, last_level }
+import ./playback { Playback }
 import ./solver
 
 // The latest thing that the player should be told. Times count from the program's start.
@@ -36,6 +37,12 @@ pub fn App.new(seed: u64, level: Level) -> App {
 }
 
 pub fn App.layout(self) -> read Layout { @game.disk.layout }
+
+// The move that's still being shown, if there is one.
+pub fn App.playback(self, now: Duration) -> Playback? {
+  :attempt(attempt, started) = @news else return none
+  playback.at(attempt, now - started)
+}
 
 pub fn App.restart(edit self) { self = App(@seed, @level) }
 

@@ -2,6 +2,7 @@
 import extra/tui { Color, Frame, Style }
 import ./app { App }
 import ./files { Files }
+import ./playback { Playback }
 
 pub const blocks_per_band = 12
 
@@ -15,6 +16,7 @@ pub const width = margin + blocks_per_band * block_pitch
 // One for each file of the largest level. They're all light, so black text shows on them.
 const file_colors: [u8; 8] = [203, 75, 221, 114, 177, 215, 80, 218]
 
+const unlit: Color = :numbered(240)
 const faint = Style { color: :numbered(244) }
 
 pub fn height(app: App) -> Size {
@@ -26,46 +28,88 @@ pub fn corner(block: Size, top: Int) -> (Int, Int) {
   (margin + 1 + block % blocks_per_band * block_pitch, top + block / blocks_per_band * band_height)
 }
 
-pub fn draw(edit frame: Frame, top: Int, app: App) {
+// What a block looks like. A copy that's under way or spoiled has filled only its first columns.
+type Face = free | whole(piece: Size) | partial(piece: Size, columns: Size, filler: Str)
+
+pub fn draw(edit frame: Frame, top: Int, app: App, playback: Playback?) {
+  is_dark = playback is some(shown) and shown.is_dark()
   for block, owner in app.layout().owners() {
     (column, row) = corner(block, top)
     if block % blocks_per_band == 0 {
       for line, label in ["block", "holds", "goal"] { frame.put(0, row + line, label, faint) }
     }
 
-    if block == app.layout().free_block() {
-      draw_free(edit frame, column, row, block)
-    } else {
-      draw_piece(edit frame, column, row, block, app.files, owner)
-    }
+    settled: Face = if block == app.layout().free_block() { :free } else { :whole(owner) }
+    face = if playback is some(shown) { face_during(shown, block) else settled } else { settled }
+    draw_block(edit frame, (column, row), block, face, app.files, is_dark)
+    draw_goal(edit frame, column, row + 2, block, app, is_dark)
 
-    draw_goal(edit frame, column, row + 2, block, app)
+    is_home = if face is :whole(piece) { piece == block } else { false }
+    if is_home and not is_dark {
+      frame.put(column + block_width, row + 2, "✓", Style { color: :green, bold: true })
+    }
   }
 
   if not app.game.is_won() { draw_cursor(edit frame, corner(app.cursor, top)) }
 }
 
-fn draw_free(edit frame: Frame, column: Int, row: Int, block: Size) {
-  frame.put(column, row, cell("{block + 1}"), faint)
-  frame.put(column, row + 1, "free", Style { bold: true })
-}
-
-fn draw_piece(edit frame: Frame, column: Int, row: Int, block: Size, files: Files, piece: Size) {
-  style = Style { color: :numbered(16), background: color_of(files, piece) }
-  frame.put(column, row, cell("{block + 1}"), Style { ..style, color: :numbered(238) })
-  frame.put(column, row + 1, cell(files.name(piece)), Style { ..style, bold: true })
-}
-
-fn draw_goal(edit frame: Frame, column: Int, row: Int, block: Size, app: App) {
-  if block == app.layout().piece_count() {
-    frame.put(column, row, "free", faint)
-  } else {
-    frame.put(column, row, cell(app.files.name(block)), Style { color: color_of(app.files, block) })
+// Returns none if the block already looks as it will when the playback ends.
+fn face_during(playback: Playback, block: Size) -> Face? {
+  attempt = playback.attempt
+  if playback.phase is :copying(percent) {
+    if block == attempt.from { return :whole(attempt.piece) }
+    if block == attempt.to {
+      return :partial(attempt.piece, percent * block_width / 100, "·")
+    }
+  } else if block == attempt.to and not attempt.has_moved {
+    copied = if attempt.cut is some(:during_copy(bytes, _)) { bytes } else { 8 }
+    return :partial(attempt.piece, copied * block_width / 8, "▒")
   }
 
-  if app.layout().links[block] == block {
-    frame.put(column + block_width, row, "✓", Style { color: :green, bold: true })
+  none
+}
+
+// With the power off, only the block that was being written keeps its color.
+fn draw_block(
+  edit frame: Frame,
+  at: (Int, Int),
+  block: Size,
+  face: Face,
+  files: Files,
+  is_dark: Bool,
+) {
+  (column, row) = at
+  number = cell("{block + 1}")
+  match face {
+    :free => {
+      frame.put(column, row, number, faint)
+      frame.put(column, row + 1, "free", Style { bold: true })
+    }
+    :whole(piece) => {
+      color: Color = if is_dark { unlit } else { color_of(files, piece) }
+      draw_tile(edit frame, at, number, cell(files.name(piece)), color)
+    }
+    :partial(piece, columns, filler) => {
+      color = color_of(files, piece)
+      for line in 0..2 {
+        frame.put(column, row + line, filler.repeat(block_width), Style { color })
+      }
+
+      draw_tile(edit frame, at, number[..columns], cell(files.name(piece))[..columns], color)
+    }
   }
+}
+
+fn draw_tile(edit frame: Frame, at: (Int, Int), number: Str, name: Str, background: Color) {
+  (column, row) = at
+  frame.put(column, row, number, Style { color: :numbered(237), background })
+  frame.put(column, row + 1, name, Style { color: :numbered(16), background, bold: true })
+}
+
+fn draw_goal(edit frame: Frame, column: Int, row: Int, block: Size, app: App, is_dark: Bool) {
+  if block == app.layout().piece_count() { return frame.put(column, row, "free", faint) }
+  color: Color = if is_dark { unlit } else { color_of(app.files, block) }
+  frame.put(column, row, cell(app.files.name(block)), Style { color })
 }
 
 fn draw_cursor(edit frame: Frame, at: (Int, Int)) {

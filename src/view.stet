@@ -1,13 +1,18 @@
 // The game's screen and its keys.
 import extra/term_ui as ui
-import extra/tui { Run, Style }
+import extra/tui { Frame, Run, Style }
 import ./app { App }
 import ./board
 import ./game { Attempt }
 import ./levels { last_level }
+import ./playback { Playback }
+import ./sky
 
 // The title, the score, the news and the help.
 const rows_of_text = 7
+
+const max_sky_rows = 6
+const frame_time = 60ms
 
 const bold = Style { bold: true }
 
@@ -17,7 +22,8 @@ pub fn show(edit state: App) {
     if columns < needed.0 or rows < needed.1 {
       ui.text("This level needs a terminal of {needed.0} by {needed.1}. Enlarge it, or press q.")
     } else {
-      ui.column(padding: (1, 0), () => page(state))
+      sky_rows = min(rows - needed.1, max_sky_rows)
+      ui.column(width: :fixed(needed.0), padding: (1, 0), () => page(state, sky_rows))
       handle_keys(edit state)
     }
   })
@@ -25,20 +31,36 @@ pub fn show(edit state: App) {
   if ui.is_pressed(:char('q')) { ui.quit() }
 }
 
-fn page(state: App) {
+fn page(state: App, sky_rows: Size) {
+  // The timer's only job is to make the view run again.
+  _ = ui.every("frame", frame_time)
+  now = ui.elapsed()
+  playing = state.playback(now)
   ui.row(() => {
     ui.label("Level {state.level} of {last_level}: {levels.plan(state.level).name}", style: bold)
     ui.spacer()
     ui.label("seed {state.seed}", style: Style { dim: true })
   })
 
-  ui.canvas(
-    height: :fixed(board.height(state) + 1),
-    (edit frame) => board.draw(edit frame, 1, state),
-  )
+  ui.canvas(height: :fixed(sky_rows + 1 + board.height(state)), (edit frame) => {
+    draw_scene(edit frame, sky_rows, state, playing, now)
+  })
+
   ui.styled_text(score(state), wraps: false)
-  ui.column(height: :fixed(3), () => ui.text(news(state)))
+  ui.column(height: :fixed(3), () => ui.text(news(state, playing)))
   ui.label(help(state), style: Style { dim: true })
+}
+
+fn draw_scene(edit frame: Frame, sky_rows: Size, state: App, playing: Playback?, now: Duration) {
+  top = sky_rows + 1
+  is_flash = playing?.phase == :flash
+  rain = if state.game.is_won() and playing is none { 0 } else { state.game.storm.chance }
+  sky.draw(edit frame, sky_rows, rain, now, is_flash)
+  board.draw(edit frame, top, state, playing)
+  if is_flash and playing is some(shown) {
+    (column, row) = board.corner(shown.attempt.to, top)
+    sky.draw_bolt(edit frame, column, row)
+  }
 }
 
 fn handle_keys(edit state: App) {
@@ -87,11 +109,16 @@ fn score(state: App) -> List<Run> {
   ]
 }
 
-fn news(state: App) -> Text {
+fn news(state: App, playing: Playback?) -> Text {
+  if playing is some(shown) {
+    if shown.is_dark() { return "CRACK! The power is out." }
+    return "Copying {state.files.name(shown.attempt.piece)} to block {shown.attempt.to + 1}."
+  }
+
   if state.game.is_won() { return victory(state) }
   match state.news {
     :fresh_disk => "Get each piece above its goal. A move copies one piece into the free block, "
-      + "and frees its old place. Lightning may interrupt it, but that costs you nothing."
+      + "and frees its old place. A move that lightning interrupts isn't counted."
     :attempt(attempt, _) => attempt_news(state, attempt)
     :hint(piece) => if piece == state.layout().free_block() {
       "{state.files.name(piece)} belongs in the free block, so bring it home."

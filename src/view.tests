@@ -12,10 +12,16 @@ fn Player.screen(edit self) -> Text {
   @session.render((edit provider) => with ui.View = edit provider { show(edit state) }).text()
 }
 
-// Types the keys, and returns the screen.
+fn Player.wait(edit self, time: Duration) -> Text {
+  @session.advance(time)
+  @screen()
+}
+
+// Types the keys, and returns the screen once any move has been played back.
 fn Player.press(edit self, keys: Str) -> Text {
   @session.send_keys(keys)
-  @screen()
+  _ = @screen()
+  @wait(2s)
 }
 
 // The words on the screen's lines that have this label.
@@ -76,5 +82,26 @@ test "no keys panic, or push text off the screen" (seed: u64, level: Level, choi
     events = player.session.active_events()
     player.session.send_event(events[choice % events.size])
     expect not player.screen().contains("…")
+    expect not player.wait(5ms * choice).contains("…")
   }
+}
+
+test "a strike shows the bolt and the spoiled copy, and then the disk as it was" {
+  var player = Player(1, 10), before = ""
+  loop {
+    before = player.press("h")
+    player.session.send_keys("\r")
+    _ = player.screen()
+    if player.state.news is :attempt(attempt, _) and attempt.cut is some(:during_copy(_, _)) {
+      break
+    }
+  }
+
+  flash = player.wait(250ms)
+  expect flash.contains("CRACK!") and flash.contains("▟▘") and flash.contains("▒")
+  blackout = player.wait(500ms)
+  expect blackout.contains("▒") and not blackout.contains("▟▘")
+  recovered = player.wait(500ms)
+  expect recovered.contains("No move counted")
+  expect words_after(recovered, "holds") == words_after(before, "holds")
 }
