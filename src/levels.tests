@@ -32,3 +32,6 @@ test "a shuffled disk has the size that was asked for" (seed: u64) {
   blocks = each(1, 2, 3, 4, 5, 100, 1000)
   expect Puzzle.parse(shuffled_puzzle(seed, blocks).text()).layout.block_count() == blocks
 }
+
+// Players pass seeds to each other, so a change here changes their levels.
+expect level_puzzle(7, 4).text() == "A1 C2 C3 C1 C4 A3 C5 . A2 B2 B1 B3\n"
