@@ -12,3 +12,14 @@
 4. An interrupted move isn't counted against me: if I play perfectly, I finish at par in any storm.
 5. The solver sorts any disk at par, and a million blocks take it a second or two at most, in linear time.
 6. The same seed gives me the same levels and the same storms.
+
+## Other rules
+- A level earns three stars at par with no hint, two at up to two moves over par, and otherwise one.
+- A restart brings back the same disk and the same storm, and forgets any hint.
+- After the last level comes the first level of the next seed. Nothing is saved, so quitting prints the command that returns to the level.
+- Choosing the free block, or a number that isn't on the disk, costs no move. A sorted disk takes no more moves.
+- Keys work while a move is being played back, and the next move cuts the playback short.
+- A terminal that's too small for the level shows the size it needs, and takes no moves.
+- A storm's percentage is the chance that each attempt is struck. Of those strikes, 8 in 10 land in the copy, 1 just before the relink and 1 just after it, so even a storm of 100% can be played through.
+- A disk has at most 26 files, one for each letter, and 4,294,967,295 blocks, since a link is 32 bits wide. It may skip letters, but not a file's piece numbers.
+- `deal` and `solve` use seed 1 unless they're given another.
