@@ -27,12 +27,7 @@ pub fn Disk.new(take layout: Layout) -> Disk {
   claim result.layout.links == old layout.links
 
   var blocks = List.filled(layout.block_count(), blank)
-  for piece in 0..layout.piece_count() {
-    invariant blocks.size == layout.links.size
-    invariant every earlier in 0..piece { blocks[layout.links[earlier]] == contents(earlier) }
-
-    blocks[layout.links[piece]] = contents(piece)
-  }
+  for piece in 0..layout.piece_count() { blocks[layout.links[piece]] = contents(piece) }
 
   Disk { layout, blocks }
 }

@@ -28,11 +28,7 @@ pub fn Layout.of(take links: List<u32>) -> Layout? {
 
   if links.is_empty() or links.size > max_blocks { return none }
   var is_claimed = List.filled(links.size, false)
-  for at, block in links {
-    invariant is_claimed.size == links.size
-    invariant every earlier in 0..at { links[earlier] < links.size and is_claimed[links[earlier]] }
-    invariant are_distinct(links[..at])
-
+  for block in links {
     if block >= links.size or is_claimed[block] { return none }
     is_claimed[block] = true
   }

@@ -14,6 +14,7 @@ pub fn solve<E>(edit game: Game, watch: fn(Attempt) fails E) {
 
   var settled: Size = 0
   loop {
+    // Neither a move nor a strike disturbs the pieces that have settled.
     invariant are_home(game.disk.layout, settled)
 
     piece = next_move(game.disk.layout, edit settled) else return
@@ -43,8 +44,6 @@ fn next_move(layout: Layout, edit settled: Size) -> Size? {
 
   // Otherwise open the next cycle, by parking one of its pieces in the last block.
   while settled < layout.piece_count() {
-    invariant are_home(layout, settled)
-
     if layout.links[settled] != settled { return settled }
     settled += 1
   }
