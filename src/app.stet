@@ -32,7 +32,7 @@ pub fn App.new(seed: u64, level: Level) -> App {
     seed,
     level,
     files: puzzle.files,
-    game: Game(puzzle.layout, levels.level_storm(seed, level)),
+    game: Game(puzzle.layout(), levels.level_storm(seed, level)),
   }
 }
 

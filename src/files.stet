@@ -1,4 +1,5 @@
 // The files on a disk, and the names of their pieces. B3 is the third piece of file B.
+import ./numerals { Numerals, batch, lanes, max_short }
 
 pub const max_files = 26  // Each is named by a letter.
 
@@ -37,15 +38,73 @@ pub fn Files.find(self, file: File, number: Int) -> Size? {
   if 1 <= number <= end - @starts[file] { @starts[file] + number - 1 } else { none }
 }
 
+pub fn Files.piece_count(self) -> Size { @starts[@starts.size - 1] }
+
 pub fn Files.name(self, piece: Size) -> Text {
-  var name = ""
-  @add_name(piece, edit name)
-  name
+  file = @file_of(piece)
+  "{letter(file)}{piece - @starts[file] + 1}"
 }
 
-pub fn Files.add_name(self, piece: Size, edit out: Text) {
+pub fn Files.add_name(self, piece: Size, edit out: List<u8>) {
   file = @file_of(piece)
-  out.add("{letter(file)}{piece - @starts[file] + 1}")
+  out.push(u8(file) + 'A')
+  out.extend_number(piece - @starts[file] + 1, 10)
+}
+
+pub fn Files.longest_name(self) -> Size { 1 + "{@largest_size()}".size }
+
+pub fn Files.has_short_names(self) -> Bool { @largest_size() <= max_short }
+
+fn Files.largest_size(self) -> Size {
+  var largest = 0
+  for file in 1..@starts.size { largest = max(largest, @starts[file] - @starts[file - 1]) }
+  largest
+}
+
+// The names of a batch of pieces.
+pub data Names { letters: [u32; batch] = [0; batch], numbers: Numerals = Numerals {} }
+
+// The free block's name is a dot.
+pub simd fn Names.set(edit self, files: Files, pieces: [u32]) {
+  require pieces.size == batch, files.has_short_names()
+
+  // Each lane does a binary search of this table, in which the free block follows the last letter.
+  var starts = [u32.max_value(); 32], indexes = [u32(0); batch], has_free: u32 = 0
+  for file in 0..=max_files {
+    starts[file] = u32(files.starts[min(file, files.starts.size - 1)])
+  }
+
+  for row in 0..batch / lanes {
+    var piece = [u32(0); lanes], file = [u32(0); lanes]
+    for k in 0..lanes { piece[k] = pieces[row * lanes + k] }
+    for level in 0..5 {
+      for k in 0..lanes {
+        later = file[k] | (u32(16) >> level)
+        file[k] = if starts[Int(later & 31)] <= piece[k] { later } else { file[k] }
+      }
+    }
+
+    for k in 0..lanes { piece[k] = piece[k] -% starts[Int(file[k] & 31)] }
+    for k in 0..lanes { indexes[row * lanes + k] = piece[k] }
+    for k in 0..lanes { @letters[row * lanes + k] = file[k] +% 'A' }
+  }
+
+  @numbers.set(indexes)
+  for letter in @letters { has_free |= u32(letter > 'Z') }
+  if has_free != 0 {
+    for at in 0..batch {
+      if @letters[at] > 'Z' { (@letters[at], @numbers.sizes[at]) = ('.', 0) }
+    }
+  }
+}
+
+// Returns the name's size. It may write over the bytes after the name.
+pub inline fn Names.write(self, at: Size, edit out: [u8]) -> Size {
+  require at < batch, out.size >= 9
+
+  out[0] = u8.wrap(@letters[at])
+  out.store_le64(1, @numbers.digits[at])
+  1 + @numbers.size(at)
 }
 
 pub fn letter(file: File) -> Char { Char(u8(file) + 'A') }

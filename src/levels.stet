@@ -43,7 +43,7 @@ pub fn level_puzzle(seed: u64, level: Level) -> Puzzle {
     start += length
   }
 
-  Puzzle { files, layout: Layout.of(links) else panic("the cycles share no block") }
+  Puzzle.of(files, Layout.of(links) else panic("the cycles share no block"))
 }
 
 pub fn level_storm(seed: u64, level: Level) -> Storm {
@@ -56,7 +56,7 @@ pub fn shuffled_puzzle(seed: u64, blocks: BlockCount) -> Puzzle {
   pieces = blocks - 1
   files = Files(split(pieces, min(pieces.isqrt(), max_files), 1, edit rng))
   rng.shuffle(edit links)
-  Puzzle { files, layout: Layout.of(links) else panic("a shuffle keeps every block") }
+  Puzzle.of(files, Layout.of(links) else panic("a shuffle keeps every block"))
 }
 
 fn in_order(blocks: Size) -> List<u32> { List.filled_by(blocks, block => u32(block)) }

@@ -8,15 +8,15 @@ fn weather(seed: u64, level: Level) -> List<Cut?> {
 test "a level is as its plan says" (seed: u64, level: Level) {
   shape = plan(level)
   puzzle = level_puzzle(seed, level)
-  expect puzzle.layout.block_count() == shape.blocks and puzzle.files.count() == shape.files
-  expect puzzle.layout.par() == (shape.blocks - 1 - shape.at_home) + (shape.cycles - 1)
-  expect Puzzle.parse(puzzle.text()).layout == puzzle.layout
+  expect puzzle.layout().block_count() == shape.blocks and puzzle.files.count() == shape.files
+  expect puzzle.layout().par() == (shape.blocks - 1 - shape.at_home) + (shape.cycles - 1)
+  expect Puzzle.parse(puzzle.text()).layout() == puzzle.layout()
   expect level_storm(seed, level).chance == shape.storm
 }
 
 test "each level takes more moves than the last, in weather that's no better" {
   for level in 2..=last_level {
-    expect level_puzzle(1, level).layout.par() > level_puzzle(1, level - 1).layout.par()
+    expect level_puzzle(1, level).layout().par() > level_puzzle(1, level - 1).layout().par()
     expect plan(level).storm >= plan(level - 1).storm
   }
 }
@@ -25,12 +25,12 @@ test "a seed always gives the same disk and storm, and another gives different o
   expect level_puzzle(7, 5) == level_puzzle(7, 5) and level_puzzle(7, 5) != level_puzzle(8, 5)
   expect weather(7, 5) == weather(7, 5) and weather(7, 5) != weather(8, 5)
   expect shuffled_puzzle(7, 50) == shuffled_puzzle(7, 50)
-  expect shuffled_puzzle(7, 50).layout != shuffled_puzzle(8, 50).layout
+  expect shuffled_puzzle(7, 50).layout() != shuffled_puzzle(8, 50).layout()
 }
 
 test "a shuffled disk has the size that was asked for" (seed: u64) {
   blocks = each(1, 2, 3, 4, 5, 100, 1000)
-  expect Puzzle.parse(shuffled_puzzle(seed, blocks).text()).layout.block_count() == blocks
+  expect Puzzle.parse(shuffled_puzzle(seed, blocks).text()).layout().block_count() == blocks
 }
 
 // Players pass seeds to each other, so a change here changes their levels.

@@ -1,5 +1,6 @@
 // The command line. README.md describes each command.
 import cli
+import cores
 import io
 import random
 import screen_io { ScreenIo }
@@ -68,12 +69,21 @@ fn deal(options: Deal) {
     levels.level_puzzle(options.seed, options.level else 1)
   }
 
-  io.with_stdout(print => print(puzzle.text()))
+  if puzzle.page_count() == 1 { return io.with_stdout(print => print(puzzle.text())) }
+  pages = List.filled_by(puzzle.page_count(), page => page)
+  _ = cores.fold(
+    pages,
+    :in_order,
+    0,
+    page => puzzle.page(page),
+    (edit _, take text) => { io.with_stdout(print => print(text)) },
+  )
 }
 
 fn solve(path: Path?, options: Solve) {
   puzzle = Puzzle.parse(io.reader_or_stdin(path).read_all())
-  var game = Game(puzzle.layout, Storm(options.storm, random.new(options.seed))), lines = ""
+  var game = Game(puzzle.layout(), Storm(options.storm, random.new(options.seed)))
+  var lines = List<u8>()
   io.with_stdout(print => {
     solver.solve(edit game, attempt => if not options.quiet {
       lines.clear()

@@ -1,9 +1,11 @@
 // A jumbled disk, and how it's written as text: a word for each block in order, which is a piece's
 // name or a dot for the free block, as in "B1 A2 . A1".
-import ./files { File, Files, letter, max_files }
+import ./files { File, Files, Names, letter, max_files }
 import ./layout { Layout, max_blocks }
+import ./numerals { batch }
 
-pub data Puzzle { files: Files, layout: Layout }
+// `owners` has the piece in each block. The free block has the number after the last piece's.
+pub data Puzzle { files: Files, owners: List<u32> }
 
 // Blocks are counted from 0 here, and from 1 wherever a person reads them.
 pub type ParseError =
@@ -56,7 +58,7 @@ pub fn Puzzle.parse(text: [u8]) -> Puzzle {
     block += 1
   }
 
-  Puzzle { files, layout: Layout.of(links) else panic("each word has linked its own block") }
+  Puzzle.of(files, Layout.of(links) else panic("each word has linked its own block"))
 }
 
 // Returns the file and the number in a piece's name, or none for the free block.
@@ -69,13 +71,68 @@ fn parse_word(word: [u8], block: Size) -> (File, Int)? {
   fail ParseError.bad_word(block)
 }
 
-pub fn Puzzle.text(self) -> Text {
-  var text = ""
-  for block, owner in @layout.owners() {
-    if owner == @layout.piece_count() { text.push('.') } else { @files.add_name(owner, edit text) }
-    ends_line = (block + 1) % words_per_line == 0 or block + 1 == @layout.block_count()
-    text.push(if ends_line { '\n' } else { ' ' })
+pub fn Puzzle.of(take files: Files, layout: Layout) -> Puzzle {
+  Puzzle { files, owners: layout.owners() }
+}
+
+pub fn Puzzle.layout(self) -> Layout {
+  var links = List.filled(@owners.size, u32(0))
+  for block, owner in @owners { links[owner] = u32(block) }
+  Layout.of(links) else panic("each piece is in one block")
+}
+
+// The text is made a page at a time, so that cores can share the work and none of it is kept.
+const blocks_per_page = 64 * batch
+
+pub fn Puzzle.page_count(self) -> Size { @owners.size.ceil_div(blocks_per_page) }
+
+pub fn Puzzle.page(self, number: Size) -> List<u8> {
+  page_text(@files, @owners.chunk_up_to(number, blocks_per_page))
+}
+
+pub fn Puzzle.text(self) -> Text { page_text(@files, @owners).into_text_lossy() }
+
+// The room that a word needs, if its digits are stored eight at a time.
+const word_room = 17
+
+fn page_text(files: Files, owners: [u32]) -> List<u8> {
+  var names = Names {}, text = List<u8>(), words = [u8(0); batch * word_room]
+  text.reserve(owners.size * (files.longest_name() + 1))
+  for some_owners in owners.chunks(batch) {
+    if some_owners.size == batch and files.has_short_names() {
+      names.set(files, some_owners)
+      text.extend(words[..write_lines(names, edit words)])
+    } else {
+      add_lines(files, some_owners, edit text)
+    }
   }
 
   text
+}
+
+// Returns the size of the text.
+fn write_lines(names: Names, edit out: [u8]) -> Size {
+  require out.size == batch * word_room
+
+  var size = 0
+  for line in 0..batch / words_per_line {
+    edit words = out[size..][..words_per_line * word_room]
+    var end = 0
+    for word in 0..words_per_line {
+      end += names.write(line * words_per_line + word, edit words[end..])
+      words[end] = if word + 1 == words_per_line { '\n' } else { ' ' }
+      end += 1
+    }
+
+    size += end
+  }
+
+  size
+}
+
+fn add_lines(files: Files, owners: [u32], edit out: List<u8>) {
+  for at, owner in owners {
+    if owner == files.piece_count() { out.push('.') } else { files.add_name(owner, edit out) }
+    out.push(if (at + 1) % words_per_line == 0 or at + 1 == owners.size { '\n' } else { ' ' })
+  }
 }

@@ -1,10 +1,11 @@
 import random
+import ./plain
 
 test "a disk is read from its words, however they're spaced" {
   puzzle = Puzzle.parse(" C1 A2\r\n.\tA1\n")
-  expect puzzle.layout.links == [3, 1, 0, 2]
+  expect puzzle.layout().links == [3, 1, 0, 2]
   expect puzzle.text() == "C1 A2 . A1\n"
-  expect Puzzle.parse(".").layout.is_sorted()
+  expect Puzzle.parse(".").layout().is_sorted()
 }
 
 test "a disk that makes no sense is refused" {
@@ -23,7 +24,7 @@ test "a disk that's written reads back the same" (some_sizes: [SmallSize; 26], s
   sizes: List<Size> = some_sizes.map(size => size)
   var links = List.filled_by(sizes.sum() + 1, block => u32(block)), rng = random.new(seed)
   rng.shuffle(edit links)
-  puzzle = Puzzle { files: Files(sizes), layout: Layout.of(links) else panic("not a layout") }
+  puzzle = Puzzle { files: Files(sizes), owners: links }
   expect Puzzle.parse(puzzle.text()) == puzzle
 }
 
@@ -43,4 +44,24 @@ test "whatever is accepted is what was written" (words: List<Word>) {
 
 test "no input panics" (text: List<u8>) {
   _ = Puzzle.parse(text) catch _ { return }
+}
+
+test "a disk of several pages is written as the plain version writes it" {
+  sizes: [Size; 4] = each([1, 0, 0, 0], [5, 0, 9000, 0], [0, 0, 30_000, 19_151])
+  var owners = List.filled_by(sizes.sum() + 1, block => u32(block)), rng = random.new(1)
+  rng.shuffle(edit owners)
+  puzzle = Puzzle { files: Files(sizes), owners }
+  pages = List.filled_by(puzzle.page_count(), number => puzzle.page(number))
+  expect pages.flatten() == plain.text(puzzle.files, owners).bytes
+}
+
+test "the names on any disk are written as the plain version writes them" (
+  some_sizes: [u32; 26],
+  scale: u8,
+  seed: u64,
+) {
+  files = Files(some_sizes.map(size => Int(size >> (5 + scale % 27))))
+  var rng = random.new(seed)
+  owners = List.filled_by(batch + 13, _ => u32(rng.below(files.piece_count() + 1)))
+  expect page_text(files, owners) == plain.text(files, owners).bytes
 }

@@ -3,14 +3,14 @@ import ./disk { Cut }
 import ./files { Files }
 import ./game { Attempt, Game }
 
-pub fn add_attempt(attempt: Attempt, files: Files, edit out: Text) {
+pub fn add_attempt(attempt: Attempt, files: Files, edit out: List<u8>) {
   if attempt.has_moved {
     files.add_name(attempt.piece, edit out)
-    out.add(" {attempt.from + 1} -> {attempt.to + 1}\n")
+    out.extend(" {attempt.from + 1} -> {attempt.to + 1}\n")
   }
 
   if attempt.cut is some(cut) {
-    out.add("! lightning {moment(cut)} ")
+    out.extend("! lightning {moment(cut)} ")
     files.add_name(attempt.piece, edit out)
     out.push('\n')
   }
