@@ -4,6 +4,7 @@ import ./files { Files, max_files }
 import ./layout { BlockCount, Layout }
 import ./puzzle { Puzzle }
 import ./storm { Percent, Storm }
+import ./tally { tally }
 
 pub const last_level = 10
 
@@ -65,7 +66,5 @@ fn in_order(blocks: Size) -> List<u32> { List.filled_by(blocks, block => u32(blo
 fn split(total: Size, parts: Size, smallest: Size, edit rng: Rng) -> List<Size> {
   require parts * smallest <= total, parts > 0 or total == 0
 
-  var sizes: List<Size> = List.filled(parts, smallest)
-  for _ in parts * smallest..total { sizes[rng.below(parts)] += 1 }
-  sizes
+  tally(edit rng, total - parts * smallest, parts).map(extra => smallest + extra)
 }
