@@ -1,8 +1,11 @@
 // How disks and storms grow from a seed.
+import parallel
 import random { Rng }
+import ./draws
 import ./files { Files, max_files }
 import ./layout { BlockCount, Layout }
 import ./puzzle { Puzzle }
+import ./shuffle
 import ./storm { Percent, Storm }
 import ./tally { tally }
 
@@ -53,11 +56,23 @@ pub fn level_storm(seed: u64, level: Level) -> Storm {
 
 // A disk of any size, with every layout equally likely.
 pub fn shuffled_puzzle(seed: u64, blocks: BlockCount) -> Puzzle {
-  var rng = random.stream(seed, 0), links = in_order(blocks)
+  shuffled_by(random.stream(seed, 0), blocks)
+}
+
+// The files' sizes are drawn first, and then the layout. Both are made at once, on the guess that
+// none of the first draws is rejected.
+fn shuffled_by(start: Rng, blocks: BlockCount) -> Puzzle {
   pieces = blocks - 1
-  files = Files(split(pieces, min(pieces.isqrt(), max_files), 1, edit rng))
-  rng.shuffle(edit links)
-  Puzzle.of(files, Layout.of(links) else panic("a shuffle keeps every block"))
+  file_count = min(pieces.isqrt(), max_files)
+  guess = draws.skipped(start, pieces - file_count)
+  var rng = start
+  (owners, sizes) = parallel.both_complete(
+    () => shuffle.shuffled_owners(guess, blocks),
+    () => split(pieces, file_count, 1, edit rng),
+  )
+
+  if rng.stand_in() == guess.stand_in() { return Puzzle { files: Files(sizes), owners } }
+  Puzzle { files: Files(sizes), owners: shuffle.shuffled_owners(rng, blocks) }
 }
 
 fn in_order(blocks: Size) -> List<u32> { List.filled_by(blocks, block => u32(block)) }

@@ -1,4 +1,6 @@
 import ./disk { Cut }
+import ./plain
+import ./rigged
 
 fn weather(seed: u64, level: Level) -> List<Cut?> {
   var storm = level_storm(seed, level)
@@ -31,6 +33,17 @@ test "a seed always gives the same disk and storm, and another gives different o
 test "a shuffled disk has the size that was asked for" (seed: u64) {
   blocks = each(1, 2, 3, 4, 5, 100, 1000)
   expect Puzzle.parse(shuffled_puzzle(seed, blocks).text()).layout().block_count() == blocks
+}
+
+test "a shuffled disk is the one that the plain version deals" (seed: u64, extra: u8) {
+  blocks = Int(extra) + 1
+  expect shuffled_puzzle(seed, blocks) == plain.shuffled(random.stream(seed, 0), blocks)
+}
+
+test "so is a large one, wherever a draw is rejected" {
+  blocks = 5 * draws.run + 3
+  rng = rigged.with_draw(each(0, blocks - 99, blocks + 99, 2 * blocks - 99, 2 * blocks), 0)
+  expect shuffled_by(rng, blocks) == plain.shuffled(rng, blocks)
 }
 
 // Players pass seeds to each other, so a change here changes their levels.

@@ -63,6 +63,7 @@ fn play(options: Play) {
 }
 
 fn deal(options: Deal) {
+  cores.use_huge_pages()
   puzzle = if options.blocks is some(blocks) {
     levels.shuffled_puzzle(options.seed, blocks)
   } else {

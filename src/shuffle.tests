@@ -1,0 +1,17 @@
+import ./rigged
+
+test "a small disk is shuffled as the library shuffles its links" (seed: u64, extra: u8) {
+  rng = random.new(seed)
+  expect shuffled_owners(rng, Int(extra) + 1) == shuffle_links(rng, Int(extra) + 1)
+}
+
+test "so is a disk that takes several runs" {
+  blocks = each(run, run + 1, run + 2, 2 * run, 6 * run + 77)
+  rng = random.new(blocks)
+  expect shuffle_in_runs(rng, blocks) == shuffle_links(rng, blocks)
+}
+
+test "a rejected draw shifts all the later ones" {
+  rng = rigged.with_draw(each(9, 3 * run + 9), 0)
+  expect shuffled_owners(rng, 3 * run + 77) == shuffle_links(rng, 3 * run + 77)
+}
