@@ -40,10 +40,10 @@ pub fn Files.find(self, file: File, number: Int) -> Size? {
 
 pub fn Files.piece_count(self) -> Size { @starts[@starts.size - 1] }
 
-pub fn Files.name(self, piece: Size) -> Text {
-  file = @file_of(piece)
-  "{letter(file)}{piece - @starts[file] + 1}"
-}
+// The piece's number in its file, counting from 1.
+pub fn Files.number_of(self, piece: Size) -> Int { piece - @starts[@file_of(piece)] + 1 }
+
+pub fn Files.name(self, piece: Size) -> Text { "{letter(@file_of(piece))}{@number_of(piece)}" }
 
 pub fn Files.add_name(self, piece: Size, edit out: List<u8>) {
   file = @file_of(piece)

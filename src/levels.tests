@@ -12,7 +12,7 @@ test "a level is as its plan says" (seed: u64, level: Level) {
   puzzle = level_puzzle(seed, level)
   expect puzzle.layout().block_count() == shape.blocks and puzzle.files.count() == shape.files
   expect puzzle.layout().par() == (shape.blocks - 1 - shape.at_home) + (shape.cycles - 1)
-  expect Puzzle.parse(puzzle.text()).layout() == puzzle.layout()
+  expect plain.parse(puzzle.text()).layout() == puzzle.layout()
   expect level_storm(seed, level).chance == shape.storm
 }
 
@@ -32,7 +32,7 @@ test "a seed always gives the same disk and storm, and another gives different o
 
 test "a shuffled disk has the size that was asked for" (seed: u64) {
   blocks = each(1, 2, 3, 4, 5, 100, 1000)
-  expect Puzzle.parse(shuffled_puzzle(seed, blocks).text()).layout().block_count() == blocks
+  expect plain.parse(shuffled_puzzle(seed, blocks).text()).layout().block_count() == blocks
 }
 
 test "a shuffled disk is the one that the plain version deals" (seed: u64, extra: u8) {

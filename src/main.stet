@@ -11,7 +11,8 @@ import ./app { App }
 import ./game { Game }
 import ./layout { BlockCount }
 import ./levels { Level }
-import ./puzzle { ParseError, Puzzle }
+import ./puzzle { Puzzle }
+import ./reader { Chunk, ParseError, Reader }
 import ./solver
 import ./storm { Percent, Storm }
 import ./transcript
@@ -81,8 +82,17 @@ fn deal(options: Deal) {
   )
 }
 
+fn read_puzzle(path: Path?) -> Puzzle {
+  input = io.reader_or_stdin(path)
+  start = Reader(input.size())
+  (reader, _) =
+    cores.fold_stream(input, io.Reader.next, :in_order, start, text => Chunk.of(text), Reader.add)
+  reader.finish()
+}
+
 fn solve(path: Path?, options: Solve) {
-  puzzle = Puzzle.parse(io.reader_or_stdin(path).read_all())
+  cores.use_huge_pages()
+  puzzle = read_puzzle(path)
   var game = Game(puzzle.layout(), Storm(options.storm, random.new(options.seed)))
   var lines = List<u8>()
   io.with_stdout(print => {

@@ -1,8 +1,9 @@
 // The first, plain versions of the code that has been tuned, for tests to compare it with.
 import random { Rng }
-import ./files { Files }
-import ./layout { Layout }
+import ./files { File, Files, max_files }
+import ./layout { Layout, max_blocks }
 import ./puzzle { Puzzle }
+import ./reader { ParseError }
 
 pub fn shuffled(start: Rng, blocks: Size) -> Puzzle {
   var rng = start, links = List.filled_by(blocks, block => u32(block))
@@ -21,4 +22,48 @@ pub fn text(files: Files, owners: [u32]) -> Text {
   }
 
   text
+}
+
+pub fn parse(text: [u8]) -> Puzzle {
+  // A piece's number depends on the sizes of the files before its own, so count those first.
+  var sizes: List<Size> = List.filled(max_files, 0), block_count = 0, free_count = 0
+  for word in text.words() {
+    if parse_word(word, block_count) is some((file, _)) {
+      sizes[file] += 1
+    } else {
+      free_count += 1
+    }
+
+    block_count += 1
+  }
+
+  if free_count != 1 { fail ParseError.free_blocks(free_count) }
+  if block_count > max_blocks { fail ParseError.too_large }
+
+  files = Files(sizes)
+  unlinked = u32(block_count)
+  var links = List.filled(block_count, unlinked), block = 0
+  for word in text.words() {
+    if parse_word(word, block) is some((file, number)) {
+      piece = files.find(file, number) else fail ParseError.out_of_sequence(file, number)
+      if links[piece] != unlinked { fail ParseError.repeated(file, number) }
+      links[piece] = u32(block)
+    } else {
+      links[block_count - 1] = u32(block)
+    }
+
+    block += 1
+  }
+
+  Puzzle.of(files, Layout.of(links) else panic("each word has linked its own block"))
+}
+
+// Returns the file and the number in a piece's name, or none for the free block.
+fn parse_word(word: [u8], block: Size) -> (File, Int)? {
+  if word == "." { return none }
+  if word[0] is 'A'..='Z' and word[1..].parse_digits(10) is some(number) and number >= 1 {
+    return (word[0] - 'A', number)
+  }
+
+  fail ParseError.bad_word(block)
 }

@@ -1,0 +1,101 @@
+import random
+import sim
+import ./levels
+import ./plain
+
+// Reads the text in chunks of these sizes, and then the rest.
+fn parse(text: [u8], sizes: [u16] = []) -> Puzzle {
+  var reader = Reader(), at = 0
+  for size in sizes {
+    end = min(at + size, text.size)
+    reader.add(Chunk.of(text[at..end]))
+    at = end
+  }
+
+  reader.add(Chunk.of(text[at..]))
+  reader.finish()
+}
+
+test "a disk is read from its words, however they're spaced" {
+  puzzle = parse(" C1 A2\r\n.\tA1\n")
+  expect puzzle.layout().links == [3, 1, 0, 2]
+  expect puzzle.text() == "C1 A2 . A1\n"
+  expect parse(".").layout().is_sorted()
+}
+
+test "a disk that makes no sense is refused" {
+  expect parse("") fails :free_blocks(0)
+  expect parse("A1 . .") fails :free_blocks(2)
+  expect parse("A1 A1 .") fails :repeated(0, 1)
+  expect parse("B1 B3 .") fails :out_of_sequence(1, 3)
+  expect parse("Z9223372036854775807 .") fails :out_of_sequence(25, _)
+  word = each("A", "1", "a1", "A0", "A-1", "AB1", "..", "é1", "A99999999999999999999")
+  expect parse(". {word}") fails :bad_word(1)
+}
+
+type SmallSize = Size where it <= 12
+
+test "a disk that's written reads back the same" (some_sizes: [SmallSize; 26], seed: u64) {
+  sizes: List<Size> = some_sizes.map(size => size)
+  var links = List.filled_by(sizes.sum() + 1, block => u32(block)), rng = random.new(seed)
+  rng.shuffle(edit links)
+  puzzle = Puzzle { files: Files(sizes), owners: links }
+  expect parse(puzzle.text()) == puzzle
+}
+
+table Word | text: Str {
+  free     | "."
+  a1       | "A1"
+  a2       | "A2"
+  b1       | "B1"
+  b2       | "B2"
+}
+
+test "whatever is accepted is what was written" (words: List<Word>) {
+  text = words.map(word => word.text).join(" ")
+  puzzle = parse(text) catch _ { return }
+  expect puzzle.text() == "{text}\n"
+}
+
+test "no input panics" (text: List<u8>) {
+  _ = parse(text) catch _ { return }
+}
+
+type Outcome = accepted(Puzzle) | refused(ParseError)
+
+fn reads_as_plain(text: [u8], sizes: [u16]) -> Bool {
+  fast: Outcome = :accepted(parse(text, sizes)) catch e { :refused(e) }
+  slow: Outcome = :accepted(plain.parse(text)) catch e { :refused(e) }
+  fast == slow
+}
+
+test "any bytes are read as the plain version reads them" (text: List<u8>, sizes: List<u16>) {
+  expect reads_as_plain(text, sizes.map(size => size % 8))
+}
+
+fn odd_word() -> Text {
+  sim.one_of([
+    ".", "A1", "B2", "Z1", "A0", "A", "7", "a1", "A1B", "A1.", "@1", "[1", "A:", "A/", "é1",
+    "A1\x0b", "A999", "A9999999", "A10000001", "C134217727", "C134217728", "C134217729",
+    "A99999999999999999999",
+  ])
+}
+
+test "long disks, however they're spaced, cut or spoiled, are read as the plain version does" (
+  seed: u64,
+  sizes: List<u16>,
+) {
+  var rng = random.new(seed), text = ""
+  var names = levels.shuffled_puzzle(seed, 1 + rng.below(3000)).text().words().map(word => "{word}")
+  for _ in 0..Sim.below(3) { names[rng.below(names.size)] = odd_word() }
+  zeros = sim.one_of([0, 0, 3, 5, 70])
+  spaces: List<Text> = [" ", "\n", "\r\n", "\t", "\x0c", " ".repeat(sim.one_of([2, 70]))]
+  kinds = 1 + Sim.below(spaces.size)
+  for name in names {
+    padding = if name.size > 1 and name.is_ascii() { "0".repeat(rng.below(zeros + 1)) } else { "" }
+    text.add(if padding.is_empty() { name } else { "{name[..1]}{padding}{name[1..]}" })
+    text.add(spaces[rng.below(kinds)])
+  }
+
+  expect reads_as_plain(text, sizes)
+}
