@@ -87,7 +87,7 @@ fn read_puzzle(path: Path?) -> Puzzle {
   start = Reader(input.size())
   (reader, _) =
     cores.fold_stream(input, io.Reader.next, :in_order, start, text => Chunk.of(text), Reader.add)
-  reader.finish()
+  reader.finish().0
 }
 
 fn solve(path: Path?, options: Solve) {

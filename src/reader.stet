@@ -3,6 +3,8 @@ import parallel
 import ./files { File, Files, letter, max_files }
 import ./layout { max_blocks }
 import ./puzzle { Puzzle }
+import ./route { Route }
+import ./survey { Tangled }
 import ./words { Words, free_file, index_bits, is_space, long_index }
 
 // Blocks are counted from 0 here, and from 1 wherever a person reads them.
@@ -51,7 +53,8 @@ pub fn Reader.add(edit self, take chunk: Chunk) {
   @partial = tail
 }
 
-pub fn Reader.finish(take self) -> Puzzle {
+// Planning the route also shows that no piece is in two blocks, so that takes no pass of its own.
+pub fn Reader.finish(take self) -> (Puzzle, Route) {
   @words.add_plainly(@partial)
   var owners = @words.codes.take()
   if @words.has_bad_word { fail ParseError.bad_word(owners.size) }
@@ -71,9 +74,13 @@ pub fn Reader.finish(take self) -> Puzzle {
     number_plainly(edit owners, @words.long_numbers, files)
   }
 
-  var is_seen = List.filled(owners.size, false)
-  for piece in owners { note_piece(piece, files, edit is_seen) }
-  Puzzle { files, owners }
+  route = Route.of(owners) catch Tangled {} {
+    var is_seen = List.filled(owners.size, false)
+    for piece in owners { note_piece(piece, files, edit is_seen) }
+    panic("only a repeated piece tangles the cycles")
+  }
+
+  (Puzzle { files, owners }, route)
 }
 
 const share = 1 << 17

@@ -13,7 +13,7 @@ fn parse(text: [u8], sizes: [u16] = []) -> Puzzle {
   }
 
   reader.add(Chunk.of(text[at..]))
-  reader.finish()
+  reader.finish().0
 }
 
 test "a disk is read from its words, however they're spaced" {
