@@ -48,6 +48,7 @@ pub simd fn roll_run(edit rng: Rng, bound: u32, fall: u32, edit rolls: [u32]) {
     var row = [u32(0); lanes]
     for k in 0..lanes {
       scaled = all.scaled_draw(k, bounds[k])
+      all.step(k)
       row[k] = u32(scaled >> 32)
       least[k] = min(least[k], scaled & 0xffff_ffff)
       bounds[k] = bounds[k] -% u64(fall)
@@ -94,14 +95,20 @@ pub inline fn Lanes.new(rng: Rng) -> Lanes {
 
 // The next draw of one lane, times a bound of 32 bits, over 2^32. Its high half is what
 // `below(bound)` returns, unless that rejects the draw, which it can only do if the low half is 0.
-pub inline fn Lanes.scaled_draw(edit self, k: Size, bound: u64) -> u64 {
+pub inline fn Lanes.scaled_draw(self, k: Size, bound: u64) -> u64 {
   require k < lanes
 
   draw = (@b[k] *% 5).rotate_left(7) *% 9
-  [a, b, c, d] = stepped([@a[k], @b[k], @c[k], @d[k]])
-  (@a[k], @b[k], @c[k], @d[k]) = (a, b, c, d)
   factor = bound & 0xffff_ffff
   (draw >> 32) *% factor +% (((draw & 0xffff_ffff) *% factor) >> 32)
+}
+
+// Moves one lane on to its next draw.
+pub inline fn Lanes.step(edit self, k: Size) {
+  require k < lanes
+
+  [a, b, c, d] = stepped([@a[k], @b[k], @c[k], @d[k]])
+  (@a[k], @b[k], @c[k], @d[k]) = (a, b, c, d)
 }
 
 // The generator that's where the last lane is.

@@ -5,7 +5,7 @@ import ./disk { Cut }
 pub type Percent = Int where 0 <= it <= 100
 
 // `chance` is how often a move is struck.
-pub type Storm { pub readonly chance: Percent, rng: random.Rng }
+pub type Storm { pub readonly chance: Percent, pub readonly rng: random.Rng }
 
 pub fn Storm.new(chance: Percent, take rng: random.Rng) -> Storm { Storm { chance, rng } }
 
