@@ -2,20 +2,21 @@
 import cli
 import cores
 import io
+import parallel
 import random
 import screen_io { ScreenIo }
 import system
 import terminal
 import extra/term_ui as ui
 import ./app { App }
-import ./game { Game }
 import ./layout { BlockCount }
 import ./levels { Level }
+import ./page { Page }
 import ./puzzle { Puzzle }
 import ./reader { Chunk, ParseError, Reader }
-import ./solver
+import ./route { Route }
 import ./storm { Percent, Storm }
-import ./transcript
+import ./transcript { Transcript }
 import ./view
 
 // Sort the files on a disk that has one free block, while lightning cuts the power.
@@ -71,39 +72,50 @@ fn deal(options: Deal) {
     levels.level_puzzle(options.seed, options.level else 1)
   }
 
-  if puzzle.page_count() == 1 { return io.with_stdout(print => print(puzzle.text())) }
-  pages = List.filled_by(puzzle.page_count(), page => page)
-  _ = cores.fold(
-    pages,
-    :in_order,
-    0,
-    page => puzzle.page(page),
-    (edit _, take text) => { io.with_stdout(print => print(text)) },
-  )
+  var next_page = 0
+  print_pages(edit next_page, (edit next, edit pages) => {
+    first = next
+    pages.parallel_each((k, edit page) => puzzle.write_page(first + k, edit page))
+    next += pages.size
+    next < puzzle.page_count()
+  })
 }
 
-fn read_puzzle(path: Path?) -> Puzzle {
+const pages_at_once = 6
+
+// `write` fills some empty pages, and returns whether there's more. Each lot is printed while the
+// other cores write the next.
+fn print_pages<S: Any>(edit state: S, write: pure fn(edit S, edit [Page]) -> Bool) {
+  var ready = List.filled(pages_at_once, Page()), drafts = List.filled(pages_at_once, Page())
+  var has_more = write(edit state, edit ready)
+  while has_more {
+    for edit page in drafts { page.clear() }
+    (_, has_more) =
+      parallel.both_complete(() => print_all(ready), () => write(edit state, edit drafts))
+    swap(edit ready, edit drafts)
+  }
+
+  print_all(ready)
+}
+
+fn print_all(pages: [Page]) {
+  io.with_stdout(print => for page in pages { print(page.text()) })
+}
+
+fn read_puzzle(path: Path?) -> (Puzzle, Route) {
   input = io.reader_or_stdin(path)
   start = Reader(input.size())
   (reader, _) =
     cores.fold_stream(input, io.Reader.next, :in_order, start, text => Chunk.of(text), Reader.add)
-  reader.finish().0
+  reader.finish()
 }
 
 fn solve(path: Path?, options: Solve) {
   cores.use_huge_pages()
-  puzzle = read_puzzle(path)
-  var game = Game(puzzle.layout(), Storm(options.storm, random.new(options.seed)))
-  var lines = List<u8>()
-  io.with_stdout(print => {
-    solver.solve(edit game, attempt => if not options.quiet {
-      lines.clear()
-      transcript.add_attempt(attempt, puzzle.files, edit lines)
-      print(lines)
-    })
-
-    print(transcript.summary(game))
-  })
+  (puzzle, route) = read_puzzle(path)
+  storm = Storm(options.storm, random.new(options.seed))
+  var transcript = Transcript(puzzle, route, storm, options.quiet)
+  print_pages(edit transcript, Transcript.write)
 }
 
 fn run(command: Command) {

@@ -1,9 +1,13 @@
 // The first, plain versions of the code that has been tuned, for tests to compare it with.
 import random { Rng }
+import ./disk { Cut }
 import ./files { File, Files, max_files }
+import ./game { Attempt, Game }
 import ./layout { Layout, max_blocks }
 import ./puzzle { Puzzle }
 import ./reader { ParseError }
+import ./solver
+import ./storm { Storm }
 
 pub fn shuffled(start: Rng, blocks: Size) -> Puzzle {
   var rng = start, links = List.filled_by(blocks, block => u32(block))
@@ -66,4 +70,41 @@ fn parse_word(word: [u8], block: Size) -> (File, Int)? {
   }
 
   fail ParseError.bad_word(block)
+}
+
+// Solves the disk a move at a time, through the game's own proved code.
+pub fn transcript(puzzle: Puzzle, storm: Storm, is_quiet: Bool) -> Text {
+  var game = Game(puzzle.layout(), storm), text = ""
+  solver.solve(edit game, attempt => if not is_quiet {
+    add_attempt(attempt, puzzle.files, edit text)
+  })
+
+  text + summary(game)
+}
+
+pub fn add_attempt(attempt: Attempt, files: Files, edit out: Text) {
+  if attempt.has_moved {
+    out.add(files.name(attempt.piece))
+    out.add(" {attempt.from + 1} -> {attempt.to + 1}\n")
+  }
+
+  if attempt.cut is some(cut) {
+    out.add("! lightning {moment(cut)} ")
+    out.add(files.name(attempt.piece))
+    out.push('\n')
+  }
+}
+
+table moment(cut: Cut) -> Str {
+  :during_copy(_, _) => "spoiled the copy of"
+  :before_relink     => "struck before the relink of"
+  :after_relink      => "struck just after the relink of"
+}
+
+fn summary(game: Game) -> Text {
+  pieces = game.disk.layout.piece_count().with_commas()
+  whole = game.disk.count_whole_pieces().with_commas()
+  "Sorted in {game.moves.with_noun("move", "moves")} (par {game.par.with_commas()}), "
+    + "through {game.strikes.with_noun("strike", "strikes")}. "
+    + "Pieces that read back whole: {whole} of {pieces}.\n"
 }

@@ -3,6 +3,7 @@
 import ./files { Files, Names }
 import ./layout { Layout }
 import ./numerals { batch }
+import ./page { Page }
 
 // `owners` has the piece in each block. The free block has the number after the last piece's.
 pub data Puzzle { files: Files, owners: List<u32> }
@@ -20,32 +21,40 @@ pub fn Puzzle.layout(self) -> Layout {
 }
 
 // The text is made a page at a time, so that cores can share the work and none of it is kept.
-const blocks_per_page = 64 * batch
+const blocks_per_page = 32 * batch
 
 pub fn Puzzle.page_count(self) -> Size { @owners.size.ceil_div(blocks_per_page) }
 
-pub fn Puzzle.page(self, number: Size) -> List<u8> {
-  page_text(@files, @owners.chunk_up_to(number, blocks_per_page))
+// A page past the last is empty.
+pub fn Puzzle.write_page(self, number: Size, edit page: Page) {
+  if number < @page_count() {
+    add_text(@files, @owners.chunk_up_to(number, blocks_per_page), edit page)
+  }
 }
 
-pub fn Puzzle.text(self) -> Text { page_text(@files, @owners).into_text_lossy() }
+pub fn Puzzle.text(self) -> Text {
+  var page = Page()
+  add_text(@files, @owners, edit page)
+  page.text().utf8_lossy()
+}
 
 // The room that a word needs, if its digits are stored eight at a time.
 const word_room = 17
 
-fn page_text(files: Files, owners: [u32]) -> List<u8> {
-  var names = Names {}, text = List<u8>(), words = [u8(0); batch * word_room]
-  text.reserve(owners.size * (files.longest_name() + 1))
+fn add_text(files: Files, owners: [u32], edit page: Page) {
+  var names = Names {}
+  is_short = files.has_short_names()
+  page.reserve(owners.size * (files.longest_name() + 1) + batch * word_room)
   for some_owners in owners.chunks(batch) {
-    if some_owners.size == batch and files.has_short_names() {
+    if is_short and some_owners.size == batch {
       names.set(files, some_owners)
-      text.extend(words[..write_lines(names, edit words)])
+      page.write(batch * word_room, (edit out) => write_lines(names, edit out))
     } else {
+      var text = List<u8>()
       add_lines(files, some_owners, edit text)
+      page.add(text)
     }
   }
-
-  text
 }
 
 // Returns the size of the text.

@@ -6,8 +6,9 @@ test "a disk of several pages is written as the plain version writes it" {
   var owners = List.filled_by(sizes.sum() + 1, block => u32(block)), rng = random.new(1)
   rng.shuffle(edit owners)
   puzzle = Puzzle { files: Files(sizes), owners }
-  pages = List.filled_by(puzzle.page_count(), number => puzzle.page(number))
-  expect pages.flatten() == plain.text(puzzle.files, owners).bytes
+  var page = Page()
+  for number in 0..=puzzle.page_count() { puzzle.write_page(number, edit page) }
+  expect page.text() == plain.text(puzzle.files, owners).bytes
 }
 
 test "the names on any disk are written as the plain version writes them" (
@@ -18,5 +19,7 @@ test "the names on any disk are written as the plain version writes them" (
   files = Files(some_sizes.map(size => Int(size >> (5 + scale % 27))))
   var rng = random.new(seed)
   owners = List.filled_by(batch + 13, _ => u32(rng.below(files.piece_count() + 1)))
-  expect page_text(files, owners) == plain.text(files, owners).bytes
+  var page = Page()
+  add_text(files, owners, edit page)
+  expect page.text() == plain.text(files, owners).bytes
 }

@@ -150,6 +150,11 @@ pub fn Stretch.fill(edit self, route: Route, owners: [u32], from: Stop, to: Stop
   @blocks.grow_to(size + spare, 0)
   @pieces.grow_to(size + spare, 0)
   walk_legs(owners, edit @lanes, edit @blocks[..size], edit @pieces[..size])
+
+  // Once the first cycle is done, the last block has the piece that was parked there.
+  for at in 1..size {
+    if @blocks[at] == owners.size - 1 { @pieces[at] = @blocks[at - 1] }
+  }
 }
 
 // Takes a step of each leg in turn, so that the waits for memory overlap.

@@ -1,31 +1,129 @@
 // What the solve command prints: a line for each move and each strike, and then a summary.
-import ./disk { Cut }
-import ./files { Files }
-import ./game { Attempt, Game }
+//
+// The route and the storm are both known ahead, so the solution is cut into episodes, which the
+// cores play and write out side by side.
+import parallel
+import ./forecast { Event, Forecast }
+import ./lines
+import ./numerals { batch }
+import ./page { Page }
+import ./puzzle { Puzzle }
+import ./route { Route, Stop, Stretch }
+import ./storm { Storm }
 
-pub fn add_attempt(attempt: Attempt, files: Files, edit out: List<u8>) {
-  if attempt.has_moved {
-    files.add_name(attempt.piece, edit out)
-    out.extend(" {attempt.from + 1} -> {attempt.to + 1}\n")
-  }
+type Episode { forecast: Forecast = Forecast {}, from: Stop = Stop {}, to: Stop = Stop {} }
 
-  if attempt.cut is some(cut) {
-    out.extend("! lightning {moment(cut)} ")
-    files.add_name(attempt.piece, edit out)
-    out.push('\n')
+// The first `count` episodes are the next to play. They bring the free space to the stop `end`.
+type Planner {
+  storm: Storm,
+  episodes: List<Episode> = [],
+  count: Size = 0,
+  end: Stop = Stop {},
+  moves: Size = 0,
+  strikes: Size = 0,
+}
+
+fn Planner.plan(edit self, route: Route, max_count: Size) {
+  @count = 0
+  while @count < max_count and @moves < route.moves {
+    @episodes.grow_to(@count + 1, Episode {})
+    edit episode = @episodes[@count]
+    episode.forecast.draw(edit @storm, route.moves - @moves)
+    episode.from = @end
+    @end = route.after(@end, episode.forecast.moves)
+    @moves += episode.forecast.moves
+
+    // Its last strikes may be at a move that the next episode makes.
+    episode.to = route.after(@end, Int(@moves < route.moves))
+    @strikes += episode.forecast.size - episode.forecast.moves
+    @count += 1
   }
 }
 
-table moment(cut: Cut) -> Str {
-  :during_copy(_, _) => "spoiled the copy of"
-  :before_relink     => "struck before the relink of"
-  :after_relink      => "struck just after the relink of"
+// `arrived` counts the pieces that were moved, and then read back whole from their homes.
+pub type Transcript {
+  puzzle: read Puzzle,
+  route: read Route,
+  is_quiet: Bool,
+  planner: Planner,
+  episodes: List<Episode> = [],
+  arrived: Size = 0,
 }
 
-pub fn summary(game: Game) -> Text {
-  pieces = game.disk.layout.piece_count().with_commas()
-  whole = game.disk.count_whole_pieces().with_commas()
-  "Sorted in {game.moves.with_noun("move", "moves")} (par {game.par.with_commas()}), "
-    + "through {game.strikes.with_noun("strike", "strikes")}. "
+pub fn Transcript.new(
+  puzzle: Puzzle,
+  route: Route,
+  take storm: Storm,
+  is_quiet: Bool,
+) -> Transcript {
+  Transcript { puzzle, route, is_quiet, planner: Planner { storm } }
+}
+
+// Fills the empty pages with the next lines, and returns whether there are more.
+pub fn Transcript.write(edit self, edit pages: [Page]) -> Bool {
+  if @planner.count == 0 { @planner.plan(@route, 1) }
+  count = @planner.count
+  swap(edit @episodes, edit @planner.episodes)
+  edit planner = @planner
+  (puzzle, route, episodes, is_quiet, max_count) =
+    (@puzzle, @route, @episodes[..count], @is_quiet, pages.size)
+  var arrived = List.filled(count, 0)
+  _ = parallel.both_complete(
+    () => planner.plan(route, max_count),
+    () => parallel.each_index(count, k => {
+      arrived[k] = play(episodes[k], puzzle, route, is_quiet, edit pages[k])
+    }),
+  )
+
+  @arrived += arrived.sum()
+  if @planner.count > 0 { return true }
+  pages[pages.size - 1].add(@summary())
+  false
+}
+
+// Returns how many pieces have come home whole.
+fn play(episode: Episode, puzzle: Puzzle, route: Route, is_quiet: Bool, edit page: Page) -> Size {
+  var stretch = Stretch()
+  stretch.fill(route, puzzle.owners, episode.from, episode.to, batch + 2)
+  blocks = stretch.blocks[episode.from.offset..]
+  edit contents = stretch.pieces[episode.from.offset..]
+  events = episode.forecast.events()
+  if not is_quiet {
+    lines.add_lines(puzzle.files, events, blocks, contents[1..], edit page)
+  }
+
+  make_moves(events, edit contents)
+  count_home(blocks[..episode.forecast.moves], contents[..episode.forecast.moves])
+}
+
+const blank = u32.max_value()
+
+// Plays on the part of the disk that an episode reaches, with its blocks in the route's order. A
+// piece's contents are its number. A move copies the next block into the free one, and its relink
+// frees that next block. Whatever a strike leaves in the free block, recovery erases.
+fn make_moves(events: [u8], edit contents: [u32]) {
+  var free = 0
+  for code in events {
+    is_move = (moves_mask >> (code & 7)) & 1
+    contents[free] = contents[free + is_move] | (u32(is_move) -% 1)
+    free += is_move
+  }
+}
+
+const moves_mask = Event.all.sum(event => Int(event.is_move) << Int(event))
+
+simd fn count_home(blocks: [u32], contents: [u32]) -> Size {
+  require blocks.size == contents.size
+
+  var count: u32 = 0
+  for at in 0..blocks.size { count = count +% u32(contents[at] == blocks[at]) }
+  count
+}
+
+fn Transcript.summary(self) -> Text {
+  pieces = @puzzle.files.piece_count().with_commas()
+  whole = (@route.untouched + @arrived).with_commas()
+  "Sorted in {@planner.moves.with_noun("move", "moves")} (par {@route.moves.with_commas()}), "
+    + "through {@planner.strikes.with_noun("strike", "strikes")}. "
     + "Pieces that read back whole: {whole} of {pieces}.\n"
 }
