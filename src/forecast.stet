@@ -1,77 +1,84 @@
 // What a storm will do to the solver's next moves. That doesn't depend on the disk, since the
 // solver just tries each move until it's made.
-import arrays
 import random { Rng }
 import ./disk { Cut }
 import ./draws { Lanes, draws_per_lane, lanes, run }
 import ./storm { Percent, Storm }
 
-// There's an event for each line of the transcript. `finishes` marks the last one for its move.
-pub table Event | is_move: Bool | finishes: Bool {
-  moved         | true          | true
-  spoiled       | false         | false
-  before_relink | false         | false
-  moved_in_time | true          | false
-  after_relink  | false         | true
+// How an attempt ends, and how many draws `Storm.next_cut` takes to decide that.
+pub table Outcome | has_moved: Bool | draws: Size {
+  calm            | true            | 1
+  spoiled         | false           | 4
+  before_relink   | false           | 2
+  after_relink    | true            | 2
 }
 
-// Each of the first `size` codes is an event's position in that table. They end with a whole
-// attempt.
-pub data Forecast { codes: List<u8> = [], size: Size = 0, moves: Size = 0 }
+// The number of the move that's struck, times 4, plus the position of the outcome.
+pub type Strike = u32
 
-pub fn Forecast.events(self) -> [u8] { @codes[..@size] }
+pub fn strike(move: Size, outcome: Outcome) -> Strike { u32(4 * move + Int(outcome)) }
 
-// The most events in a forecast, however bad the storm is.
-pub const max_events = run + 1
+pub inline fn move_of(strike: Strike) -> Size { strike >> 2 }
+
+pub inline fn outcome_number(strike: Strike) -> Size { strike & 3 }
+
+// A strike after the relink comes after its own move too.
+pub inline fn moves_before(strike: Strike) -> Size { (Int(strike) + 1) >> 2 }
+
+// Some whole moves, and their strikes in order, which are the first `size` in the buffer.
+pub type Forecast { buffer: List<Strike> = [], size: Size = 0, pub readonly moves: Size = 0 }
+
+pub fn Forecast.new() -> Forecast { Forecast {} }
+
+pub fn Forecast.strikes(self) -> [Strike] { @buffer[..@size] }
 
 // With fewer moves than this to go, it isn't worth starting the lanes.
 const min_moves_for_lanes = 1000
 
-// Takes the storm's next attempts, which make at most this many moves.
+// Takes the storm's next moves: at least one, and about as many as a run of draws makes.
 pub fn Forecast.draw(edit self, edit storm: Storm, max_moves: Size) {
-  if max_moves >= min_moves_for_lanes {
-    var outcomes: Outcomes = [[0; lanes]; words_per_lane]
-    if draw_outcomes(storm.rng, storm.chance, edit outcomes) is some(after) {
-      @codes.grow_to(max_events + 8, 0)
-      (size, moves, unused) = list_events(outcomes, edit @codes)
-      if moves <= max_moves {
-        (@size, @moves, storm) = (size, moves, Storm(storm.chance, stepped(after, unused)))
-        return
-      }
-    }
-  }
+  require max_moves >= 1
 
-  @draw_plainly(edit storm, max_moves)
+  if max_moves < min_moves_for_lanes or not @draw_in_lanes(edit storm, max_moves) {
+    (@size, @moves) = (0, 0)
+    while @moves < max_moves and @moves + @size < run / 2 { @finish_move(edit storm) }
+  } else if @strikes().last() is some(last) and move_of(last) == @moves {
+    @finish_move(edit storm)
+  }
 }
 
-fn Forecast.draw_plainly(edit self, edit storm: Storm, max_moves: Size) {
-  @codes.clear()
-  @moves = 0
-  while @moves < max_moves and @codes.size + 2 <= max_events {
-    for event in attempts[outcome_of(storm.next_cut())].events {
-      @codes.push(u8(Int(event)))
-      @moves += Int(event.is_move)
-    }
-  }
-
-  @size = @codes.size
+// Returns false, and leaves the storm as it was, unless the run ends short of the last move.
+fn Forecast.draw_in_lanes(edit self, edit storm: Storm, max_moves: Size) -> Bool {
+  var outcomes: Outcomes = [[0; lanes]; words_per_lane]
+  var rng = draw_outcomes(storm.rng, storm.chance, edit outcomes) else return false
+  @buffer.grow_to(run / 2 + word_room, 0)
+  (size, moves, overrun) = list_strikes(outcomes, edit @buffer)
+  if moves >= max_moves { return false }
+  for _ in 0..overrun { _ = rng.next() }
+  (@size, @moves, storm) = (size, moves, Storm(storm.chance, rng))
+  true
 }
 
-// What each outcome of an attempt adds, and how many draws `Storm.next_cut` takes for it.
-data Attempt { events: List<Event>, draws: Size }
+fn Forecast.finish_move(edit self, edit storm: Storm) {
+  loop {
+    outcome = outcome_of(storm.next_cut())
+    if outcome != :calm {
+      @buffer.truncate(@size)
+      @buffer.push(strike(@moves, outcome))
+      @size += 1
+    }
 
-const attempts: List<Attempt> = [
-  Attempt { events: [:moved], draws: 1 },
-  Attempt { events: [:moved_in_time, :after_relink], draws: 2 },
-  Attempt { events: [:before_relink], draws: 2 },
-  Attempt { events: [:spoiled], draws: 4 },
-]
+    if outcome.has_moved { break }
+  }
 
-table outcome_of(cut: Cut?) -> Size {
-  none                     => 0
-  some(:after_relink)      => 1
-  some(:before_relink)     => 2
-  some(:during_copy(_, _)) => 3
+  @moves += 1
+}
+
+table outcome_of(cut: Cut?) -> Outcome {
+  none                     => :calm
+  some(:during_copy(_, _)) => :spoiled
+  some(:before_relink)     => :before_relink
+  some(:after_relink)      => :after_relink
 }
 
 // Where an attempt starts depends on all the earlier ones. So the lanes work out the outcome of an
@@ -95,15 +102,15 @@ simd fn draw_outcomes(rng: Rng, chance: Percent, edit outcomes: Outcomes) -> Rng
       for k in 0..lanes {
         all.step(k)
         next = all.scaled_draw(k, 100)
-        cut: u64 = if next < 10 << 32 {
-          1 << 62
+        cut = if next < 10 << 32 {
+          top_bits(:after_relink)
         } else if next < 20 << 32 {
-          2 << 62
+          top_bits(:before_relink)
         } else {
-          3 << 62
+          top_bits(:spoiled)
         }
 
-        bits[k] = (bits[k] >> 2) | (if roll[k] < struck { cut } else { 0 })
+        bits[k] = (bits[k] >> 2) | (if roll[k] < struck { cut } else { top_bits(:calm) })
         low[k] = min(low[k], next & 0xffff_ffff)
         roll[k] = next
       }
@@ -115,64 +122,65 @@ simd fn draw_outcomes(rng: Rng, chance: Percent, edit outcomes: Outcomes) -> Rng
   if low.has(0) { none } else { all.last_rng() }
 }
 
-// Returns the number of events and of moves, and how many draws past the run the last attempt took.
-fn list_events(outcomes: Outcomes, edit codes: [u8]) -> (Size, Size, Size) {
-  var size = 0, moves = 0, skip = 0
+inline fn top_bits(outcome: Outcome) -> u64 { u64(Int(outcome)) << 62 }
+
+// Room for what one word of outcomes stores.
+const word_room = 32
+
+// Returns the number of strikes and of moves, and how many draws past the run the last attempt
+// took.
+fn list_strikes(outcomes: Outcomes, edit strikes: [Strike]) -> (Size, Size, Size) {
+  var size = 0, base: Strike = 0, skip = 0
   for k in 0..lanes {
     for word in 0..words_per_lane {
-      edit out = codes[size..]
-      var end = 0
-      for byte in outcomes[word][k].le_bytes() {
-        step = steps[byte][skip & 3]
-        out.store_le64(end, step.codes)
-        end += step.size
-        moves += step.moves
-        skip = Int(next_skips[byte] >> ((8 * skip) & 31)) & 3
+      edit out = strikes[size..][..word_room]
+      var bits = outcomes[word][k], count = 0
+      for _ in 0..8 {
+        step = steps[skip][bits & 0xff]
+        out[count] = base +% Strike(step.strikes[0])
+        out[count + 1] = base +% Strike(step.strikes[1])
+        count += step.count
+        base = base +% Strike(step.advance)
+        skip = step.skip
+        bits >>= 8
       }
 
-      size += end
+      size += count
     }
   }
 
-  (size, moves, skip)
+  (size, move_of(base), skip)
 }
 
-// What four draws add, given their outcomes and how many of them an earlier attempt has taken.
-data Step { codes: u64 = 0, size: u8 = 0, moves: u8 = 0, skip: u8 = 0 }
+type UpToTwo = u8 where it <= 2
+type UpToThree = u8 where it <= 3
 
-const steps: [[Step; 4]; 256] = all_steps()
+// What four draws add, given how many of them an earlier attempt has taken, and their outcomes.
+// Later strikes are greater by `advance`.
+data Step { strikes: [u8; 2] = [0; 2], count: UpToTwo = 0, skip: UpToThree = 0, advance: u32 = 0 }
 
-// Each step's `skip` again, in a byte, so that finding it needn't wait for the one before.
-const next_skips: [u32; 256] = arrays.map(steps, four => {
-  [four[0].skip, four[1].skip, four[2].skip, four[3].skip].load_le32(0)
-})
+const steps: [[Step; 256]; 4] = all_steps()
 
-fn all_steps() -> [[Step; 4]; 256] {
-  var table = [[Step {}; 4]; 256]
-  for byte in 0..256 {
-    for skip in 0..4 {
-      edit step = table[byte][skip]
-      var at = skip
+fn all_steps() -> [[Step; 256]; 4] {
+  var table = [[Step {}; 256]; 4]
+  for skip in 0..4 {
+    for byte in 0..256 {
+      edit step = table[skip][byte]
+      var at = skip, moves = 0
       while at < 4 {
-        attempt = attempts[(byte >> (2 * at)) & 3]
-        for event in attempt.events {
-          step.codes |= u64(Int(event)) << (8 * step.size)
-          step.size += 1
-          step.moves += u8(event.is_move)
+        outcome = Outcome.all[(byte >> (2 * at)) & 3]
+        if outcome != :calm {
+          step.strikes[step.count] = u8(strike(moves, outcome))
+          step.count += 1
         }
 
-        at += attempt.draws
+        moves += Int(outcome.has_moved)
+        at += outcome.draws
       }
 
-      step.skip = u8(at - 4)
+      (step.skip, step.advance) = (u8(at - 4), strike(moves, :calm))
     }
   }
 
   table
-}
-
-fn stepped(start: Rng, count: Size) -> Rng {
-  var rng = start
-  for _ in 0..count { _ = rng.next() }
-  rng
 }

@@ -2,22 +2,18 @@ import ./rigged
 
 // Checks two forecasts in a row against the storm's own cuts, and that each leaves it the same.
 fn check_forecasts(rng: Rng, chance: Percent, max_moves: Size) {
-  var fast = Storm(chance, rng), plain = Storm(chance, rng), forecast = Forecast {}
+  var fast = Storm(chance, rng), plain = Storm(chance, rng), forecast = Forecast()
   for _ in 0..2 {
     forecast.draw(edit fast, max_moves)
-    var expected = List<Event>()
-    while expected.size < forecast.size {
-      match plain.next_cut() {
-        none => expected.push(:moved)
-        some(:during_copy(_, _)) => expected.push(:spoiled)
-        some(:before_relink) => expected.push(:before_relink)
-        some(:after_relink) => expected.extend([Event.moved_in_time, Event.after_relink])
-      }
+    var expected = List<Strike>(), moves = 0
+    while moves < forecast.moves {
+      cut = plain.next_cut()
+      if cut is not none { expected.push(strike(moves, outcome_of(cut))) }
+      if cut is none or cut == :after_relink { moves += 1 }
     }
 
-    expect forecast.events().map(code => Event.all[code]) == expected
-    expect forecast.moves == expected.count(event => event.is_move)
-    expect forecast.moves <= max_moves and 0 < forecast.size <= max_events
+    expect forecast.strikes() == expected
+    expect 1 <= forecast.moves <= min(max_moves, run + 1)
     expect fast.rng.stand_in() == plain.rng.stand_in()
   }
 }

@@ -1,108 +1,148 @@
 // The transcript's line for each move and each strike.
 import arrays
 import ./files { Files, Names }
-import ./forecast { Event }
+import ./forecast { Outcome, Strike, move_of, moves_before, outcome_number }
 import ./numerals { Numerals, batch, max_short }
 import ./page { Page }
 
-table opening(event: Event) -> Str {
-  :moved or :moved_in_time => ""
-  :spoiled                 => "! lightning spoiled the copy of "
-  :before_relink           => "! lightning struck before the relink of "
-  :after_relink            => "! lightning struck just after the relink of "
+table opening(outcome: Outcome) -> Str {
+  :calm          => ""
+  :spoiled       => "! lightning spoiled the copy of "
+  :before_relink => "! lightning struck before the relink of "
+  :after_relink  => "! lightning struck just after the relink of "
 }
 
-// Move k takes `pieces[k]` from `blocks[k + 1]` to `blocks[k]`. The last move may not be made. Both
-// lists go on for more than a batch after that, with any blocks and pieces of this disk.
-pub fn add_lines(files: Files, events: [u8], blocks: [u32], pieces: [u32], edit page: Page) {
-  if files.piece_count() >= max_short {
-    return add_plainly(files, events, blocks, pieces, edit page)
-  }
-
-  var names = Names {}, numbers = Numerals {}, done = 0, first = 0
-  while done < events.size {
-    names.set(files, pieces[first..][..batch])
-    numbers.set(blocks[first..][..batch])
-
-    // No event finishes more than one move, so this many can't run past the batch.
-    var move = 0
-    while done < events.size and move < moves_per_batch {
-      some_events = events[done..].first_items(moves_per_batch - move)
-      page.write(some_events.size * line_room, (edit out) => {
-        write_lines(some_events, names, numbers, edit move, edit out)
-      })
-
-      done += some_events.size
-    }
-
-    first += moves_per_batch
-  }
-}
+// Move k takes `pieces[k]` from `blocks[k + 1]` to `blocks[k]`. Both lists go on for a batch after
+// the last move, with any blocks and pieces of this disk.
+pub data Moves { count: Size, blocks: [u32], pieces: [u32] }
 
 // A move has two blocks.
 const moves_per_batch = batch - 1
 
-const opening_room = 48
-const line_room = 160
+// These allow for sizes up to 15, so that the compiler can see that each store is in its line.
+const move_room = 64
+const strike_room = 96
 
-data Style { opening: [u8; opening_room], opening_size: u8, is_move: Bool, finishes: Bool }
+pub fn add_lines(files: Files, moves: Moves, strikes: [Strike], edit page: Page) {
+  if files.piece_count() >= max_short { return add_plainly(files, moves, strikes, edit page) }
+  var names = Names {}, blocks = Numerals {}, rest = strikes
+  for first in 0..moves.count by moves_per_batch {
+    count = min(moves_per_batch, moves.count - first)
+    names.set(files, moves.pieces[first..][..batch])
+    blocks.set(moves.blocks[first..][..batch])
+    some_strikes = rest[..rest.partition_point(strike => move_of(strike) < first + count)]
+    rest = rest[some_strikes.size..]
 
-const styles: [Style; 8] = arrays.map([0, 1, 2, 3, 4, 0, 0, 0], code => {
-  event = Event.all[code]
-  var bytes = [u8(0); opening_room]
-  bytes[..opening(event).size].copy_from(opening(event))
-  Style {
-    opening: bytes,
-    opening_size: u8(opening(event).size),
-    is_move: event.is_move,
-    finishes: event.finishes,
+    // A branch can't foresee lightning. So the moves are written first, with gaps for the strikes.
+    var gaps = [u32(0); batch]
+    origin = forecast.strike(first, :calm)
+    measure_gaps(some_strikes, origin, names, edit gaps)
+    page.write(count * move_room + (some_strikes.size + 1) * strike_room, (edit out) => {
+      size = write_moves(count, names, blocks, edit gaps, edit out)
+      write_strikes(some_strikes, origin, names, edit gaps, edit out)
+      size
+    })
   }
-})
-
-// A branch can't foresee lightning. So each line is written with both a strike's opening and a
-// move's blocks, and whichever it doesn't have is written over. Returns the size of the text.
-simd fn write_lines(
-  events: [u8],
-  names: Names,
-  numbers: Numerals,
-  edit next_move: Int,
-  edit out: [u8],
-) -> Size {
-  var size = 0, move = next_move
-  for code in events {
-    style = styles[code & 7]
-    edit line = out[size..][..line_room]
-    line[..opening_room].copy_from(style.opening)
-    opening_end = Int(style.opening_size & 63)
-    name_end = opening_end + names.write(move, edit line[opening_end..])
-    line[name_end] = ' '
-    line.store_le64(name_end + 1, numbers.digits[move + 1])
-    arrow = name_end + 1 + numbers.size(move + 1)
-    line[arrow..arrow + 4].copy_from(" -> ")
-    line.store_le64(arrow + 4, numbers.digits[move])
-    end = name_end + ((arrow + 4 + numbers.size(move) - name_end) & -Int(style.is_move))
-    line[end] = '\n'
-    size += end + 1
-    move += Int(style.finishes)
-  }
-
-  next_move = move
-  size
 }
 
-fn add_plainly(files: Files, events: [u8], blocks: [u32], pieces: [u32], edit page: Page) {
-  var move = 0, text = List<u8>()
-  for code in events {
-    event = Event.all[code]
-    text.extend(opening(event))
-    files.add_name(pieces[move], edit text)
-    if event.is_move {
-      text.extend(" {Int(blocks[move + 1]) + 1} -> {Int(blocks[move]) + 1}")
+// Takes numbers of any size.
+fn add_plainly(files: Files, moves: Moves, strikes: [Strike], edit page: Page) {
+  var text = List<u8>(), done = 0
+  for move in 0..=moves.count {
+    while done < strikes.size and moves_before(strikes[done]) == move {
+      text.extend(opening(Outcome.all[outcome_number(strikes[done])]))
+      files.add_name(moves.pieces[move_of(strikes[done])], edit text)
+      text.push('\n')
+      done += 1
     }
 
+    if move == moves.count { break }
+    files.add_name(moves.pieces[move], edit text)
+    text.push(' ')
+    text.extend_number(Int(moves.blocks[move + 1]) + 1, 10)
+    text.extend(" -> ")
+    text.extend_number(Int(moves.blocks[move]) + 1, 10)
     text.push('\n')
-    move += Int(event.finishes)
   }
 
   page.add(text)
+}
+
+type OpeningSize = Int where 32 <= it <= 48
+
+// An opening is written as its first 32 bytes and its last 16, which may overlap.
+data Opening { start: [u8; 32], end: [u8; 16], size: OpeningSize, unused: Int = 0 }
+
+const openings: [Opening; 4] = arrays.map([1, 1, 2, 3], number => {
+  text = opening(Outcome.all[number]).bytes
+  var parts = Opening { start: [0; 32], end: [0; 16], size: text.size }
+  parts.start.copy_from(text.first_items(32))
+  parts.end.copy_from(text.last_items(16))
+  parts
+})
+
+// Adds up the size of the strikes' lines that come before each move.
+fn measure_gaps(strikes: [Strike], origin: Strike, names: Names, edit gaps: [u32; batch]) {
+  for later in strikes {
+    strike = later -% origin
+    size = openings[outcome_number(strike)].size + names.numbers.size(move_of(strike)) + 2
+    edit gap = gaps[moves_before(strike)]
+    gap += u32(size)
+  }
+}
+
+// Replaces each gap's size with its position, and returns the size of the whole text.
+fn write_moves(
+  count: Size,
+  names: Names,
+  blocks: Numerals,
+  edit gaps: [u32; batch],
+  edit out: [u8],
+) -> Size {
+  require count <= moves_per_batch
+
+  var size: Size = 0, target = blocks.digits[0], target_size = blocks.size(0)
+  for move in 0..count {
+    start = size + replace(edit gaps[move], u32.wrap(size))
+    edit line = out[start..start + move_room]
+    name_end = names.write(move, edit line)
+    (source, source_size) = (blocks.digits[move + 1], blocks.size(move + 1))
+    line[name_end] = ' '
+    line.store_le64(name_end + 1, source)
+    arrow = name_end + 1 + source_size
+    line.store_le32(arrow, arrow_bytes)
+    line.store_le64(arrow + 4, target)
+    line[arrow + 4 + target_size] = '\n'
+    (size, target, target_size) = (start + arrow + 5 + target_size, source, source_size)
+  }
+
+  size + replace(edit gaps[count], u32(size))
+}
+
+const arrow_bytes = " -> ".bytes.load_le32(0)
+
+// The next line is there already, so each line is written from its end, and nothing goes past that.
+fn write_strikes(
+  strikes: [Strike],
+  origin: Strike,
+  names: Names,
+  edit gaps: [u32; batch],
+  edit out: [u8],
+) {
+  for later in strikes {
+    strike = later -% origin
+    move = move_of(strike)
+    parts = openings[outcome_number(strike)]
+    (digits, digit_count, letter) =
+      (names.numbers.digits[move], names.numbers.size(move), names.letters[move])
+    end = parts.size + 1 + digit_count
+    edit gap = gaps[moves_before(strike)]
+    edit line = out[gap..Int(gap) + strike_room]
+    gap += u32(end + 1)
+    line[end] = '\n'
+    line.store_le64(end - 8, digits <<% ((-8 * digit_count) & 63))
+    line[parts.size] = u8.wrap(letter)
+    line[parts.size - 16..parts.size].copy_from(parts.end)
+    line[..32].copy_from(parts.start)
+  }
 }

@@ -129,8 +129,8 @@ pub fn Route.after(self, from: Stop, moves: Size) -> Stop {
   Stop { leg, offset }
 }
 
-// A leg that's being filled in from its end. `left` of its stops are still to do, from `start` on.
-type Lane { block: u32, start: u32, left: u32 }
+// A leg that's being filled in, backward from the position `end`.
+type Lane { block: u32, end: u32, size: u32 }
 
 // The blocks of some stops, and the pieces that were in them at the start.
 pub type Stretch { pub blocks: List<u32> = [], pub pieces: List<u32> = [], lanes: List<Lane> = [] }
@@ -143,35 +143,38 @@ pub fn Stretch.fill(edit self, route: Route, owners: [u32], from: Stop, to: Stop
   var size = 0
   @lanes.clear()
   for leg in route.legs[from.leg..=to.leg] {
-    @lanes.push(Lane { block: leg.last, start: u32(size), left: leg.size })
+    owners.prefetch(leg.last)
     size += leg.size
+    @lanes.push(Lane { block: leg.last, end: u32(size), size: leg.size })
   }
 
   @blocks.grow_to(size + spare, 0)
   @pieces.grow_to(size + spare, 0)
-  walk_legs(owners, edit @lanes, edit @blocks[..size], edit @pieces[..size])
+  walk_legs(owners, edit @lanes, edit @blocks[..size])
 
-  // Once the first cycle is done, the last block has the piece that was parked there.
-  for at in 1..size {
-    if @blocks[at] == owners.size - 1 { @pieces[at] = @blocks[at - 1] }
+  // Inside a leg, the walk found each block from the piece in the next one. Once the first cycle is
+  // done, the last block has the piece that was parked there.
+  @pieces[1..size].copy_from(@blocks[..size - 1])
+  var start = 0
+  for leg in route.legs[from.leg..=to.leg] {
+    is_parking = leg.size == 1 and leg.last == owners.size - 1
+    if not is_parking { @pieces[start] = owners[@blocks[start]] }
+    start += leg.size
   }
 }
 
 // Takes a step of each leg in turn, so that the waits for memory overlap.
-fn walk_legs(owners: [u32], edit lanes: [Lane], edit blocks: [u32], edit pieces: [u32]) {
-  require blocks.size == pieces.size
-
-  var active = lanes.size
+fn walk_legs(owners: [u32], edit lanes: [Lane], edit blocks: [u32]) {
+  var active = lanes.size, step: u32 = 0
   while active > 0 {
+    step += 1
     for at in reverse 0..active {
-      edit lane = lanes[at]
-      lane.left -= 1
+      lane = lanes[at]
       piece = owners[lane.block]
       owners.prefetch(piece)
-      blocks[Int(lane.start) + lane.left] = lane.block
-      pieces[Int(lane.start) + lane.left] = piece
-      lane.block = piece
-      if lane.left == 0 {
+      blocks[lane.end -% step] = lane.block
+      lanes[at].block = piece
+      if lane.size == step {
         active -= 1
         lanes[at] = lanes[active]
       }

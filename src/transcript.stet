@@ -3,15 +3,15 @@
 // The route and the storm are both known ahead, so the solution is cut into episodes, which the
 // cores play and write out side by side.
 import parallel
-import ./forecast { Event, Forecast }
-import ./lines
+import ./forecast { Forecast, Strike, moves_before }
+import ./lines { Moves }
 import ./numerals { batch }
 import ./page { Page }
 import ./puzzle { Puzzle }
 import ./route { Route, Stop, Stretch }
 import ./storm { Storm }
 
-type Episode { forecast: Forecast = Forecast {}, from: Stop = Stop {}, to: Stop = Stop {} }
+type Episode { forecast: Forecast = Forecast(), from: Stop = Stop {}, to: Stop = Stop {} }
 
 // The first `count` episodes are the next to play. They bring the free space to the stop `end`.
 type Planner {
@@ -30,12 +30,10 @@ fn Planner.plan(edit self, route: Route, max_count: Size) {
     edit episode = @episodes[@count]
     episode.forecast.draw(edit @storm, route.moves - @moves)
     episode.from = @end
-    @end = route.after(@end, episode.forecast.moves)
+    episode.to = route.after(@end, episode.forecast.moves)
+    @end = episode.to
     @moves += episode.forecast.moves
-
-    // Its last strikes may be at a move that the next episode makes.
-    episode.to = route.after(@end, Int(@moves < route.moves))
-    @strikes += episode.forecast.size - episode.forecast.moves
+    @strikes += episode.forecast.strikes().size
     @count += 1
   }
 }
@@ -85,32 +83,43 @@ pub fn Transcript.write(edit self, edit pages: [Page]) -> Bool {
 fn play(episode: Episode, puzzle: Puzzle, route: Route, is_quiet: Bool, edit page: Page) -> Size {
   var stretch = Stretch()
   stretch.fill(route, puzzle.owners, episode.from, episode.to, batch + 2)
-  blocks = stretch.blocks[episode.from.offset..]
-  edit contents = stretch.pieces[episode.from.offset..]
-  events = episode.forecast.events()
-  if not is_quiet {
-    lines.add_lines(puzzle.files, events, blocks, contents[1..], edit page)
+  moves = Moves {
+    count: episode.forecast.moves,
+    blocks: stretch.blocks[episode.from.offset..],
+    pieces: stretch.pieces[episode.from.offset + 1..],
   }
 
-  make_moves(events, edit contents)
-  count_home(blocks[..episode.forecast.moves], contents[..episode.forecast.moves])
+  if not is_quiet {
+    lines.add_lines(puzzle.files, moves, episode.forecast.strikes(), edit page)
+  }
+
+  count_home(moves.blocks[..moves.count], make_moves(moves, episode.forecast.strikes()))
 }
 
 const blank = u32.max_value()
+const moves_at_once = 16
 
-// Plays on the part of the disk that an episode reaches, with its blocks in the route's order. A
-// piece's contents are its number. A move copies the next block into the free one, and its relink
-// frees that next block. Whatever a strike leaves in the free block, recovery erases.
-fn make_moves(events: [u8], edit contents: [u32]) {
-  var free = 0
-  for code in events {
-    is_move = (moves_mask >> (code & 7)) & 1
-    contents[free] = contents[free + is_move] | (u32(is_move) -% 1)
-    free += is_move
+// Plays on the blocks that an episode frees, and returns what each then holds. A piece's contents
+// are its number. Move k copies a piece into block k, and its relink frees the next one. Whatever a
+// strike leaves in the free block, recovery erases.
+simd fn make_moves(moves: Moves, strikes: [Strike]) -> List<u32> {
+  var contents = List.filled(moves.count + moves_at_once, blank), free = 0
+  for strike in strikes {
+    struck = moves_before(strike)
+    loop {
+      contents[free..free + moves_at_once].copy_from(moves.pieces[free..free + moves_at_once])
+      free += moves_at_once
+      if free >= struck { break }
+    }
+
+    free = struck
+    contents[free] = blank
   }
-}
 
-const moves_mask = Event.all.sum(event => Int(event.is_move) << Int(event))
+  contents.truncate(moves.count)
+  contents[free..].copy_from(moves.pieces[free..moves.count])
+  contents
+}
 
 simd fn count_home(blocks: [u32], contents: [u32]) -> Size {
   require blocks.size == contents.size

@@ -42,11 +42,12 @@ test "so does one that takes many episodes" {
 }
 
 test "a piece only counts as whole if a move has copied it home" {
-  var contents: List<u32> = [9, 4, 5, 6]
-  make_moves(
-    [Event.spoiled, Event.moved, Event.before_relink].map(event => u8(Int(event))),
-    edit contents,
-  )
-  expect contents == [4, blank, 5, 6]
-  expect count_home([4, 5, 6], contents[..3]) == 1
+  moves = Moves {
+    count: 3,
+    blocks: [4, 5, 6],
+    pieces: List.filled_by(batch, at => u32([4, 9, 6, 0][at % 4])),
+  }
+
+  contents = make_moves(moves, [forecast.strike(0, :spoiled), forecast.strike(2, :after_relink)])
+  expect contents == [4, 9, 6] and count_home(moves.blocks, contents) == 2
 }
