@@ -104,6 +104,7 @@ fn write_moves(
   var size: Size = 0, target = blocks.digits[0], target_size = blocks.size(0)
   for move in 0..count {
     start = size + replace(edit gaps[move], u32.wrap(size))
+    out.prefetch(start + 1024)
     edit line = out[start..start + move_room]
     name_end = names.write(move, edit line)
     (source, source_size) = (blocks.digits[move + 1], blocks.size(move + 1))
