@@ -65,7 +65,6 @@ fn play(options: Play) {
 }
 
 fn deal(options: Deal) {
-  cores.use_huge_pages()
   puzzle = if options.blocks is some(blocks) {
     levels.shuffled_puzzle(options.seed, blocks)
   } else {
@@ -81,11 +80,14 @@ fn deal(options: Deal) {
   })
 }
 
-const pages_at_once = 6
+// Past this many cores, printing or forecasting the storm holds the others up.
+const max_useful_cores = 8
 
 // `write` fills some empty pages, and returns whether there's more. Each lot is printed while the
 // other cores write the next.
 fn print_pages<S: Any>(edit state: S, write: pure fn(edit S, edit [Page]) -> Bool) {
+  // With the forecast, that makes two jobs for each core.
+  pages_at_once = 2 * min(cores.count(), max_useful_cores) - 1
   var ready = List.filled(pages_at_once, Page()), drafts = List.filled(pages_at_once, Page())
   var has_more = write(edit state, edit ready)
   while has_more {
@@ -111,7 +113,6 @@ fn read_puzzle(path: Path?) -> (Puzzle, Route) {
 }
 
 fn solve(path: Path?, options: Solve) {
-  cores.use_huge_pages()
   (puzzle, route) = read_puzzle(path)
   storm = Storm(options.storm, random.new(options.seed))
   var transcript = Transcript(puzzle, route, storm, options.quiet)

@@ -4,6 +4,7 @@
 // lowest misplaced piece is parked there, which opens its cycle. So the route goes backward around
 // the free block's cycle, and then around each other one in the order of their lowest blocks, with
 // a stop at the last block after each. Those are the moves that `solver.best_move` chooses.
+import ./census { Census }
 import ./survey { Survey, Tangled, Walk, longest_walk }
 
 // A run of stops that ends at the block `last`. Each of the others is the home of the next's piece.
@@ -21,29 +22,77 @@ type Cycle { lowest: u32, start: Size, opening: Size, end: Size }
 
 // Fails if a piece is in two blocks, since then some block isn't in any cycle.
 pub fn Route.of(owners: [u32]) -> Route {
-  Survey { walks, visited } = Survey.of(owners)
+  Survey { walks, missed } = Survey.of(owners)
   (in_order, cycles) = join_cycles(walks, u32(owners.size - 1))
-  var route = Route {}, is_visited = visited, done = 1
-  route.legs.reserve(in_order.size + 2 * cycles.size + 256)
+  strays = find_few_strays(owners, missed) else find_strays(owners, in_order)
+  var route = Route { untouched: owners.size }, done = 1
+  route.legs.reserve(in_order.size + 2 * (cycles.size + strays.size) + 256)
   route.add_cycle(owners, in_order, cycles[0])
-
-  // The cycles that have no landmark are found in order, and the others are fitted in among them.
-  for word in 0..is_visited.size {
-    while is_visited[word] != u64.max_value() {
-      lowest = 64 * word + (~is_visited[word]).trailing_zeros()
-      if lowest >= owners.size { break }
-      while done < cycles.size and cycles[done].lowest < lowest {
-        route.add_cycle(owners, in_order, cycles[done])
-        done += 1
-      }
-
-      route.walk_cycle(owners, u32(lowest), edit is_visited)
+  for lowest in strays {
+    while done < cycles.size and cycles[done].lowest < lowest {
+      route.add_cycle(owners, in_order, cycles[done])
+      done += 1
     }
+
+    route.add_stray(owners, lowest)
   }
 
   for cycle in cycles[done..] { route.add_cycle(owners, in_order, cycle) }
   route.moves = route.legs.sum(leg => Int(leg.size)) - 1
   route
+}
+
+// A stray is a cycle that has no landmark. This returns the lowest block of each, in order, or none
+// if they have too many blocks for the census to tell apart.
+fn find_few_strays(owners: [u32], census: Census) -> List<u32>? {
+  var missed = census, left = census.size(), strays = List<u32>()
+  while left > 0 {
+    first = try missed.any_block()
+    var block = first, lowest = first
+    loop {
+      if left == 0 { fail Tangled {} }
+      missed.remove(block)
+      left -= 1
+      block = owners[block]
+      lowest = min(lowest, block)
+      if block == first { break }
+    }
+
+    strays.push(lowest)
+  }
+
+  strays.sorted()
+}
+
+// Finds any number of strays, by marking every block. It leaves out the pieces that are home.
+fn find_strays(owners: [u32], surveyed: [Leg]) -> List<u32> {
+  var marks = List.filled(owners.size.ceil_div(64), u64(0))
+  var stretch = Stretch()
+  var strays = List<u32>()
+  for legs in surveyed.chunks(256) {
+    size = stretch.walk(legs, owners, 0)
+    for block in stretch.blocks[..size] { _ = mark(edit marks, block) }
+  }
+
+  for lowest in 0..owners.size {
+    if not mark(edit marks, u32(lowest)) { continue }
+    var block = owners[lowest]
+    if block != lowest { strays.push(u32(lowest)) }
+    while block != lowest {
+      if not mark(edit marks, block) { fail Tangled {} }
+      block = owners[block]
+    }
+  }
+
+  strays
+}
+
+// Returns false if the block was marked already.
+inline fn mark(edit marks: [u64], block: u32) -> Bool {
+  bit = u64(1) << (block % 64)
+  was = marks[block / 64]
+  marks[block / 64] = was | bit
+  was & bit == 0
 }
 
 // Lists the walks cycle by cycle. The last block's cycle is first, and that block opens it.
@@ -87,13 +136,10 @@ fn Route.add_cycle(edit self, owners: [u32], in_order: [Leg], cycle: Cycle) {
   @close_cycle(owners, start)
 }
 
-fn Route.walk_cycle(edit self, owners: [u32], lowest: u32, edit is_visited: [u64]) {
+fn Route.add_stray(edit self, owners: [u32], lowest: u32) {
   start = @legs.size
   var block = lowest, leg = Leg { last: lowest, size: 0 }
   loop {
-    bit = u64(1) << (block % 64)
-    if is_visited[block / 64] & bit != 0 { fail Tangled {} }
-    is_visited[block / 64] |= bit
     if leg.size == longest_walk { @legs.push(replace(edit leg, Leg { last: block, size: 0 })) }
     leg.size += 1
     block = owners[block]
@@ -106,14 +152,11 @@ fn Route.walk_cycle(edit self, owners: [u32], lowest: u32, edit is_visited: [u64
 
 // The legs from `start` on go around a cycle as it was walked, which is backward.
 inline fn Route.close_cycle(edit self, owners: [u32], start: Size) {
+  size = @legs[start..].sum(leg => Int(leg.size))
+  if start > 0 and size == 1 { return @legs.truncate(start) }
   @legs[start..].reverse()
-  if start == 0 { return }
-  if @legs.size == start + 1 and @legs[start].size == 1 {
-    @legs.truncate(start)
-    @untouched += 1
-  } else {
-    @legs.push(Leg { last: u32(owners.size - 1), size: 1 })
-  }
+  @untouched -= size
+  if start > 0 { @legs.push(Leg { last: u32(owners.size - 1), size: 1 }) }
 }
 
 // One of a route's stops. The default is the first.
@@ -140,17 +183,8 @@ pub fn Stretch.new() -> Stretch { Stretch {} }
 // Lists the stops of the legs of `from` and `to` and those between, so `from` is at its offset.
 // The lists are at least `spare` longer than that.
 pub fn Stretch.fill(edit self, route: Route, owners: [u32], from: Stop, to: Stop, spare: Size) {
-  var size = 0
-  @lanes.clear()
-  for leg in route.legs[from.leg..=to.leg] {
-    owners.prefetch(leg.last)
-    size += leg.size
-    @lanes.push(Lane { block: leg.last, end: u32(size), size: leg.size })
-  }
-
-  @blocks.grow_to(size + spare, 0)
+  size = @walk(route.legs[from.leg..=to.leg], owners, spare)
   @pieces.grow_to(size + spare, 0)
-  walk_legs(owners, edit @lanes, edit @blocks[..size])
 
   // Inside a leg, the walk found each block from the piece in the next one. Once the first cycle is
   // done, the last block has the piece that was parked there.
@@ -161,6 +195,21 @@ pub fn Stretch.fill(edit self, route: Route, owners: [u32], from: Stop, to: Stop
     if not is_parking { @pieces[start] = owners[@blocks[start]] }
     start += leg.size
   }
+}
+
+// Lists the blocks of these legs, and returns how many there are.
+fn Stretch.walk(edit self, legs: [Leg], owners: [u32], spare: Size) -> Size {
+  var size = 0
+  @lanes.clear()
+  for leg in legs {
+    owners.prefetch(leg.last)
+    size += leg.size
+    @lanes.push(Lane { block: leg.last, end: u32(size), size: leg.size })
+  }
+
+  @blocks.grow_to(size + spare, 0)
+  walk_legs(owners, edit @lanes, edit @blocks[..size])
+  size
 }
 
 // Takes a step of each leg in turn, so that the waits for memory overlap.

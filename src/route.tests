@@ -43,7 +43,14 @@ test "on a disk of any shape, the route is the solver's" (shape: Shape, seed: u6
 }
 
 test "so it is when several cores share the survey" {
-  expect is_the_solvers(disks.of_shape(each(Shape.all), 200_001, 1), 5000)
+  expect is_the_solvers(disks.of_shape(each(Shape.all), 400_001, 1), 5000)
+}
+
+test "a piece that's in two blocks is noticed among many cycles that have no landmark" {
+  var owners =
+    disks.of_shape(each(Shape.sorted, Shape.short_cycles, Shape.few_landmarks), 40_000, 1)
+  owners[each(0, 20_000, 39_999)] = owners[777]
+  expect Route.of(owners) fails Tangled {}
 }
 
 test "a piece that's in two blocks is always noticed" (shape: Shape, seed: u64) {

@@ -5,6 +5,7 @@
 // block to the home of the piece that it holds.
 import hint
 import parallel
+import ./census { Census }
 
 const landmark_spacing = 256
 
@@ -14,24 +15,24 @@ pub const longest_walk = 128
 // How many walks a core keeps going.
 const lanes = 64
 
-// Each share needs its own bit for every block, so more of them would cost memory.
-const max_shares = 4
-const min_landmarks_per_share = 4 * lanes
+// Each share ends with its lanes half empty, so there aren't many. Their number is a power of two.
+const max_shares = 8
+const min_landmarks_per_share = 12 * lanes
 
 // `size` blocks, starting with `first`. `next` is the walk that goes on from there.
 pub data Walk { first: u32 = 0, size: u32 = 0, lowest: u32 = 0, next: u32 = 0 }
 
 // The walks from the landmarks come first, and the very first is from the disk's last block.
-// `visited` has a bit for each block that's in a walk.
-pub data Survey { walks: List<Walk>, visited: List<u64> }
+// `missed` has the blocks that are in no walk.
+pub data Survey { walks: List<Walk>, missed: Census }
 
 // A walk that never comes back to a landmark has met a piece that's in two blocks.
 pub data Tangled {}
 
 pub fn Survey.of(owners: [u32]) -> Survey {
   landmarks = owners.size.ceil_div(landmark_spacing)
-  shares = (landmarks / min_landmarks_per_share).clamp(1, max_shares)
-  var parts = parallel.filled_by(shares, share => {
+  shares = 1 << u64(min(landmarks / min_landmarks_per_share, max_shares) / 2).bit_width()
+  parts = parallel.filled_by(shares, share => {
     walk_from(owners, landmarks * share / shares, landmarks * (share + 1) / shares)
   })
 
@@ -48,18 +49,13 @@ pub fn Survey.of(owners: [u32]) -> Survey {
     offset = u32(walks.size - landmarks)
   }
 
-  var visited = parts[0].visited.take()
-  for part in parts[1..] { add_bits(edit visited, part.visited) }
-  Survey { walks, visited }
+  var missed = Census()
+  missed.add_disk(owners.size)
+  for part in parts { missed.add(part.missed) }
+  Survey { walks, missed }
 }
 
-simd fn add_bits(edit bits: [u64], more: [u64]) {
-  require bits.size == more.size
-
-  for at in 0..bits.size { bits[at] |= more[at] }
-}
-
-type Part { start: Size, landmarks: Size, walks: List<Walk>, visited: List<u64> }
+type Part { start: Size, landmarks: Size, walks: List<Walk>, missed: Census }
 
 // `began` is the round after which the lane took up its walk.
 type Lane { block: u32 = 0, lowest: u32 = 0, walk: u32 = 0, began: u32 = 0 }
@@ -68,7 +64,7 @@ type Lane { block: u32 = 0, lowest: u32 = 0, walk: u32 = 0, began: u32 = 0 }
 fn walk_from(owners: [u32], start: Size, end: Size) -> Part {
   last = u32(owners.size - 1)
   all_landmarks = owners.size.ceil_div(landmark_spacing)
-  var visited = List.filled(owners.size.ceil_div(64), u64(0)), walks = List<Walk>()
+  var missed = Census(), walks = List<Walk>()
   walks.reserve((end - start) * (2 + landmark_spacing / longest_walk))
   for landmark in start..end {
     walks.push(Walk { first: last - u32(landmark * landmark_spacing) })
@@ -81,7 +77,7 @@ fn walk_from(owners: [u32], start: Size, end: Size) -> Part {
       steps += active
       for at in reverse 0..active {
         edit lane = walkers[at]
-        visited[lane.block / 64] |= u64(1) << (lane.block % 64)
+        missed.remove(lane.block)
         lane.lowest = min(lane.lowest, lane.block)
         lane.block = owners[lane.block]
         owners.prefetch(lane.block)
@@ -114,7 +110,7 @@ fn walk_from(owners: [u32], start: Size, end: Size) -> Part {
     }
   }
 
-  Part { start, landmarks: end - start, walks, visited }
+  Part { start, landmarks: end - start, walks, missed }
 }
 
 fn lane_for(walks: [Walk], walk: Size, round: Size) -> Lane {
