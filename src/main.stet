@@ -65,6 +65,7 @@ fn play(options: Play) {
 }
 
 fn deal(options: Deal) {
+  cores.use_huge_pages()
   puzzle = if options.blocks is some(blocks) {
     levels.shuffled_puzzle(options.seed, blocks)
   } else {
@@ -113,6 +114,7 @@ fn read_puzzle(path: Path?) -> (Puzzle, Route) {
 }
 
 fn solve(path: Path?, options: Solve) {
+  cores.use_huge_pages()
   (puzzle, route) = read_puzzle(path)
   storm = Storm(options.storm, random.new(options.seed))
   var transcript = Transcript(puzzle, route, storm, options.quiet)
