@@ -6,15 +6,19 @@
 import random { Rng }
 import ./draws { Rejected, draws_per_lane, lanes, run }
 import ./layout { BlockCount, Layout }
+import ./zones
 
 // How many steps ahead a target is fetched from memory.
 const lookahead = 64
+
+// One core is the fastest for this many runs, while most of the targets are in its own cache.
+const runs_on_one_core = 64
 
 // A u32 for each huge page.
 const page_stride = 1 << 19
 
 pub fn shuffled_owners(rng: Rng, blocks: BlockCount) -> List<u32> {
-  shuffle_in_runs(rng, blocks) catch Rejected {} { shuffle_links(rng, blocks) }
+  shuffle_in_runs(rng, blocks, runs_on_one_core) catch Rejected {} { shuffle_links(rng, blocks) }
 }
 
 // The plain way, for when a rejected draw has shifted all the later ones.
@@ -24,7 +28,7 @@ fn shuffle_links(start: Rng, blocks: BlockCount) -> List<u32> {
   (Layout.of(links) else panic("a shuffle keeps every block")).owners()
 }
 
-fn shuffle_in_runs(rng: Rng, blocks: BlockCount) -> List<u32> {
+fn shuffle_in_runs(rng: Rng, blocks: BlockCount, max_runs_in_order: Size) -> List<u32> {
   var owners = List.filled(blocks, u32(0))
 
   // Have the cores share the cost of getting the memory.
@@ -34,10 +38,11 @@ fn shuffle_in_runs(rng: Rng, blocks: BlockCount) -> List<u32> {
   make_first_steps(draws.skipped(rng, blocks - first), edit owners[..first])
   if first == blocks { return owners }
 
-  // The steps have to be made in order, but another core can draw their targets.
+  // While one core makes the steps, another draws their targets.
+  runs = min((blocks - first) / run, max_runs_in_order)
   var buffers = List.filled(4, List.filled(run, u32(0)))
   _ = buffers.pipeline(
-    (blocks - first) / run,
+    runs,
     (number, edit targets) => {
       end = first + (number + 1) * run
       draw_targets(draws.skipped(rng, blocks - end), end, edit targets)
@@ -46,6 +51,7 @@ fn shuffle_in_runs(rng: Rng, blocks: BlockCount) -> List<u32> {
     (number, edit targets) => make_steps(edit owners, first + number * run, targets),
   )
 
+  zones.make_steps(rng, edit owners, first + runs * run)
   owners
 }
 
