@@ -91,35 +91,31 @@ type Outcomes = [[u64; lanes]; words_per_lane]
 // Returns the generator after the run, or none if a draw may be one that `below` rejects.
 simd fn draw_outcomes(rng: Rng, chance: Percent, edit outcomes: Outcomes) -> Rng? {
   // A draw's roll below 10 is the tens of its roll below 100, and is only rejected if that may be.
-  var all = Lanes(rng), roll = [u64(0); lanes]
+  var all = Lanes(rng), roll = [u64(0); lanes], least = [u64(0); lanes], bits = [u64(0); lanes]
   for k in 0..lanes { roll[k] = all.scaled_draw(k, 100) }
-  var low = [u64(1); lanes]
-  for k in 0..lanes { low[k] = roll[k] & 0xffff_ffff }
+  for k in 0..lanes { least[k] = roll[k] & 0xffff_ffff }
   struck = u64(chance) << 32
-  for word in 0..words_per_lane {
-    var bits = [u64(0); lanes]
-    for _ in 0..outcomes_per_word {
-      for k in 0..lanes {
-        all.step(k)
-        next = all.scaled_draw(k, 100)
-        cut = if next < 10 << 32 {
-          top_bits(:after_relink)
-        } else if next < 20 << 32 {
-          top_bits(:before_relink)
-        } else {
-          top_bits(:spoiled)
-        }
-
-        bits[k] = (bits[k] >> 2) | (if roll[k] < struck { cut } else { top_bits(:calm) })
-        low[k] = min(low[k], next & 0xffff_ffff)
-        roll[k] = next
+  for draw in 0..draws_per_lane {
+    for k in 0..lanes {
+      all.step(k)
+      next = all.scaled_draw(k, 100)
+      cut = if next < 10 << 32 {
+        top_bits(:after_relink)
+      } else if next < 20 << 32 {
+        top_bits(:before_relink)
+      } else {
+        top_bits(:spoiled)
       }
+
+      bits[k] = (bits[k] >> 2) | (if roll[k] < struck { cut } else { top_bits(:calm) })
+      least[k] = min(least[k], next & 0xffff_ffff)
+      roll[k] = next
     }
 
-    outcomes[word] = bits
+    for k in 0..lanes { outcomes[draw / outcomes_per_word][k] = bits[k] }
   }
 
-  if low.has(0) { none } else { all.last_rng() }
+  if least.has(0) { none } else { all.last_rng() }
 }
 
 inline fn top_bits(outcome: Outcome) -> u64 { u64(Int(outcome)) << 62 }
@@ -136,7 +132,7 @@ fn list_strikes(outcomes: Outcomes, edit strikes: [Strike]) -> (Size, Size, Size
       edit out = strikes[size..][..word_room]
       var bits = outcomes[word][k], count = 0
       for _ in 0..8 {
-        step = steps[skip][bits & 0xff]
+        step = steps[bits & 0xff][skip]
         out[count] = base +% Strike(step.strikes[0])
         out[count + 1] = base +% Strike(step.strikes[1])
         count += step.count
@@ -155,17 +151,17 @@ fn list_strikes(outcomes: Outcomes, edit strikes: [Strike]) -> (Size, Size, Size
 type UpToTwo = u8 where it <= 2
 type UpToThree = u8 where it <= 3
 
-// What four draws add, given how many of them an earlier attempt has taken, and their outcomes.
+// What four draws add, given their outcomes and how many of them an earlier attempt has taken.
 // Later strikes are greater by `advance`.
 data Step { strikes: [u8; 2] = [0; 2], count: UpToTwo = 0, skip: UpToThree = 0, advance: u32 = 0 }
 
-const steps: [[Step; 256]; 4] = all_steps()
+const steps: [[Step; 4]; 256] = all_steps()
 
-fn all_steps() -> [[Step; 256]; 4] {
-  var table = [[Step {}; 256]; 4]
+fn all_steps() -> [[Step; 4]; 256] {
+  var table = [[Step {}; 4]; 256]
   for skip in 0..4 {
     for byte in 0..256 {
-      edit step = table[skip][byte]
+      edit step = table[byte][skip]
       var at = skip, moves = 0
       while at < 4 {
         outcome = Outcome.all[(byte >> (2 * at)) & 3]
