@@ -25,6 +25,7 @@ const strike_room = 96
 
 pub fn add_lines(files: Files, moves: Moves, strikes: [Strike], edit page: Page) {
   if files.piece_count() >= max_short { return add_plainly(files, moves, strikes, edit page) }
+  page.reserve(likely_size(files, moves.count, strikes.size) + 2 * batch * move_room)
   var names = Names {}, blocks = Numerals {}, rest = strikes
   for first in 0..moves.count by moves_per_batch {
     count = min(moves_per_batch, moves.count - first)
@@ -43,6 +44,12 @@ pub fn add_lines(files: Files, moves: Moves, strikes: [Strike], edit page: Page)
       size
     })
   }
+}
+
+fn likely_size(files: Files, moves: Size, strikes: Size) -> Size {
+  name = files.longest_name()
+  block = "{files.piece_count() + 1}".size
+  moves * (name + 2 * block + "  -> \n".size) + strikes * (opening(:before_relink).size + name + 1)
 }
 
 // Takes numbers of any size.

@@ -22,4 +22,7 @@ pub fn Page.add(edit self, text: [u8]) {
   })
 }
 
-pub fn Page.reserve(edit self, room: Size) { @bytes.reserve(max(room - @bytes.size, 0)) }
+// Makes a new page big enough for about this much, so that growing leaves no old copies behind.
+pub fn Page.reserve(edit self, room: Size) {
+  if @bytes.size == 0 { @bytes.reserve_exact(room + room / 16) }
+}

@@ -26,7 +26,7 @@ pub fn Route.of(owners: [u32]) -> Route {
   (in_order, cycles) = join_cycles(walks, u32(owners.size - 1))
   strays = find_few_strays(owners, missed) else find_strays(owners, in_order)
   var route = Route { untouched: owners.size }, done = 1
-  route.legs.reserve(in_order.size + 2 * (cycles.size + strays.size) + 256)
+  route.legs.reserve_exact(in_order.size + 2 * (cycles.size + strays.size) + 256)
   route.add_cycle(owners, in_order, cycles[0])
   for lowest in strays {
     while done < cycles.size and cycles[done].lowest < lowest {

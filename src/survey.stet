@@ -65,7 +65,7 @@ fn walk_from(owners: [u32], start: Size, end: Size) -> Part {
   last = u32(owners.size - 1)
   all_landmarks = owners.size.ceil_div(landmark_spacing)
   var missed = Census(), walks = List<Walk>()
-  walks.reserve((end - start) * (2 + landmark_spacing / longest_walk))
+  walks.reserve_exact((end - start) * (1 + landmark_spacing / longest_walk) * 17 / 16)
   for landmark in start..end {
     walks.push(Walk { first: last - u32(landmark * landmark_spacing) })
   }
