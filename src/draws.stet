@@ -42,8 +42,8 @@ pub type Rejected {}
 pub simd fn roll_run(edit rng: Rng, bound: u32, fall: u32, edit rolls: [u32]) {
   require rolls.size == run, Int(fall) * run < bound
 
-  var all = Lanes(rng), bounds = [u64(0); lanes], least = [u64(1); lanes]
-  for k in 0..lanes { bounds[k] = u64(bound - fall * u32(k * draws_per_lane)) }
+  var all = Lanes(rng), bounds = [u32(0); lanes], least = [u64(1); lanes]
+  for k in 0..lanes { bounds[k] = bound - fall * u32(k * draws_per_lane) }
   for step in 0..draws_per_lane {
     var row = [u32(0); lanes]
     for k in 0..lanes {
@@ -51,9 +51,9 @@ pub simd fn roll_run(edit rng: Rng, bound: u32, fall: u32, edit rolls: [u32]) {
       all.step(k)
       row[k] = u32(scaled >> 32)
       least[k] = min(least[k], scaled & 0xffff_ffff)
-      bounds[k] = bounds[k] -% u64(fall)
     }
 
+    for k in 0..lanes { bounds[k] -= fall }
     for k in 0..lanes { rolls[step * lanes + k] = row[k] }
   }
 
@@ -95,12 +95,12 @@ pub inline fn Lanes.new(rng: Rng) -> Lanes {
 
 // The next draw of one lane, times a bound of 32 bits, over 2^32. Its high half is what
 // `below(bound)` returns, unless that rejects the draw, which it can only do if the low half is 0.
-pub inline fn Lanes.scaled_draw(self, k: Size, bound: u64) -> u64 {
+pub inline fn Lanes.scaled_draw(self, k: Size, bound: u32) -> u64 {
   require k < lanes
 
   draw = (@b[k] *% 5).rotate_left(7) *% 9
-  factor = bound & 0xffff_ffff
-  (draw >> 32) *% factor +% (((draw & 0xffff_ffff) *% factor) >> 32)
+  factor = u64(bound)
+  (draw >> 32) * factor + (((draw & 0xffff_ffff) * factor) >> 32)
 }
 
 // Moves one lane on to its next draw.

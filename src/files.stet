@@ -1,5 +1,5 @@
 // The files on a disk, and the names of their pieces. B3 is the third piece of file B.
-import ./numerals { Numerals, batch, lanes, max_short }
+import ./numerals { Numerals, batch, max_short }
 
 pub const max_files = 26  // Each is named by a letter.
 
@@ -7,7 +7,7 @@ pub type File = Size where it < max_files
 
 // Pieces are numbered from 0 across all the files, in alphabetical order. A file's pieces run from
 // its entry in `starts` to the next one, and a letter that isn't used has none.
-pub type Files { starts: List<Size> }
+pub type Files { starts: List<Size>, largest_size: Size }
 
 // `sizes` has the number of pieces in A, in B, and so on.
 pub fn Files.new(sizes: [Size]) -> Files {
@@ -15,7 +15,7 @@ pub fn Files.new(sizes: [Size]) -> Files {
 
   var starts: List<Size> = [0]
   for file, size in sizes { starts.push(starts[file] + size) }
-  Files { starts }
+  Files { starts, largest_size: sizes.max() else 0 }
 }
 
 // The number of files that have any pieces.
@@ -51,18 +51,17 @@ pub fn Files.add_name(self, piece: Size, edit out: List<u8>) {
   out.extend_number(piece - @starts[file] + 1, 10)
 }
 
-pub fn Files.longest_name(self) -> Size { 1 + "{@largest_size()}".size }
+pub fn Files.longest_name(self) -> Size { 1 + "{@largest_size}".size }
 
-pub fn Files.has_short_names(self) -> Bool { @largest_size() <= max_short }
+pub fn Files.has_short_names(self) -> Bool { @largest_size <= max_short }
 
-fn Files.largest_size(self) -> Size {
-  var largest = 0
-  for file in 1..@starts.size { largest = max(largest, @starts[file] - @starts[file - 1]) }
-  largest
-}
+const lanes = 16
+
+// A byte, in a lane of 32 bits.
+pub type Letter = u32 where it < 256
 
 // The names of a batch of pieces.
-pub data Names { letters: [u32; batch] = [0; batch], numbers: Numerals = Numerals {} }
+pub data Names { letters: [Letter; batch] = [0; batch], numbers: Numerals = Numerals {} }
 
 // The free block's name is a dot.
 pub simd fn Names.set(edit self, files: Files, pieces: [u32]) {
@@ -80,13 +79,13 @@ pub simd fn Names.set(edit self, files: Files, pieces: [u32]) {
     for level in 0..5 {
       for k in 0..lanes {
         later = file[k] | (u32(16) >> level)
-        file[k] = if starts[Int(later & 31)] <= piece[k] { later } else { file[k] }
+        file[k] = if starts[Int(later)] <= piece[k] { later } else { file[k] }
       }
     }
 
-    for k in 0..lanes { piece[k] = piece[k] -% starts[Int(file[k] & 31)] }
+    for k in 0..lanes { piece[k] -= starts[Int(file[k])] }
     for k in 0..lanes { indexes[row * lanes + k] = piece[k] }
-    for k in 0..lanes { @letters[row * lanes + k] = file[k] +% 'A' }
+    for k in 0..lanes { @letters[row * lanes + k] = file[k] + 'A' }
   }
 
   @numbers.set(indexes)
@@ -102,9 +101,9 @@ pub simd fn Names.set(edit self, files: Files, pieces: [u32]) {
 pub inline fn Names.write(self, at: Size, edit out: [u8]) -> Size {
   require at < batch, out.size >= 9
 
-  out[0] = u8.wrap(@letters[at])
+  out[0] = u8(@letters[at])
   out.store_le64(1, @numbers.digits[at])
-  1 + @numbers.size(at)
+  1 + Int(@numbers.sizes[at])
 }
 
 pub fn letter(file: File) -> Char { Char(u8(file) + 'A') }

@@ -126,17 +126,17 @@ const word_room = 32
 // Returns the number of strikes and of moves, and how many draws past the run the last attempt
 // took.
 fn list_strikes(outcomes: Outcomes, edit strikes: [Strike]) -> (Size, Size, Size) {
-  var size = 0, base: Strike = 0, skip = 0
+  var size = 0, base = 0, skip = 0
   for k in 0..lanes {
     for word in 0..words_per_lane {
       edit out = strikes[size..][..word_room]
       var bits = outcomes[word][k], count = 0
       for _ in 0..8 {
         step = steps[bits & 0xff][skip]
-        out[count] = base +% Strike(step.strikes[0])
-        out[count + 1] = base +% Strike(step.strikes[1])
+        out[count] = Strike(base + step.strikes[0])
+        out[count + 1] = Strike(base + step.strikes[1])
         count += step.count
-        base = base +% Strike(step.advance)
+        base += step.advance
         skip = step.skip
         bits >>= 8
       }
@@ -145,15 +145,21 @@ fn list_strikes(outcomes: Outcomes, edit strikes: [Strike]) -> (Size, Size, Size
     }
   }
 
-  (size, move_of(base), skip)
+  (size, move_of(Strike(base)), skip)
 }
 
+type Advance = u32 where it <= 16
 type UpToTwo = u8 where it <= 2
 type UpToThree = u8 where it <= 3
 
 // What four draws add, given their outcomes and how many of them an earlier attempt has taken.
 // Later strikes are greater by `advance`.
-data Step { strikes: [u8; 2] = [0; 2], count: UpToTwo = 0, skip: UpToThree = 0, advance: u32 = 0 }
+data Step {
+  strikes: [u8; 2] = [0; 2],
+  count: UpToTwo = 0,
+  skip: UpToThree = 0,
+  advance: Advance = 0,
+}
 
 const steps: [[Step; 4]; 256] = all_steps()
 

@@ -1,5 +1,4 @@
 // The transcript's line for each move and each strike.
-import arrays
 import ./files { Files, Names }
 import ./forecast { Outcome, Strike, move_of, moves_before, outcome_number }
 import ./numerals { Numerals, batch, max_short }
@@ -19,13 +18,13 @@ pub data Moves { count: Size, blocks: [u32], pieces: [u32] }
 // A move has two blocks.
 const moves_per_batch = batch - 1
 
-// These allow for sizes up to 15, so that the compiler can see that each store is in its line.
-const move_room = 64
-const strike_room = 96
+// The room that a line needs, if its digits are stored eight at a time.
+const move_room = 32
+const strike_room = 64
 
 pub fn add_lines(files: Files, moves: Moves, strikes: [Strike], edit page: Page) {
   if files.piece_count() >= max_short { return add_plainly(files, moves, strikes, edit page) }
-  page.reserve(likely_size(files, moves.count, strikes.size) + 2 * batch * move_room)
+  page.reserve(likely_size(files, moves.count, strikes.size) + batch * strike_room)
   var names = Names {}, blocks = Numerals {}, rest = strikes
   for first in 0..moves.count by moves_per_batch {
     count = min(moves_per_batch, moves.count - first)
@@ -77,22 +76,31 @@ fn add_plainly(files: Files, moves: Moves, strikes: [Strike], edit page: Page) {
 
 type OpeningSize = Int where 32 <= it <= 48
 
-// An opening is written as its first 32 bytes and its last 16, which may overlap.
+// An opening is written as its first 32 bytes and its last 16, which may overlap. `unused` pads
+// it to 64 bytes.
 data Opening { start: [u8; 32], end: [u8; 16], size: OpeningSize, unused: Int = 0 }
 
-const openings: [Opening; 4] = arrays.map([1, 1, 2, 3], number => {
-  text = opening(Outcome.all[number]).bytes
+// They're in the order of the outcomes. A calm attempt has no line, so its place is only filled.
+const openings = [
+  parts_of(:spoiled),
+  parts_of(:spoiled),
+  parts_of(:before_relink),
+  parts_of(:after_relink),
+]
+
+fn parts_of(outcome: Outcome) -> Opening {
+  text = opening(outcome).bytes
   var parts = Opening { start: [0; 32], end: [0; 16], size: text.size }
   parts.start.copy_from(text.first_items(32))
   parts.end.copy_from(text.last_items(16))
   parts
-})
+}
 
 // Adds up the size of the strikes' lines that come before each move.
 fn measure_gaps(strikes: [Strike], origin: Strike, names: Names, edit gaps: [u32; batch]) {
   for later in strikes {
-    strike = later -% origin
-    size = openings[outcome_number(strike)].size + names.numbers.size(move_of(strike)) + 2
+    strike = later - origin
+    size = openings[outcome_number(strike)].size + Int(names.numbers.sizes[move_of(strike)]) + 2
     edit gap = gaps[moves_before(strike)]
     gap += u32(size)
   }
@@ -108,13 +116,13 @@ fn write_moves(
 ) -> Size {
   require count <= moves_per_batch
 
-  var size: Size = 0, target = blocks.digits[0], target_size = blocks.size(0)
+  var size: Size = 0, target = blocks.digits[0], target_size = Int(blocks.sizes[0])
   for move in 0..count {
-    start = size + replace(edit gaps[move], u32.wrap(size))
+    start = size + replace(edit gaps[move], u32(size))
     out.prefetch(start + 1024)
     edit line = out[start..start + move_room]
     name_end = names.write(move, edit line)
-    (source, source_size) = (blocks.digits[move + 1], blocks.size(move + 1))
+    (source, source_size) = (blocks.digits[move + 1], Int(blocks.sizes[move + 1]))
     line[name_end] = ' '
     line.store_le64(name_end + 1, source)
     arrow = name_end + 1 + source_size
@@ -138,18 +146,18 @@ fn write_strikes(
   edit out: [u8],
 ) {
   for later in strikes {
-    strike = later -% origin
+    strike = later - origin
     move = move_of(strike)
     parts = openings[outcome_number(strike)]
     (digits, digit_count, letter) =
-      (names.numbers.digits[move], names.numbers.size(move), names.letters[move])
+      (names.numbers.digits[move], Int(names.numbers.sizes[move]), names.letters[move])
     end = parts.size + 1 + digit_count
     edit gap = gaps[moves_before(strike)]
     edit line = out[gap..Int(gap) + strike_room]
     gap += u32(end + 1)
     line[end] = '\n'
-    line.store_le64(end - 8, digits <<% ((-8 * digit_count) & 63))
-    line[parts.size] = u8.wrap(letter)
+    line.store_le64(end - 8, digits.rotate_right(8 * digit_count))
+    line[parts.size] = u8(letter)
     line[parts.size - 16..parts.size].copy_from(parts.end)
     line[..32].copy_from(parts.start)
   }

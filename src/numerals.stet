@@ -4,37 +4,35 @@
 // vectors and of a disk's lines.
 pub const batch = 384
 
-pub const lanes = 16
+const lanes = 16
 
 // The largest number that fits eight digits.
 pub const max_short = 99_999_999
 
+pub type DigitCount = u32 where it <= 8
+
 // Each number's digits, with the first in the lowest byte, and how many there are. Storing all
 // eight bytes and then stepping past the digits takes no branch.
-pub data Numerals { digits: [u64; batch] = [0; batch], sizes: [u32; batch] = [0; batch] }
+pub data Numerals { digits: [u64; batch] = [0; batch], sizes: [DigitCount; batch] = [0; batch] }
 
-// Writes each number plus one, since people count from 1. The sums must be at most `max_short`.
+type Short = u32 where it <= max_short
+
+// Writes each number plus one, since people count from 1.
 pub simd fn Numerals.set(edit self, indexes: [u32]) {
-  require indexes.size == batch
+  require indexes.size == batch, indexes.all(index => index < max_short)
 
   for row in 0..batch / lanes {
-    var numbers = [u32(0); lanes], sizes = [u32(0); lanes], digits = [u64(0); lanes]
-    for k in 0..lanes { numbers[k] = indexes[row * lanes + k] +% 1 }
+    var numbers: [Short; lanes] = [0; lanes], sizes: [DigitCount; lanes] = [0; lanes]
+    var digits = [u64(0); lanes]
+    for k in 0..lanes { numbers[k] = indexes[row * lanes + k] + 1 }
     for k in 0..lanes { sizes[k] = digit_count(numbers[k]) }
     for k in 0..lanes {
-      digits[k] = eight_digits(numbers[k]) >> Int((64 - 8 * sizes[k]) & 63)
+      digits[k] = eight_digits(numbers[k]) >> Int(64 - 8 * sizes[k])
     }
 
     for k in 0..lanes { @digits[row * lanes + k] = digits[k] }
     for k in 0..lanes { @sizes[row * lanes + k] = sizes[k] }
   }
-}
-
-// The mask changes no size, and shows that a store after the digits is in range.
-pub inline fn Numerals.size(self, at: Size) -> Size {
-  require at < batch
-
-  Int(@sizes[at] & 15)
 }
 
 inline fn digit_count(number: u32) -> u32 {
@@ -46,16 +44,17 @@ inline fn digit_count(number: u32) -> u32 {
   count
 }
 
-inline fn eight_digits(number: u32) -> u64 {
-  high = number / 10_000
-  low = number -% high *% 10_000
-  u64(four_digits(high)) | (u64(four_digits(low)) << 32) | 0x3030_3030_3030_3030
+inline fn eight_digits(number: Short) -> u64 {
+  high = u64(four_digits(number / 10_000))
+  high | (u64(four_digits(number % 10_000)) << 32) | 0x3030_3030_3030_3030
 }
 
+type FourDigits = u32 where it < 10_000
+
 // Divides by 100, and then divides both halves by 10 at once, each time by multiplying.
-inline fn four_digits(number: u32) -> u32 {
-  hundreds = (number *% 5243) >> 19
-  pairs = hundreds | ((number -% hundreds *% 100) <<% 16)
-  tens = ((pairs *% 103) >> 10) & 0x000f_000f
-  tens | ((pairs -% tens *% 10) <<% 8)
+inline fn four_digits(number: FourDigits) -> u32 {
+  hundreds = number * 5243 / (1 << 19)
+  pairs = hundreds + (number - hundreds * 100) * 0x1_0000
+  tens = ((pairs * 103) >> 10) & 0x000f_000f
+  tens | ((pairs - tens * 10) << 8)
 }

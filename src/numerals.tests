@@ -3,7 +3,7 @@ fn is_right_from(first: u32, step: u32) -> Bool {
   indexes = List.filled_by(batch, at => min(first + step * u32(at), max_short - 1))
   numerals.set(indexes)
   for at, index in indexes {
-    if numerals.digits[at].le_bytes()[..numerals.size(at)] != "{index + 1}".bytes { return false }
+    if numerals.digits[at].le_bytes()[..numerals.sizes[at]] != "{index + 1}".bytes { return false }
   }
 
   true

@@ -113,7 +113,7 @@ simd fn number_pieces(edit codes: [u32], starts: [u32; 32]) {
     var code = [u32(0); lanes]
     for k in 0..lanes { code[k] = codes[row * lanes + k] }
     for k in 0..lanes {
-      code[k] = table[Int(code[k] >> index_bits)] +% (code[k] & long_index)
+      code[k] = table[Int(code[k] >> index_bits)] + (code[k] & long_index)
     }
 
     for k in 0..lanes { codes[row * lanes + k] = code[k] }

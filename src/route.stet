@@ -175,7 +175,7 @@ pub fn Route.after(self, from: Stop, moves: Size) -> Stop {
 // A leg that's being filled in, backward from the position `end`.
 type Lane { block: u32, end: u32, size: u32 }
 
-// The blocks of some stops, and the pieces that were in them at the start.
+// The blocks of some stops, and the piece that each holds when the free space comes to it.
 pub type Stretch { pub blocks: List<u32> = [], pub pieces: List<u32> = [], lanes: List<Lane> = [] }
 
 pub fn Stretch.new() -> Stretch { Stretch {} }
@@ -221,7 +221,7 @@ fn walk_legs(owners: [u32], edit lanes: [Lane], edit blocks: [u32]) {
       lane = lanes[at]
       piece = owners[lane.block]
       owners.prefetch(piece)
-      blocks[lane.end -% step] = lane.block
+      blocks[Int(lane.end) - step] = lane.block
       lanes[at].block = piece
       if lane.size == step {
         active -= 1

@@ -3,7 +3,6 @@
 // Each step along a cycle has to wait for memory. So the cycles are cut at landmarks, which are
 // evenly spaced blocks, and every core walks from many landmarks side by side. A step goes from a
 // block to the home of the piece that it holds.
-import hint
 import parallel
 import ./census { Census }
 
@@ -81,8 +80,7 @@ fn walk_from(owners: [u32], start: Size, end: Size) -> Part {
         lane.lowest = min(lane.lowest, lane.block)
         lane.block = owners[lane.block]
         owners.prefetch(lane.block)
-        if (last -% lane.block) % landmark_spacing == 0 {
-          hint.cold_path()
+        if lane.block % landmark_spacing == last % landmark_spacing {
           end_walk(edit walks, lane, round, (last - lane.block) / landmark_spacing)
           if started < end - start {
             lane = lane_for(walks, started, round)

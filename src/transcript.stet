@@ -122,10 +122,10 @@ simd fn make_moves(moves: Moves, strikes: [Strike]) -> List<u32> {
 }
 
 simd fn count_home(blocks: [u32], contents: [u32]) -> Size {
-  require blocks.size == contents.size
+  require blocks.size == contents.size, blocks.size < 1 << 32
 
   var count: u32 = 0
-  for at in 0..blocks.size { count = count +% u32(contents[at] == blocks[at]) }
+  for at in 0..blocks.size { count += u32(contents[at] == blocks[at]) }
   count
 }
 

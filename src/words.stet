@@ -166,7 +166,9 @@ simd fn decode(fetched: [u64; room], count: Size, edit codes: [u32; room]) -> Bo
       start = if is_short { low[k] } else { high[k] }
       bit = letter_bit(start)
       leading = value_of(start & (bit -% 1))
-      number = if is_short { leading } else { leading *% 10_000 +% value_of(low[k]) }
+      number = if is_short { leading } else { leading * 10_000 + value_of(low[k]) }
+
+      // The product gathers the letter's byte at the top. A code wraps only for a word that fails.
       letter = ((start & ((bit <<% 5) -% bit)) *% 0x0101_0101) >> 24
       least[k] = min(least[k], min(number, bit))
       code[k] = ((letter -% 1) <<% index_bits) | (number -% 1)
@@ -186,8 +188,8 @@ inline fn letter_bit(bytes: u32) -> u32 {
 
 inline fn value_of(bytes: u32) -> u32 {
   digits = bytes & 0x0f0f_0f0f
-  pairs = (digits +% (digits >> 8) *% 10) & 0x00ff_00ff
-  (pairs & 0xffff) +% (pairs >> 16) *% 100
+  pairs = (digits + (digits >> 8) * 10) & 0x00ff_00ff
+  (pairs & 0xffff) + (pairs >> 16) * 100
 }
 
 fn count_files(codes: [u32], edit counts: [[Int; 32]; tables]) {

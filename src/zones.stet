@@ -134,7 +134,7 @@ fn swap_zone(runs: [Run], zone: Size, start: Size, edit owners: [u32], edit take
     for target in targets.first_items(lookahead) { owners.prefetch(target - start) }
     for at in 0..targets.size {
       if at + lookahead < targets.size { owners.prefetch(targets[at + lookahead] - start) }
-      out[at] = replace(edit owners[targets[at] - start], first +% u32(offsets[at]))
+      out[at] = replace(edit owners[targets[at] - start], first + u32(offsets[at]))
     }
 
     done += targets.size
