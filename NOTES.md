@@ -11,7 +11,7 @@
 3. Par is the fewest moves that can sort the disk.
 4. An interrupted move isn't counted against me: if I play perfectly, I finish at par in any storm.
 5. The solver sorts any disk at par, and a million blocks take it a second or two at most, in linear time.
-6. The same seed gives me the same levels and the same storms.
+6. The same seed gives me the same levels and the same storms, on any number of cores.
 
 ## Other rules
 - A level earns three stars at par with no hint, two at up to two moves over par, and otherwise one.

@@ -41,20 +41,28 @@ Par is the fewest moves that sort the disk: one for each misplaced piece, plus o
     $ tmp/defrag deal --blocks 1000000 | tmp/defrag solve --storm 30 --quiet
     Sorted in 1,000,013 moves (par 1,000,013), through 410,550 strikes. Pieces that read back whole: 999,999 of 999,999.
 
-A million blocks take about a third of a second, with every move printed. The work is linear, though each step slows once the disk outgrows the processor's cache: a hundred million blocks took 37 s and 1.3 GB.
+On four cores, a million blocks take about 0.01 s to deal and 0.02 s to solve, with every move printed. Ten million take 0.06 s and 0.12 s, in under 60 MB, and a hundred million are dealt and quietly solved in 1.5 s and 430 MB. Those times leave out the cost of a pipe or a file for the moves. The work is linear, and a disk of many tiny cycles needs up to four times the memory. `bench/load.py` times any builds side by side.
 
 It exits with 1 for a disk that makes no sense, and with 2 for a wrong option, or a file or terminal that it can't use.
 
+## How a large disk is solved
+
+`solve` doesn't go through the game a move at a time. It reads the words as they arrive (`reader`, `words`), and plans the whole route of the free block by following all the cycles at once (`survey`, `census`, `route`). It forecasts the storm from its seed (`draws`, `forecast`). Then the cores each play a stretch of the route, read its pieces back and write its lines (`transcript`, `lines`). There a piece's contents are just its number, and a strike leaves the free block erased, as recovery does.
+
 ## What's proved
+
+These are proved of the game's disk, which `play` uses:
 
 - Wherever the power fails in a move, and whatever it leaves in the copy, every piece of every file reads back whole, both before recovery and after. The simulation takes it as given that a relink happens wholly or not at all.
 - No two pieces ever claim the same block, and none claims the free one.
 - A move that's interrupted changes neither the score nor the layout. One that's finished counts once and moves only its piece, and only lightning interrupts a move.
-- If the solver finishes, the disk is sorted.
+- If the plain solver finishes, the disk is sorted. The hints choose their moves as it does.
 
 ## What's only tested
 
-- Par matches an exhaustive search on every disk of up to 8 blocks.
+- The `solve` command has its own, faster code, and none of that is proved. It prints just what the plain solver does on the game's disk, on every disk of up to 6 blocks and on larger ones of many shapes, in any storm.
+- Par matches an exhaustive search on every disk of up to 8 blocks, and the par that `solve` prints does on those of up to 7.
 - The solver and the hints take the fewest moves on every disk of up to 7 blocks. On larger ones, the solver finishes at par in any storm.
 - A million blocks are solved in under two seconds, and a script replays the moves that are printed.
-- Reading and writing disks, levels and storms from a seed, stars, the keys and the screen.
+- Dealing, reading and writing disks give the same answers as the plain versions in `src/plain.tests`. A script checks the output for up to ten million blocks against that of the first version.
+- Levels and storms from a seed, stars, the keys and the screen.

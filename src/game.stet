@@ -1,5 +1,5 @@
-// One disk being sorted in one storm, and the score so far. The player and the solver both move
-// through this.
+// One disk being sorted in one storm, and the score so far. The player and the plain solver both
+// move through this.
 import ./disk { Cut, Disk }
 import ./layout { Layout }
 import ./storm { Storm }

@@ -8,7 +8,8 @@ pub fn best_move(layout: Layout) -> Size? {
   next_move(layout, edit settled)
 }
 
-// Plays until the disk is sorted, and shows `watch` each attempt.
+// Plays until the disk is sorted, and shows `watch` each attempt. This is the plain solver, which
+// the tests compare the solve command with.
 pub fn solve<E>(edit game: Game, watch: fn(Attempt) fails E) {
   claim if succeeds { are_home(game.disk.layout, game.disk.layout.piece_count()) }
 
