@@ -30,8 +30,14 @@ pub fn Game.play(edit self, piece: Size) -> Attempt {
     @moves == old @moves and @disk.layout.links == old @disk.layout.links
   }
 
-  // Only lightning can interrupt a move, and it doesn't change par.
-  claim result.has_moved or result.cut is not none
+  // The report names the piece, the block that it was in, and the block that was free.
+  claim result.piece == piece
+  claim result.from == (old @disk.layout.links)[piece]
+    and result.to == old @disk.layout.free_block()
+
+  // Only lightning before the relink interrupts a move. Each strike counts, and none changes par.
+  claim result.has_moved == (result.cut is none or result.cut == :after_relink)
+  claim @strikes == old @strikes + Int(result.cut is not none)
   claim @par == old @par
 
   from = @disk.layout.links[piece]
