@@ -2,6 +2,8 @@
 //
 // Pieces are numbered in the order that they should end up in, so piece 3's home is block 3. The
 // free space's home is the last block.
+import ./cycles { cycle_size, follow, in_cycle, is_shuffle }
+import ./par { is_all_from, opens_cycle, par_of }
 
 pub const max_blocks = (1 << 32) - 1  // A link is 32 bits wide.
 
@@ -10,17 +12,8 @@ pub type BlockCount = Int where 1 <= it <= max_blocks
 // `links` has the block of each piece, and then the free block.
 pub type Layout { pub readonly links: List<u32> }
   claim 1 <= @links.size <= max_blocks
-  claim every block in @links { block < @links.size }
-  // No two pieces claim the same block, and none claims the free one.
-  claim are_distinct(@links)
-
-spec fn are_distinct(links: [u32]) -> Bool {
-  every a in 0..links.size {
-    every b in 0..links.size {
-      if a != b { links[a] != links[b] }
-    }
-  }
-}
+  // Each link is to a block of the disk. No two pieces claim the same one, or the free one.
+  claim is_shuffle(@links)
 
 // Returns none unless the links name each block once.
 pub fn Layout.of(take links: List<u32>) -> Layout? {
@@ -76,30 +69,62 @@ pub fn Layout.relink(edit self, piece: Size) {
   @links.swap(piece, @piece_count())
 }
 
-// The fewest moves that sort the disk: one for each misplaced piece, and one more for each cycle
-// that doesn't include the free block, since the free block has to be brought into it.
 pub fn Layout.par(self) -> Int {
-  var is_visited = List.filled(@links.size, false)
+  claim result == par_of(@links)
+  claim terminates
 
-  // The free space is a member of its own cycle, but isn't a piece that has to move.
-  var moves = @visit_cycle(@piece_count(), edit is_visited) - 1
+  var is_visited = List.filled(@links.size, false), misplaced = 0, opened = 0
+  @visit_cycle(@piece_count(), edit is_visited)
+  proof par.free_cycle_is_behind(@links)
   for piece in 0..@piece_count() {
-    if not is_visited[piece] and @links[piece] != piece {
-      moves += @visit_cycle(piece, edit is_visited) + 1
+    invariant is_visited.size == @links.size
+    invariant every other in 0..@links.size {
+      is_visited[other] == not is_all_from(@links, other, piece)
+    }
+
+    invariant misplaced == range_list(0, piece).count(other => @links[other] != other)
+    invariant opened == range_list(0, piece).count(other => opens_cycle(@links, other))
+
+    proof par.passing(@links, piece)
+    is_misplaced = @links[piece] != piece
+    misplaced += Int(is_misplaced)
+    if not is_visited[piece] {
+      opened += Int(is_misplaced)
+      @visit_cycle(piece, edit is_visited)
     }
   }
 
-  moves
+  misplaced + opened
 }
 
-// Marks the members of the cycle through `start`, and returns how many there are.
-fn Layout.visit_cycle(self, start: Size, edit is_visited: [Bool]) -> Int {
-  var at = start, length = 0
-  while not is_visited[at] {
-    is_visited[at] = true
-    at = @links[at]
-    length += 1
+// Marks the members of the cycle through `start`.
+fn Layout.visit_cycle(self, start: Size, edit is_visited: [Bool]) {
+  require start < @links.size, is_visited.size == @links.size
+  claim every other in 0..@links.size {
+    is_visited[other] == ((old is_visited)[other] or in_cycle(@links, start, other))
   }
 
-  length
+  claim terminates
+
+  proof cycles.comes_back(@links, start)
+  proof cycles.lap_is_cycle(@links, start)
+  spec var steps = 0
+  var at = start
+  loop {
+    invariant 0 <= steps < cycle_size(@links, start) and at == follow(@links, start, steps)
+    invariant at < @links.size
+    invariant every other in 0..@links.size {
+      is_visited[other]
+        == ((old is_visited)[other]
+          or any step in 0..steps { follow(@links, start, step) == other })
+    }
+
+    decreases @links.size - steps
+
+    is_visited[at] = true
+    at = @links[at]
+    spec steps += 1
+    prove at == follow(@links, start, steps)
+    if at == start { return }
+  }
 }
