@@ -1,7 +1,9 @@
 // One disk being sorted in one storm, and the score so far. The player and the plain solver both
 // move through this.
 import ./disk { Cut, Disk }
+import ./fewest { moved }
 import ./layout { Layout }
+import ./par { par_of }
 import ./storm { Storm }
 
 pub type Game {
@@ -11,11 +13,17 @@ pub type Game {
   pub readonly moves: Int = 0,
   pub readonly strikes: Int = 0,
 }
+  // Nobody can finish under par, however they play and wherever lightning strikes.
+  claim @moves + par_of(@disk.layout.links) >= @par
+  claim every method { @par == old @par }
 
 // What happened to one move. `from` and `to` are blocks.
 pub data Attempt { piece: Size, from: Size, to: Size, cut: Cut?, has_moved: Bool }
 
 pub fn Game.new(take layout: Layout, take storm: Storm) -> Game {
+  claim result.disk.layout.links == old layout.links and result.par == par_of(old layout.links)
+  claim result.moves == 0 and result.strikes == 0
+
   Game { par: layout.par(), disk: Disk(layout), storm }
 }
 
@@ -35,15 +43,17 @@ pub fn Game.play(edit self, piece: Size) -> Attempt {
   claim result.from == (old @disk.layout.links)[piece]
     and result.to == old @disk.layout.free_block()
 
-  // Only lightning before the relink interrupts a move. Each strike counts, and none changes par.
+  // Only lightning before the relink interrupts a move. Each strike is counted.
   claim result.has_moved == (result.cut is none or result.cut == :after_relink)
   claim @strikes == old @strikes + Int(result.cut is not none)
-  claim @par == old @par
 
+  spec before = @disk.layout.links
+  proof fewest.move_gains_at_most_one(before, piece)
   from = @disk.layout.links[piece]
   to = @disk.layout.free_block()
   cut = @storm.next_cut()
   has_moved = @disk.move(piece, cut)
+  prove if has_moved { @disk.layout.links == moved(before, piece) }
   if has_moved { @moves += 1 }
   if cut is not none {
     @strikes += 1
