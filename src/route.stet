@@ -5,10 +5,8 @@
 // the free block's cycle, and then around each other one in the order of their lowest blocks, with
 // a stop at the last block after each. Those are the moves that `solver.best_move` chooses.
 import ./census { Census }
+import ./legs { Leg, Stretch }
 import ./survey { Survey, Tangled, Walk, longest_walk }
-
-// A run of stops that ends at the block `last`. Each of the others is the home of the next's piece.
-type Leg { last: u32, size: u32 }
 
 // `untouched` counts the pieces that are home from the start.
 pub type Route {
@@ -138,12 +136,15 @@ fn Route.add_cycle(edit self, owners: [u32], in_order: [Leg], cycle: Cycle) {
 
 fn Route.add_stray(edit self, owners: [u32], lowest: u32) {
   start = @legs.size
-  var block = lowest, leg = Leg { last: lowest, size: 0 }
-  loop {
-    if leg.size == longest_walk { @legs.push(replace(edit leg, Leg { last: block, size: 0 })) }
-    leg.size += 1
+  var block = owners[lowest], leg = Leg { last: lowest, size: 1 }
+  while block != lowest {
+    if leg.size < longest_walk {
+      leg.size += 1
+    } else {
+      @legs.push(replace(edit leg, Leg { last: block, size: 1 }))
+    }
+
     block = owners[block]
-    if block == lowest { break }
   }
 
   @legs.push(leg)
@@ -172,61 +173,21 @@ pub fn Route.after(self, from: Stop, moves: Size) -> Stop {
   Stop { leg, offset }
 }
 
-// A leg that's being filled in, backward from the position `end`.
-type Lane { block: u32, end: u32, size: u32 }
-
-// The blocks of some stops, and the piece that each holds when the free space comes to it.
-pub type Stretch { pub blocks: List<u32> = [], pub pieces: List<u32> = [], lanes: List<Lane> = [] }
-
-pub fn Stretch.new() -> Stretch { Stretch {} }
-
 // Lists the stops of the legs of `from` and `to` and those between, so `from` is at its offset.
-// The lists are at least `spare` longer than that.
-pub fn Stretch.fill(edit self, route: Route, owners: [u32], from: Stop, to: Stop, spare: Size) {
-  size = @walk(route.legs[from.leg..=to.leg], owners, spare)
-  @pieces.grow_to(size + spare, 0)
-
-  // Inside a leg, the walk found each block from the piece in the next one. Once the first cycle is
-  // done, the last block has the piece that was parked there.
-  @pieces[1..size].copy_from(@blocks[..size - 1])
-  var start = 0
-  for leg in route.legs[from.leg..=to.leg] {
-    is_parking = leg.size == 1 and leg.last == owners.size - 1
-    if not is_parking { @pieces[start] = owners[@blocks[start]] }
-    start += leg.size
-  }
+// Each has the piece that's in it when the free space comes there.
+pub fn Route.stretch(self, owners: [u32], from: Stop, to: Stop, spare: Size) -> Stretch {
+  var stretch = Stretch()
+  size = stretch.walk(@legs[from.leg..=to.leg], owners, spare)
+  note_parked(stretch.blocks[..size], u32(owners.size - 1), edit stretch.pieces[..size])
+  stretch
 }
 
-// Lists the blocks of these legs, and returns how many there are.
-fn Stretch.walk(edit self, legs: [Leg], owners: [u32], spare: Size) -> Size {
-  var size = 0
-  @lanes.clear()
-  for leg in legs {
-    owners.prefetch(leg.last)
-    size += leg.size
-    @lanes.push(Lane { block: leg.last, end: u32(size), size: leg.size })
-  }
+// By each stop there, the last block has the piece whose home is the stop before.
+simd fn note_parked(blocks: [u32], last: u32, edit pieces: [u32]) {
+  require pieces.size == blocks.size
 
-  @blocks.grow_to(size + spare, 0)
-  walk_legs(owners, edit @lanes, edit @blocks[..size])
-  size
-}
-
-// Takes a step of each leg in turn, so that the waits for memory overlap.
-fn walk_legs(owners: [u32], edit lanes: [Lane], edit blocks: [u32]) {
-  var active = lanes.size, step: u32 = 0
-  while active > 0 {
-    step += 1
-    for at in reverse 0..active {
-      lane = lanes[at]
-      piece = owners[lane.block]
-      owners.prefetch(piece)
-      blocks[Int(lane.end) - step] = lane.block
-      lanes[at].block = piece
-      if lane.size == step {
-        active -= 1
-        lanes[at] = lanes[active]
-      }
-    }
+  for at in 1..blocks.size {
+    (home, piece) = (blocks[at - 1], pieces[at])
+    pieces[at] = if blocks[at] == last { home } else { piece }
   }
 }

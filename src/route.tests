@@ -8,11 +8,11 @@ import ./solver
 import ./storm { Storm }
 
 fn stops(route: Route, owners: [u32], stride: Size) -> List<u32> {
-  var found = List<u32>(), stretch = Stretch(), from = Stop {}
+  var found = List<u32>(), from = Stop {}
   for done in 0..=route.moves by stride {
     moves = min(stride, route.moves - done)
     to = route.after(from, moves)
-    stretch.fill(route, owners, from, to, 0)
+    stretch = route.stretch(owners, from, to, 0)
     found.truncate(done)
     found.extend(stretch.blocks[from.offset..=from.offset + moves])
     from = to

@@ -8,7 +8,7 @@ import ./lines { Moves }
 import ./numerals { batch }
 import ./page { Page }
 import ./puzzle { Puzzle }
-import ./route { Route, Stop, Stretch }
+import ./route { Route, Stop }
 import ./storm { Storm }
 
 type Episode { forecast: Forecast = Forecast(), from: Stop = Stop {}, to: Stop = Stop {} }
@@ -81,8 +81,7 @@ pub fn Transcript.write(edit self, edit pages: [Page]) -> Bool {
 
 // Returns how many pieces have come home whole.
 fn play(episode: Episode, puzzle: Puzzle, route: Route, is_quiet: Bool, edit page: Page) -> Size {
-  var stretch = Stretch()
-  stretch.fill(route, puzzle.owners, episode.from, episode.to, batch + 2)
+  stretch = route.stretch(puzzle.owners, episode.from, episode.to, batch + 2)
   moves = Moves {
     count: episode.forecast.moves,
     blocks: stretch.blocks[episode.from.offset..],
