@@ -4,160 +4,212 @@
 // lowest misplaced piece is parked there, which opens its cycle. So the route goes backward around
 // the free block's cycle, and then around each other one in the order of their lowest blocks, with
 // a stop at the last block after each. Those are the moves that `solver.best_move` chooses.
-import ./census { Census }
-import ./legs { Leg, Stretch }
-import ./survey { Survey, Tangled, Walk, longest_walk }
+part proofs/route
 
-// `untouched` counts the pieces that are home from the start.
+import parallel
+import ./cycles { follow, is_shuffle }
+import ./layout { max_blocks }
+import ./legs { Leg, Stretch, backward, stops_join, stops_of }
+import ./outline { Cycle, Outline }
+import ./par { misplaced, par_of }
+import ./ring { Ring, is_arc }
+import ./solution { is_solution, links_of, piece_of }
+import ./survey { Tangled, Walk }
+import ./tour { homecomings, is_step, is_tour }
+
+// `owners` is the disk that it solves, and `untouched` counts the pieces that are home in that.
 pub type Route {
-  legs: List<Leg> = [],
-  pub readonly moves: Size = 0,
-  pub readonly untouched: Size = 0,
+  pub readonly owners: ProofOnly<List<u32>>,
+  legs: List<Leg>,
+  pub readonly moves: Size,
+  pub readonly par: Size,
+  pub readonly untouched: Size,
 }
+  claim 1 <= @owners.size <= max_blocks and is_shuffle(@owners)
+  claim is_solution(@owners, stops_of(@owners, @legs))
+  claim @moves == stops_of(@owners, @legs).size - 1
+  claim @par == par_of(links_of(@owners))
+  claim @untouched == @owners.size - 1 - misplaced(@owners)
+  // Each move parks its piece or brings it home, and each misplaced piece comes home once.
+  claim every move in 0..@moves {
+    to = stops_of(@owners, @legs)[move]
+    to == @owners.size - 1 or to == piece_of(@owners, stops_of(@owners, @legs), move)
+  }
+  claim homecomings(@owners, stops_of(@owners, @legs), @moves) == misplaced(@owners)
 
-// The walks of a cycle are `start..end` in a list, with the one that has `lowest` at `opening`.
-type Cycle { lowest: u32, start: Size, opening: Size, end: Size }
+pub spec fn Route.stops(self) -> List<u32> { stops_of(@owners, @legs) }
 
 // Fails if a piece is in two blocks, since then some block isn't in any cycle.
 pub fn Route.of(owners: [u32]) -> Route {
-  Survey { walks, missed } = Survey.of(owners)
-  (in_order, cycles) = join_cycles(walks, u32(owners.size - 1))
-  strays = find_few_strays(owners, missed) else find_strays(owners, in_order)
-  var route = Route { untouched: owners.size }, done = 1
-  route.legs.reserve_exact(in_order.size + 2 * (cycles.size + strays.size) + 256)
-  route.add_cycle(owners, in_order, cycles[0])
-  for lowest in strays {
-    while done < cycles.size and cycles[done].lowest < lowest {
-      route.add_cycle(owners, in_order, cycles[done])
+  require 1 <= owners.size <= max_blocks
+  claim if succeeds { result.owners == owners and is_shuffle(owners) }
+
+  Outline { walks, cycles, strays } = Outline.of(owners)
+  var ring = Ring(owners), done = 1
+  go_around(edit ring, walks, cycles[0])
+  var draft = Draft(owners, ring, walks.size + 2 * (cycles.size + strays.size) + 256)
+  for root in strays {
+    invariant ring.owners == owners and draft.owners == owners
+
+    while done < cycles.size and cycles[done].root < root {
+      invariant ring.owners == owners and draft.owners == owners
+
+      go_around(edit ring, walks, cycles[done])
+      draft.add(ring)
       done += 1
     }
 
-    route.add_stray(owners, lowest)
+    ring.restart(root)
+    ring.walk_to(root)
+    draft.add(ring)
   }
 
-  for cycle in cycles[done..] { route.add_cycle(owners, in_order, cycle) }
-  route.moves = route.legs.sum(leg => Int(leg.size)) - 1
-  route
-}
+  for cycle in cycles[done..] {
+    invariant ring.owners == owners and draft.owners == owners
 
-// A stray is a cycle that has no landmark. This returns the lowest block of each, in order, or none
-// if they have too many blocks for the census to tell apart.
-fn find_few_strays(owners: [u32], census: Census) -> List<u32>? {
-  var missed = census, left = census.size(), strays = List<u32>()
-  while left > 0 {
-    first = try missed.any_block()
-    var block = first, lowest = first
-    loop {
-      if left == 0 { fail Tangled {} }
-      missed.remove(block)
-      left -= 1
-      block = owners[block]
-      lowest = min(lowest, block)
-      if block == first { break }
-    }
-
-    strays.push(lowest)
+    go_around(edit ring, walks, cycle)
+    draft.add(ring)
   }
 
-  strays.sorted()
+  draft.finish()
 }
 
-// Finds any number of strays, by marking every block. It leaves out the pieces that are home.
-fn find_strays(owners: [u32], surveyed: [Leg]) -> List<u32> {
-  var marks = List.filled(owners.size.ceil_div(64), u64(0))
-  var stretch = Stretch()
-  var strays = List<u32>()
-  for legs in surveyed.chunks(256) {
-    size = stretch.walk(legs, owners, 0)
-    for block in stretch.blocks[..size] { _ = mark(edit marks, block) }
+// The ring has to start at the cycle's root, so the walk that has that block is cut in two.
+fn go_around(edit ring: Ring, walks: [Walk], cycle: Cycle) {
+  proved require every walk in walks { walk.is_on(ring.owners) }
+  claim ring.owners == old ring.owners
+  claim if succeeds { ring.is_closed() }
+
+  ring.restart(cycle.root)
+  ring.walk_to(walks[cycle.opening].end)
+  for walk in walks[cycle.opening + 1..cycle.end] {
+    invariant ring.owners == old ring.owners and ring.size >= 1
+
+    ring.add(walk)
   }
 
-  for lowest in 0..owners.size {
-    if not mark(edit marks, u32(lowest)) { continue }
-    var block = owners[lowest]
-    if block != lowest { strays.push(u32(lowest)) }
-    while block != lowest {
-      if not mark(edit marks, block) { fail Tangled {} }
-      block = owners[block]
-    }
+  for walk in walks[cycle.start..cycle.opening] {
+    invariant ring.owners == old ring.owners and ring.size >= 1
+
+    ring.add(walk)
   }
 
-  strays
+  if ring.next != ring.root { ring.walk_to(ring.root) }
 }
 
-// Returns false if the block was marked already.
-inline fn mark(edit marks: [u64], block: u32) -> Bool {
-  bit = u64(1) << (block % 64)
-  was = marks[block / 64]
-  marks[block / 64] = was | bit
-  was & bit == 0
+// A route around some of the cycles. `opened` counts those that had a piece parked, and a later
+// one's root has to be at least `floor`.
+type Draft {
+  owners: [u32],
+  legs: List<Leg>,
+  moves: Size,
+  opened: Size = 0,
+  floor: Size = 0,
+  parked: ProofOnly<List<u32>>,
+}
+  claim 1 <= @owners.size <= max_blocks and @moves == stops_of(@owners, @legs).size - 1
+  claim is_tour(@owners, stops_of(@owners, @legs), @parked)
+  claim homecomings(@owners, stops_of(@owners, @legs), @moves) == @moves - @opened
+  claim every stop in stops_of(@owners, @legs) { is_behind(@owners, stop, @floor) }
+
+// Starts with the free block's cycle, and makes room for this many legs.
+fn Draft.new(owners: [u32], ring: Ring, room: Size) -> Draft {
+  from owners
+
+  require 1 <= owners.size <= max_blocks
+  proved require ring.is_closed() and ring.owners == owners
+  claim if succeeds { result.owners == owners }
+
+  if ring.root != owners.size - 1 { fail Tangled {} }
+  var legs = List<Leg>()
+  legs.reserve_exact(room)
+  add_backward(edit legs, ring.legs)
+  prove legs == ring.legs.reversed()
+  proof first_cycle(owners, ring.root, ring.size)
+  spec parked = repeated(owners[ring.root], ring.size)
+  Draft { owners, legs, moves: ring.size - 1, parked: proof_only(parked) }
 }
 
-// Lists the walks cycle by cycle. The last block's cycle is first, and that block opens it.
-fn join_cycles(take walks: List<Walk>, last: u32) -> (List<Leg>, List<Cycle>) {
-  var in_order = List<Leg>(), cycles = List<Cycle>()
-  in_order.reserve_exact(walks.size)
-  for first in 0..walks.size {
-    if walks[first].size == 0 { continue }
-    start = in_order.size
-    var cycle = Cycle { lowest: last, start, opening: start, end: start }, at = first
-    loop {
-      edit walk = walks[at]
-      if walk.size == 0 { fail Tangled {} }
-      if first > 0 and walk.lowest < cycle.lowest {
-        (cycle.lowest, cycle.opening) = (walk.lowest, in_order.size)
-      }
+inline fn Draft.add(edit self, ring: Ring) {
+  proved require ring.is_closed() and ring.owners == @owners
+  claim @owners == old @owners
 
-      in_order.push(Leg { last: walk.first, size: replace(edit walk.size, 0) })
-      at = walk.next
-      if at == first { break }
-    }
+  if ring.size == 1 { return }
+  last = u32(@owners.size - 1)
+  if not (@floor <= ring.root < last) { fail Tangled {} }
 
-    cycles.push(Cycle { ..cycle, end: in_order.size })
+  parking = Leg { last, size: 1 }
+  proof next_cycle(@owners, stops_of(@owners, @legs), @parked, @floor, ring.root, ring.size)
+  proof stops_join(@owners, @legs, ring.legs.reversed())
+  proof stops_join(@owners, @legs + ring.legs.reversed(), [parking])
+  prove stops_of(@owners, [parking]) == [last]
+  add_backward(edit @legs, ring.legs)
+  @legs.push(parking)
+  @parked = proof_only(@parked + repeated(ring.root, ring.size + 1))
+  (@moves, @opened, @floor) = (@moves + ring.size + 1, @opened + 1, Int(ring.root) + 1)
+}
+
+inline fn add_backward(edit legs: List<Leg>, walked: [Leg]) {
+  claim legs == old legs + walked.reversed()
+
+  for at, leg in reverse walked {
+    invariant legs == old legs + walked[at..].reversed()
+
+    legs.push(leg)
+  }
+}
+
+// Par is counted from the disk, as the spec says, and not from the route's length.
+fn Draft.finish(take self) -> Route {
+  claim if succeeds { result.owners == old @owners }
+
+  out_of_place = count_misplaced(@owners)
+  if @moves - @opened != out_of_place { fail Tangled {} }
+  proof tour.tour_solves(@owners, stops_of(@owners, @legs), @parked)
+  prove every move in 0..@moves { is_step(@owners, stops_of(@owners, @legs), @parked, move) }
+  Route {
+    owners: proof_only(copy @owners),
+    legs: take @legs,
+    moves: @moves,
+    par: out_of_place + @opened,
+    untouched: @owners.size - 1 - out_of_place,
+  }
+}
+
+const share = 1 << 17
+
+fn count_misplaced(owners: [u32]) -> Size {
+  require 1 <= owners.size <= max_blocks
+  claim result == misplaced(owners)
+
+  pieces = owners.size - 1
+  counts = parallel.filled_by(pieces.ceil_div(share), number => {
+    misplaced_among(owners, number * share, min((number + 1) * share, pieces))
+  })
+
+  var total = 0
+  for number, count in counts {
+    invariant total == misplaced_in(owners, 0, min(number * share, pieces))
+
+    proof misplaced_adds_up(owners, number * share, min((number + 1) * share, pieces))
+    total += count
   }
 
-  cycles[1..].sort_by_int(cycle => cycle.lowest)
-  (in_order, cycles)
+  total
 }
 
-fn Route.add_cycle(edit self, owners: [u32], in_order: [Leg], cycle: Cycle) {
-  // The cycle has to end at its lowest block, so the leg that has that block is cut in two.
-  opening = in_order[cycle.opening]
-  var block = opening.last, before: u32 = 0
-  while block != cycle.lowest { (block, before) = (owners[block], before + 1) }
+simd fn misplaced_among(owners: [u32], start: Size, end: Size) -> Size {
+  require start <= end <= owners.size <= max_blocks
+  claim result == misplaced_in(owners, start, end)
 
-  start = @legs.size
-  @legs.push(Leg { last: cycle.lowest, size: opening.size - before })
-  @legs.extend(in_order[cycle.opening + 1..cycle.end])
-  @legs.extend(in_order[cycle.start..cycle.opening])
-  if before > 0 { @legs.push(Leg { last: opening.last, size: before }) }
-  @close_cycle(owners, start)
-}
+  var count: u32 = 0
+  for block in start..end {
+    invariant count == misplaced_in(owners, start, block)
 
-fn Route.add_stray(edit self, owners: [u32], lowest: u32) {
-  start = @legs.size
-  var block = owners[lowest], leg = Leg { last: lowest, size: 1 }
-  while block != lowest {
-    if leg.size < longest_walk {
-      leg.size += 1
-    } else {
-      @legs.push(replace(edit leg, Leg { last: block, size: 1 }))
-    }
-
-    block = owners[block]
+    count = count +% u32(owners[block] != u32(block))
   }
 
-  @legs.push(leg)
-  @close_cycle(owners, start)
-}
-
-// The legs from `start` on go around a cycle as it was walked, which is backward.
-inline fn Route.close_cycle(edit self, owners: [u32], start: Size) {
-  size = @legs[start..].sum(leg => Int(leg.size))
-  if start > 0 and size == 1 { return @legs.truncate(start) }
-  @legs[start..].reverse()
-  @untouched -= size
-  if start > 0 { @legs.push(Leg { last: u32(owners.size - 1), size: 1 }) }
+  count
 }
 
 // One of a route's stops. The default is the first.

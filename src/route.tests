@@ -68,3 +68,25 @@ test "of all the ways to fill up to 5 blocks, just the layouts have a route" {
     expect has_route == (Set.of(owners).size == size)
   }
 }
+
+// Goes around the free block's cycle, and then the cycles with these roots.
+fn par_by(owners: [u32], roots: [u32]) -> Size {
+  var ring = Ring(owners)
+  ring.restart(u32(owners.size - 1))
+  ring.walk_to(ring.root)
+  var draft = Draft(owners, ring, 0)
+  for root in roots {
+    ring.restart(root)
+    ring.walk_to(root)
+    draft.add(ring)
+  }
+
+  draft.finish().par
+}
+
+test "a route can't leave a cycle out, or go around one twice" {
+  owners: [u32; 5] = [1, 0, 3, 2, 4]
+  expect par_by(owners, [0, 2]) == 6
+  expect par_by(owners, [0]) fails Tangled {}
+  expect par_by(owners, [0, each(0, 1, 4)]) fails Tangled {}
+}

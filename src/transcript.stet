@@ -131,7 +131,7 @@ simd fn count_home(blocks: [u32], contents: [u32]) -> Size {
 fn Transcript.summary(self) -> Text {
   pieces = @puzzle.files.piece_count().with_commas()
   whole = (@route.untouched + @arrived).with_commas()
-  "Sorted in {@planner.moves.with_noun("move", "moves")} (par {@route.moves.with_commas()}), "
+  "Sorted in {@planner.moves.with_noun("move", "moves")} (par {@route.par.with_commas()}), "
     + "through {@planner.strikes.with_noun("strike", "strikes")}. "
     + "Pieces that read back whole: {whole} of {pieces}.\n"
 }

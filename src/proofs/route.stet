@@ -1,0 +1,121 @@
+// Why each cycle that's added to a draft leaves it a tour.
+part of route
+
+// Following the disk from this block leads to the last block, or to one below `floor`.
+spec fn is_behind(owners: [u32], block: Int, floor: Int) -> Bool {
+  any steps in 0..owners.size + 1 {
+    follow(owners, block, steps) < floor or follow(owners, block, steps) == owners.size - 1
+  }
+}
+
+spec fn repeated(piece: u32, count: Int) -> List<u32> {
+  claim result.size == max(count, 0) and every k in 0..count { result[k] == piece }
+
+  range_list(0, count).map(_ => piece)
+}
+
+spec fn is_ring(owners: [u32], root: u32, size: Int) -> Bool {
+  root < owners.size
+    and 1 <= size <= owners.size
+    and follow(owners, root, size) == root
+    and is_arc(owners, root, size)
+}
+
+// A ring's stops are all different, each leads to the one before it, and each leads to the root.
+proof fn ring_stops(owners: [u32], root: u32, size: Int) {
+  require is_ring(owners, root, size)
+
+  spec lap = backward(owners, root, size)
+  claim lap[size - 1] == root and every k in 0..size - 1 { lap[k] < owners.size - 1 }
+  claim owners[lap[0]] == root and every k in 1..size { owners[lap[k]] == lap[k - 1] }
+  claim every k in 0..size { follow(owners, lap[k], k + 1) == root }
+  claim every k in 0..size {
+    every j in 0..k { lap[j] != lap[k] }
+  }
+
+  prove every k in 0..size { follow(owners, lap[k], k + 1) == root } by {
+    cycles.steps_add_up(owners, root, size - 1 - k, k + 1)
+  }
+
+  prove every k in 0..size {
+    every j in 0..k { lap[j] != lap[k] }
+  } by {
+    cycles.steps_add_up(owners, root, size - 1 - k, j + 1)
+    prove follow(owners, root, size - k + j) != root
+  }
+}
+
+proof fn first_cycle(owners: [u32], last: u32, size: Int) {
+  require last == owners.size - 1, is_ring(owners, last, size)
+
+  spec lap = backward(owners, last, size)
+  claim is_tour(owners, lap, repeated(owners[last], size))
+  claim homecomings(owners, lap, size - 1) == size - 1
+  claim every stop in lap { is_behind(owners, stop, 0) }
+
+  ring_stops(owners, last, size)
+  prove every move in 0..size - 1 { is_step(owners, lap, repeated(owners[last], size), move) }
+  prove every k in 0..size { is_behind(owners, lap[k], 0) } by {
+    prove follow(owners, lap[k], k + 1) == last
+  }
+}
+
+proof fn never_leaves(owners: [u32], root: u32, size: Int, steps: Int) {
+  require root < owners.size - 1, is_ring(owners, root, size), steps >= 0
+  claim root <= follow(owners, root, steps) < owners.size - 1
+  decreases steps
+
+  if steps >= size {
+    cycles.steps_add_up(owners, root, size, steps - size)
+    never_leaves(owners, root, size, steps - size)
+  }
+}
+
+proof fn next_cycle(owners: [u32], stops: [u32], parked: [u32], floor: Int, root: u32, size: Int) {
+  require owners.size <= max_blocks, is_tour(owners, stops, parked)
+  require every stop in stops { is_behind(owners, stop, floor) }
+  require floor <= root < owners.size - 1, size >= 2, is_ring(owners, root, size)
+
+  spec longer = stops + backward(owners, root, size) + [u32(owners.size - 1)]
+  claim is_tour(owners, longer, parked + repeated(root, size + 1))
+  claim homecomings(owners, longer, longer.size - 1)
+    == homecomings(owners, stops, stops.size - 1) + size
+  claim every stop in longer { is_behind(owners, stop, root + 1) }
+
+  lap = backward(owners, root, size)
+  last = u32(owners.size - 1)
+  ring_stops(owners, root, size)
+
+  // The new stops lead only to each other, and the old ones all lead elsewhere.
+  prove every k in 0..size { not is_behind(owners, lap[k], floor) } by {
+    prove every steps in 0..owners.size + 1 { root <= follow(owners, lap[k], steps) < last } by {
+      cycles.steps_add_up(owners, root, size - 1 - k, steps)
+      never_leaves(owners, root, size, size - 1 - k + steps)
+    }
+  }
+
+  prove every k in 0..size { is_behind(owners, lap[k], root + 1) } by {
+    prove follow(owners, lap[k], k + 1) == root
+  }
+
+  prove every move in 0..longer.size - 1 {
+    is_step(owners, longer, parked + repeated(root, size + 1), move)
+  } by {
+    if move < stops.size - 1 { prove is_step(owners, stops, parked, move) }
+  }
+
+  prove longer[..longer.size - 1] == stops[..stops.size - 1] + [last] + lap
+  prove lap.count(stop => stop != owners.size - 1) == size
+}
+
+spec fn misplaced_in(owners: [u32], start: Int, end: Int) -> Int {
+  require 0 <= start, end <= owners.size
+
+  range_list(start, end).count(block => owners[block] != block)
+}
+
+proof fn misplaced_adds_up(owners: [u32], middle: Int, end: Int) {
+  require 0 <= middle <= end <= owners.size
+  claim misplaced_in(owners, 0, end)
+    == misplaced_in(owners, 0, middle) + misplaced_in(owners, middle, end)
+}
