@@ -32,12 +32,27 @@ pub fn Forecast.new() -> Forecast { Forecast {} }
 
 pub fn Forecast.strikes(self) -> [Strike] { @buffer[..@size] }
 
+// How each attempt ends, in order, as far as the last strike.
+pub fn Forecast.outcomes(self) -> List<Outcome> {
+  last = @strikes().last() else return []
+  var outcomes = List.filled(move_of(last) + @size, Outcome.calm), retries = 0
+  for strike in @strikes() {
+    outcome = Outcome.all[outcome_number(strike)]
+    outcomes[move_of(strike) + retries] = outcome
+    retries += Int(not outcome.has_moved)
+  }
+
+  outcomes.truncate(moves_before(last) + retries)
+  outcomes
+}
+
 // With fewer moves than this to go, it isn't worth starting the lanes.
 const min_moves_for_lanes = 1000
 
 // Takes the storm's next moves: at least one, and about as many as a run of draws makes.
 pub fn Forecast.draw(edit self, edit storm: Storm, max_moves: Size) {
   require max_moves >= 1
+  claim 1 <= @moves <= max_moves
 
   if max_moves < min_moves_for_lanes or not @draw_in_lanes(edit storm, max_moves) {
     (@size, @moves) = (0, 0)
@@ -53,7 +68,7 @@ fn Forecast.draw_in_lanes(edit self, edit storm: Storm, max_moves: Size) -> Bool
   var rng = draw_outcomes(storm.rng, storm.chance, edit outcomes) else return false
   @buffer.grow_to(run / 2 + word_room, 0)
   (size, moves, overrun) = list_strikes(outcomes, edit @buffer)
-  if moves >= max_moves { return false }
+  if not (1 <= moves < max_moves) { return false }
   for _ in 0..overrun { _ = rng.next() }
   (@size, @moves, storm) = (size, moves, Storm(storm.chance, rng))
   true

@@ -5,14 +5,16 @@ fn check_forecasts(rng: Rng, chance: Percent, max_moves: Size) {
   var fast = Storm(chance, rng), plain = Storm(chance, rng), forecast = Forecast()
   for _ in 0..2 {
     forecast.draw(edit fast, max_moves)
-    var expected = List<Strike>(), moves = 0
+    var expected = List<Strike>(), outcomes = List<Outcome>(), moves = 0
     while moves < forecast.moves {
       cut = plain.next_cut()
+      outcomes.push(outcome_of(cut))
       if cut is not none { expected.push(strike(moves, outcome_of(cut))) }
       if cut is none or cut == :after_relink { moves += 1 }
     }
 
-    expect forecast.strikes() == expected
+    while outcomes.last() == :calm { _ = outcomes.pop() }
+    expect forecast.strikes() == expected and forecast.outcomes() == outcomes
     expect 1 <= forecast.moves <= min(max_moves, run + 1)
     expect fast.rng.stand_in() == plain.rng.stand_in()
   }

@@ -12,13 +12,15 @@ pub data Cycle { root: u32, start: Size, opening: Size, end: Size }
 // cycle that has no landmark, and `strays` has the root of each, in order.
 pub data Outline { walks: List<Walk>, cycles: List<Cycle>, strays: List<u32> }
 
-pub fn Outline.of(owners: [u32]) -> Outline {
+// Uses up the survey's walks.
+pub fn Outline.of(owners: [u32], edit survey: Survey) -> Outline {
+  proved require every walk in survey.walks { walk.is_on(owners) }
+  claim terminates
   claim if succeeds {
     every walk in result.walks { walk.is_on(owners) }
   }
 
-  survey = Survey.of(owners)
-  (walks, cycles) = join_cycles(owners, survey.walks)
+  (walks, cycles) = join_cycles(owners, survey.walks.take())
   strays = find_few_strays(owners, survey.missed) else find_strays(owners, walks)
   Outline { walks, cycles, strays }
 }

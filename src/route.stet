@@ -14,7 +14,7 @@ import ./outline { Cycle, Outline }
 import ./par { misplaced, par_of }
 import ./ring { Ring, is_arc }
 import ./solution { is_solution, links_of, piece_of }
-import ./survey { Tangled, Walk }
+import ./survey { Survey, Tangled, Walk }
 import ./tour { homecomings, is_step, is_tour }
 
 // `owners` is the disk that it solves, and `untouched` counts the pieces that are home in that.
@@ -24,17 +24,14 @@ pub type Route {
   pub readonly moves: Size,
   pub readonly par: Size,
   pub readonly untouched: Size,
+  pub readonly parked: ProofOnly<List<u32>>,
 }
   claim 1 <= @owners.size <= max_blocks and is_shuffle(@owners)
   claim is_solution(@owners, stops_of(@owners, @legs))
   claim @moves == stops_of(@owners, @legs).size - 1
   claim @par == par_of(links_of(@owners))
   claim @untouched == @owners.size - 1 - misplaced(@owners)
-  // Each move parks its piece or brings it home, and each misplaced piece comes home once.
-  claim every move in 0..@moves {
-    to = stops_of(@owners, @legs)[move]
-    to == @owners.size - 1 or to == piece_of(@owners, stops_of(@owners, @legs), move)
-  }
+  claim is_tour(@owners, stops_of(@owners, @legs), @parked)
   claim homecomings(@owners, stops_of(@owners, @legs), @moves) == misplaced(@owners)
 
 pub spec fn Route.stops(self) -> List<u32> { stops_of(@owners, @legs) }
@@ -44,7 +41,10 @@ pub fn Route.of(owners: [u32]) -> Route {
   require 1 <= owners.size <= max_blocks
   claim if succeeds { result.owners == owners and is_shuffle(owners) }
 
-  Outline { walks, cycles, strays } = Outline.of(owners)
+  var survey = Survey.of(owners)
+  (outline, out_of_place) =
+    parallel.both_complete(() => Outline.of(owners, edit survey), () => count_misplaced(owners))
+  Outline { walks, cycles, strays } = take outline
   var ring = Ring(owners), done = 1
   go_around(edit ring, walks, cycles[0])
   var draft = Draft(owners, ring, walks.size + 2 * (cycles.size + strays.size) + 256)
@@ -71,7 +71,7 @@ pub fn Route.of(owners: [u32]) -> Route {
     draft.add(ring)
   }
 
-  draft.finish()
+  draft.finish(out_of_place)
 }
 
 // The ring has to start at the cycle's root, so the walk that has that block is cut in two.
@@ -160,16 +160,16 @@ inline fn add_backward(edit legs: List<Leg>, walked: [Leg]) {
 }
 
 // Par is counted from the disk, as the spec says, and not from the route's length.
-fn Draft.finish(take self) -> Route {
+fn Draft.finish(take self, out_of_place: Size) -> Route {
+  proved require out_of_place == misplaced(@owners)
   claim if succeeds { result.owners == old @owners }
 
-  out_of_place = count_misplaced(@owners)
   if @moves - @opened != out_of_place { fail Tangled {} }
   proof tour.tour_solves(@owners, stops_of(@owners, @legs), @parked)
-  prove every move in 0..@moves { is_step(@owners, stops_of(@owners, @legs), @parked, move) }
   Route {
     owners: proof_only(copy @owners),
     legs: take @legs,
+    parked: @parked,
     moves: @moves,
     par: out_of_place + @opened,
     untouched: @owners.size - 1 - out_of_place,
@@ -212,24 +212,64 @@ simd fn misplaced_among(owners: [u32], start: Size, end: Size) -> Size {
   count
 }
 
-// One of a route's stops. The default is the first.
-pub data Stop { leg: Size = 0, offset: Size = 0 }
+// One of a route's stops, which comes after `moves` moves. The default is the first.
+pub data Stop { moves: Size = 0, leg: Size = 0, offset: Size = 0 }
+
+pub spec fn Route.has(self, stop: Stop) -> Bool {
+  stop.leg < @legs.size
+    and stop.offset < @legs[stop.leg].size
+    and stop.moves == stops_of(@owners, @legs[..stop.leg]).size + stop.offset
+    and stop.moves <= @moves
+}
+
+pub fn Route.first_stop(self) -> Stop {
+  claim @has(result) and result.moves == 0
+
+  Stop {}
+}
 
 pub fn Route.after(self, from: Stop, moves: Size) -> Stop {
+  proved require @has(from)
+  claim @has(result) and result.moves == from.moves + moves
+  claim terminates
+
   var leg = from.leg, offset = from.offset + moves
   while offset >= @legs[leg].size {
+    invariant leg <= @legs.size and offset >= 0
+    invariant stops_of(@owners, @legs[..leg]).size + offset == from.moves + moves
+
+    proof legs.is_part(@owners, @legs, leg, leg + 1)
     offset -= @legs[leg].size
     leg += 1
   }
 
-  Stop { leg, offset }
+  proof legs.is_part(@owners, @legs, leg, leg + 1)
+  Stop { moves: from.moves + moves, leg, offset }
 }
 
 // Lists the stops of the legs of `from` and `to` and those between, so `from` is at its offset.
 // Each has the piece that's in it when the free space comes there.
 pub fn Route.stretch(self, owners: [u32], from: Stop, to: Stop, spare: Size) -> Stretch {
+  proved require owners == @owners and @has(from) and @has(to) and from.moves <= to.moves
+  spec count = to.moves - from.moves
+  claim from.offset + count + spare < min(result.blocks.size, result.pieces.size)
+  claim every k in 0..count + 1 { result.blocks[from.offset + k] == @stops()[from.moves + k] }
+  claim every k in 0..count {
+    result.pieces[from.offset + k + 1] == piece_of(owners, @stops(), from.moves + k)
+  }
+
+  claim terminates
+
   var stretch = Stretch()
-  size = stretch.walk(@legs[from.leg..=to.leg], owners, spare)
+  some_legs = @legs[from.leg..=to.leg]
+  proof legs.is_part(@owners, @legs, to.leg, to.leg + 1)
+  proof legs.is_part(@owners, @legs, from.leg, to.leg + 1)
+  size = stretch.walk(some_legs, owners, spare)
+  prove from.offset + count < size
+  prove every at in 0..size {
+    stops_of(owners, some_legs)[at] == @stops()[from.moves - from.offset + at]
+  }
+
   note_parked(stretch.blocks[..size], u32(owners.size - 1), edit stretch.pieces[..size])
   stretch
 }
@@ -237,6 +277,9 @@ pub fn Route.stretch(self, owners: [u32], from: Stop, to: Stop, spare: Size) -> 
 // By each stop there, the last block has the piece whose home is the stop before.
 simd fn note_parked(blocks: [u32], last: u32, edit pieces: [u32]) {
   require pieces.size == blocks.size
+  claim every at in 1..blocks.size {
+    pieces[at] == if blocks[at] == last { blocks[at - 1] } else { (old pieces)[at] }
+  }
 
   for at in 1..blocks.size {
     (home, piece) = (blocks[at - 1], pieces[at])

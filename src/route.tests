@@ -81,7 +81,7 @@ fn par_by(owners: [u32], roots: [u32]) -> Size {
     draft.add(ring)
   }
 
-  draft.finish().par
+  draft.finish(count_misplaced(owners)).par
 }
 
 test "a route can't leave a cycle out, or go around one twice" {

@@ -6,7 +6,7 @@ import ./par { misplaced, par_of }
 import ./solution { block_of, disk_after, is_legal, is_solution, links_of, piece_of }
 
 // The stops begin at the free block and end at the last. They have no other block twice, and none
-// whose piece is home. `parked` has the piece that's waiting in the last block at each stop.
+// whose piece is home. `parked` has the latest piece to have been in the last block at each stop.
 pub spec fn is_tour(owners: [u32], stops: [u32], parked: [u32]) -> Bool {
   last = owners.size - 1
   stops.size >= 1
@@ -28,10 +28,10 @@ pub spec fn is_step(owners: [u32], stops: [u32], parked: [u32], move: Int) -> Bo
   (from, to, last) = (stops[move + 1], stops[move], owners.size - 1)
   if to == last {
     from < last and parked[move + 1] == owners[from]
-  } else if from == last {
-    parked[move] == to
   } else {
-    from < last and owners[from] == to and parked[move + 1] == parked[move]
+    from <= last
+      and parked[move + 1] == parked[move]
+      and to == if from == last { parked[move] } else { owners[from] }
   }
 }
 

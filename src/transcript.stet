@@ -3,50 +3,98 @@
 // The route and the storm are both known ahead, so the solution is cut into episodes, which the
 // cores play and write out side by side.
 import parallel
-import ./forecast { Forecast, Strike, moves_before }
+import ./forecast { Forecast }
 import ./lines { Moves }
 import ./numerals { batch }
 import ./page { Page }
+import ./par { par_of }
 import ./puzzle { Puzzle }
 import ./route { Route, Stop }
+import ./solution { is_legal, links_of, piece_of }
 import ./storm { Storm }
+import ./tour { homecomings, is_step }
+import ./window { Reading, Window, are_orderly }
 
 type Episode { forecast: Forecast = Forecast(), from: Stop = Stop {}, to: Stop = Stop {} }
+
+spec fn Episode.is_on(self, route: Route) -> Bool {
+  route.has(@from)
+    and route.has(@to)
+    and @from.moves < @to.moves
+    and @forecast.moves == @to.moves - @from.moves
+}
+
+// The episodes have each of these moves of the route once, in order.
+spec fn are_between(episodes: [Episode], route: Route, start: Int, end: Int) -> Bool {
+  (every k, episode in episodes {
+    episode.is_on(route) and episode.from.moves == moves_in(episodes, k, start)
+  }) and end == moves_in(episodes, episodes.size, start)
+}
+
+// How many moves have been made by the end of the first `count` episodes.
+spec fn moves_in(episodes: [Episode], count: Int, start: Int) -> Int {
+  if 0 < count <= episodes.size { episodes[count - 1].to.moves } else { start }
+}
 
 // The first `count` episodes are the next to play. They bring the free space to the stop `end`.
 type Planner {
   storm: Storm,
   episodes: List<Episode> = [],
   count: Size = 0,
-  end: Stop = Stop {},
-  moves: Size = 0,
+  end: Stop,
   strikes: Size = 0,
 }
 
+spec fn Planner.goes_on_from(self, route: Route, moves: Int) -> Bool {
+  route.has(@end)
+    and @count <= @episodes.size
+    and are_between(@episodes[..@count], route, moves, @end.moves)
+}
+
 fn Planner.plan(edit self, route: Route, max_count: Size) {
+  proved require route.has(@end)
+  claim @goes_on_from(route, old @end.moves)
+  claim if max_count > 0 { (@count > 0) == (old @end.moves < route.moves) }
+
   @count = 0
-  while @count < max_count and @moves < route.moves {
+  while @count < max_count and @end.moves < route.moves {
+    invariant @goes_on_from(route, old @end.moves)
+    invariant @count == 0 or old @end.moves < route.moves
+
     @episodes.grow_to(@count + 1, Episode {})
     edit episode = @episodes[@count]
-    episode.forecast.draw(edit @storm, route.moves - @moves)
+    episode.forecast.draw(edit @storm, route.moves - @end.moves)
     episode.from = @end
     episode.to = route.after(@end, episode.forecast.moves)
     @end = episode.to
-    @moves += episode.forecast.moves
     @strikes += episode.forecast.strikes().size
     @count += 1
   }
 }
 
-// `arrived` counts the pieces that were moved, and then read back whole from their homes.
+// `moves` counts the relinks that have been made.
+data Score { moves: Size = 0, reading: Reading = Reading(0) }
+
+// It's what the route's moves from `start` to `end` should come to.
+spec fn Score.is_perfect(self, route: Route, start: Int, end: Int) -> Bool {
+  home =
+    homecomings(route.owners, route.stops(), end) - homecomings(route.owners, route.stops(), start)
+  0 <= start <= end < route.parked.size
+    and @moves == end - start
+    and @reading.is_perfect(home, route.parked[start], route.parked[end])
+}
+
 pub type Transcript {
   puzzle: read Puzzle,
   route: read Route,
   is_quiet: Bool,
   planner: Planner,
   episodes: List<Episode> = [],
-  arrived: Size = 0,
+  score: Score,
 }
+  claim @route.owners == @puzzle.owners
+  claim @score.is_perfect(@route, 0, @score.moves)
+  claim @planner.goes_on_from(@route, @score.moves)
 
 pub fn Transcript.new(
   puzzle: Puzzle,
@@ -54,33 +102,80 @@ pub fn Transcript.new(
   take storm: Storm,
   is_quiet: Bool,
 ) -> Transcript {
-  Transcript { puzzle, route, is_quiet, planner: Planner { storm } }
+  proved require route.owners == puzzle.owners
+
+  planner = Planner { storm, end: route.first_stop() }
+  score = Score { reading: Reading(puzzle.owners[puzzle.owners.size - 1]) }
+  Transcript { puzzle, route, is_quiet, planner, score }
 }
 
 // Fills the empty pages with the next lines, and returns whether there are more.
 pub fn Transcript.write(edit self, edit pages: [Page]) -> Bool {
+  require pages.size >= 1
+
+  // It gets further with each call, and goes on until it has made all the route's moves.
+  claim result == (@score.moves < @route.moves)
+  claim if result { @score.moves > old @score.moves }
+
   if @planner.count == 0 { @planner.plan(@route, 1) }
   count = @planner.count
   swap(edit @episodes, edit @planner.episodes)
   edit planner = @planner
   (puzzle, route, episodes, is_quiet, max_count) =
     (@puzzle, @route, @episodes[..count], @is_quiet, pages.size)
-  var arrived = List.filled(count, 0)
+  spec start = @score.moves
+  spec end = planner.end.moves
+  prove are_between(episodes, route, start, end)
+  var scores = List.filled(count, Score {})
   _ = parallel.both_complete(
     () => planner.plan(route, max_count),
     () => parallel.each_index(count, k => {
-      arrived[k] = play(episodes[k], puzzle, route, is_quiet, edit pages[k])
+      invariant every j in 0..k {
+        scores[j].is_perfect(route, episodes[j].from.moves, episodes[j].to.moves)
+      }
+
+      scores[k] = play(episodes[k], puzzle, route, is_quiet, edit pages[k])
     }),
   )
 
-  @arrived += arrived.sum()
+  for k, score in scores {
+    invariant @score.is_perfect(route, 0, moves_in(episodes, k, start))
+      and @score.moves >= start + k
+
+    @score.moves += score.moves
+    @score.reading.add(score.reading)
+  }
+
+  prove @score.moves == end and (@planner.count > 0) == (end < route.moves)
   if @planner.count > 0 { return true }
-  pages[pages.size - 1].add(@summary())
+  pages[pages.size - 1].add(@summary().text())
   false
 }
 
-// Returns how many pieces have come home whole.
-fn play(episode: Episode, puzzle: Puzzle, route: Route, is_quiet: Bool, edit page: Page) -> Size {
+// These are the route's moves from the one at `start` on, and each is what happens on the disk: by
+// then its piece is in the block that it's from, and the block that it goes to is free.
+spec fn are_true(moves: Moves, route: Route, start: Int) -> Bool {
+  0 <= start <= route.stops().size - 1 - moves.count
+    and moves.count < min(moves.blocks.size, moves.pieces.size)
+    and (every k in 0..moves.count + 1 { moves.blocks[k] == route.stops()[start + k] })
+    and every k in 0..moves.count {
+      moves.pieces[k] == piece_of(route.owners, route.stops(), start + k)
+        and is_legal(route.owners, route.stops(), start + k)
+    }
+}
+
+fn play(episode: Episode, puzzle: Puzzle, route: Route, is_quiet: Bool, edit page: Page) -> Score {
+  proved require episode.is_on(route) and route.owners == puzzle.owners
+  claim result.is_perfect(route, episode.from.moves, episode.to.moves)
+
+  // The lines are written from the moves that are made, once, unless it's quiet.
+  claim before lines.add_lines(_, shown, _, _) {
+    shown.count == episode.to.moves - episode.from.moves
+      and are_true(shown, route, episode.from.moves)
+  }
+
+  claim lines.add_lines.calls.size == Int(not is_quiet)
+
   stretch = route.stretch(puzzle.owners, episode.from, episode.to, batch + 2)
   moves = Moves {
     count: episode.forecast.moves,
@@ -88,50 +183,43 @@ fn play(episode: Episode, puzzle: Puzzle, route: Route, is_quiet: Bool, edit pag
     pieces: stretch.pieces[episode.from.offset + 1..],
   }
 
+  spec start = episode.from.moves
+  prove are_true(moves, route, start)
   if not is_quiet {
     lines.add_lines(puzzle.files, moves, episode.forecast.strikes(), edit page)
   }
 
-  count_home(moves.blocks[..moves.count], make_moves(moves, episode.forecast.strikes()))
-}
+  var window = Window(moves.pieces[..moves.count])
+  window.play(episode.forecast.outcomes())
 
-const blank = u32.max_value()
-const moves_at_once = 16
-
-// Plays on the blocks that an episode frees, and returns what each then holds. A piece's contents
-// are its number. Move k copies a piece into block k, and its relink frees the next one. Whatever a
-// strike leaves in the free block, recovery erases.
-simd fn make_moves(moves: Moves, strikes: [Strike]) -> List<u32> {
-  var contents = List.filled(moves.count + moves_at_once, blank), free = 0
-  for strike in strikes {
-    struck = moves_before(strike)
-    loop {
-      contents[free..free + moves_at_once].copy_from(moves.pieces[free..free + moves_at_once])
-      free += moves_at_once
-      if free >= struck { break }
-    }
-
-    free = struck
-    contents[free] = blank
+  (blocks, last) = (moves.blocks[..=moves.count], u32(puzzle.owners.size - 1))
+  spec parked = route.parked[start..start + moves.count + 1]
+  prove every k in 0..moves.count {
+    is_step(route.owners, route.stops(), route.parked, start + k)
   }
 
-  contents.truncate(moves.count)
-  contents[free..].copy_from(moves.pieces[free..moves.count])
-  contents
+  prove route.stops()[..start + moves.count] == route.stops()[..start] + blocks[..moves.count]
+  Score { moves: window.moves, reading: window.read_back(blocks, last, proof_only(parked)) }
 }
 
-simd fn count_home(blocks: [u32], contents: [u32]) -> Size {
-  require blocks.size == contents.size, blocks.size < 1 << 32
+data Summary { moves: Int, par: Int, strikes: Int, whole: Int, pieces: Int }
 
-  var count: u32 = 0
-  for at in 0..blocks.size { count += u32(contents[at] == blocks[at]) }
-  count
+fn Transcript.summary(self) -> Summary {
+  proved require @score.moves == @route.moves
+  claim result.moves == par_of(links_of(@puzzle.owners)) and result.par == result.moves
+  claim result.whole == @puzzle.owners.size - 1 and result.pieces == result.whole
+
+  Summary {
+    moves: @score.moves,
+    par: @route.par,
+    strikes: @planner.strikes,
+    whole: @route.untouched + @score.reading.whole,
+    pieces: @puzzle.owners.size - 1,
+  }
 }
 
-fn Transcript.summary(self) -> Text {
-  pieces = @puzzle.files.piece_count().with_commas()
-  whole = (@route.untouched + @arrived).with_commas()
-  "Sorted in {@planner.moves.with_noun("move", "moves")} (par {@route.par.with_commas()}), "
-    + "through {@planner.strikes.with_noun("strike", "strikes")}. "
-    + "Pieces that read back whole: {whole} of {pieces}.\n"
+fn Summary.text(self) -> Text {
+  "Sorted in {@moves.with_noun("move", "moves")} (par {@par.with_commas()}), "
+    + "through {@strikes.with_noun("strike", "strikes")}. "
+    + "Pieces that read back whole: {@whole.with_commas()} of {@pieces.with_commas()}.\n"
 }

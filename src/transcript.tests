@@ -41,13 +41,10 @@ test "so does one that takes many episodes" {
   check_transcript(disks.of_shape(each(Shape.shuffled, Shape.short_cycles), blocks, 1), chance, 2)
 }
 
-test "a piece only counts as whole if a move has copied it home" {
-  moves = Moves {
-    count: 3,
-    blocks: [4, 5, 6],
-    pieces: List.filled_by(batch, at => u32([4, 9, 6, 0][at % 4])),
-  }
-
-  contents = make_moves(moves, [forecast.strike(0, :spoiled), forecast.strike(2, :after_relink)])
-  expect contents == [4, 9, 6] and count_home(moves.blocks, contents) == 2
+test "fewer pieces read back whole if the moves don't suit the disk" {
+  route = Route.of([1, 0, 3, 2, 4])
+  puzzle = Puzzle { files: Files([4]), owners: [1, 2, 3, 0, 4] }
+  var transcript = Transcript(puzzle, route, Storm(50, random.new(1)), true), pages = [Page()]
+  expect not transcript.write(edit pages)
+  expect pages[0].text().ends_with("Pieces that read back whole: 2 of 4.\n")
 }
