@@ -74,7 +74,7 @@ pub fn Layout.par(self) -> Int {
   claim terminates
 
   var is_visited = List.filled(@links.size, false), misplaced = 0, opened = 0
-  @visit_cycle(@piece_count(), edit is_visited)
+  visit_cycle(@links, @piece_count(), edit is_visited)
   proof par.free_cycle_is_behind(@links)
   for piece in 0..@piece_count() {
     invariant is_visited.size == @links.size
@@ -90,7 +90,7 @@ pub fn Layout.par(self) -> Int {
     misplaced += Int(is_misplaced)
     if not is_visited[piece] {
       opened += Int(is_misplaced)
-      @visit_cycle(piece, edit is_visited)
+      visit_cycle(@links, piece, edit is_visited)
     }
   }
 
@@ -98,33 +98,33 @@ pub fn Layout.par(self) -> Int {
 }
 
 // Marks the members of the cycle through `start`.
-fn Layout.visit_cycle(self, start: Size, edit is_visited: [Bool]) {
-  require start < @links.size, is_visited.size == @links.size
-  claim every other in 0..@links.size {
-    is_visited[other] == ((old is_visited)[other] or in_cycle(@links, start, other))
+pub fn visit_cycle(next: [u32], start: Size, edit is_visited: [Bool]) {
+  require start < next.size, is_visited.size == next.size
+  proved require is_shuffle(next)
+  claim every other in 0..next.size {
+    is_visited[other] == ((old is_visited)[other] or in_cycle(next, start, other))
   }
 
   claim terminates
 
-  proof cycles.comes_back(@links, start)
-  proof cycles.lap_is_cycle(@links, start)
+  proof cycles.comes_back(next, start)
+  proof cycles.lap_is_cycle(next, start)
   spec var steps = 0
   var at = start
   loop {
-    invariant 0 <= steps < cycle_size(@links, start) and at == follow(@links, start, steps)
-    invariant at < @links.size
-    invariant every other in 0..@links.size {
+    invariant 0 <= steps < cycle_size(next, start) and at == follow(next, start, steps)
+    invariant at < next.size
+    invariant every other in 0..next.size {
       is_visited[other]
-        == ((old is_visited)[other]
-          or any step in 0..steps { follow(@links, start, step) == other })
+        == ((old is_visited)[other] or any step in 0..steps { follow(next, start, step) == other })
     }
 
-    decreases @links.size - steps
+    decreases next.size - steps
 
     is_visited[at] = true
-    at = @links[at]
+    at = next[at]
     spec steps += 1
-    prove at == follow(@links, start, steps)
+    prove at == follow(next, start, steps)
     if at == start { return }
   }
 }

@@ -1,5 +1,6 @@
 // Reads a disk from its text, which may come in chunks that are cut anywhere.
 import parallel
+import ./cycles { is_shuffle }
 import ./files { File, Files, letter, max_files }
 import ./layout { max_blocks }
 import ./puzzle { Puzzle }
@@ -55,6 +56,11 @@ pub fn Reader.add(edit self, take chunk: Chunk) {
 
 // Planning the route also shows that no piece is in two blocks, so that takes no pass of its own.
 pub fn Reader.finish(take self) -> (Puzzle, Route) {
+  // A disk that repeats a piece is never accepted, and the route is for the disk that was read.
+  claim if succeeds {
+    is_shuffle(result.0.owners) and result.1.owners == result.0.owners
+  }
+
   @words.add_plainly(@partial)
   var owners = @words.codes.take()
   if @words.has_bad_word { fail ParseError.bad_word(owners.size) }
@@ -75,12 +81,29 @@ pub fn Reader.finish(take self) -> (Puzzle, Route) {
   }
 
   route = Route.of(owners) catch Tangled {} {
-    var is_seen = List.filled(owners.size, false)
-    for piece in owners { note_piece(piece, files, edit is_seen) }
-    panic("only a repeated piece tangles the cycles")
+    refuse_repeats(owners, files)
+    Route.plainly(owners) catch Tangled {} { never }
   }
 
   (Puzzle { files, owners }, route)
+}
+
+fn refuse_repeats(owners: [u32], files: Files) {
+  claim succeeds == is_shuffle(owners)
+
+  var is_seen = List.filled(owners.size, false)
+  for block, piece in owners {
+    invariant is_seen.size == owners.size
+    invariant every other in 0..owners.size {
+      is_seen[other] == any k in 0..block { owners[k] == other }
+    }
+
+    invariant every k in 0..block {
+      owners[k] < owners.size and every j in 0..k { owners[j] != owners[k] }
+    }
+
+    note_piece(piece, files, edit is_seen)
+  }
 }
 
 const share = 1 << 17

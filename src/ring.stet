@@ -2,8 +2,9 @@
 //
 // A ring starts at the cycle's root, which is the last block if the cycle has it, and otherwise its
 // lowest. It refuses any part that doesn't fit, so it needn't trust whoever chose the parts.
-import ./cycles { follow }
+import ./cycles { cycle_size, follow, in_cycle, is_shuffle }
 import ./legs { Leg, backward, stops_join, stops_of }
+import ./par { is_all_from }
 import ./survey { Tangled, Walk, longest_walk }
 
 // It has `size` blocks so far, and `next` comes after them. Its legs are in the order of walking.
@@ -26,6 +27,12 @@ pub spec fn is_arc(owners: [u32], root: Int, size: Int) -> Bool {
   }
 }
 
+pub spec fn is_root(owners: [u32], block: Int) -> Bool {
+  is_shuffle(owners)
+    and 0 <= block < owners.size
+    and (block == owners.size - 1 or is_all_from(owners, block, block))
+}
+
 pub fn Ring.new(owners: [u32]) -> Ring {
   claim result.owners == owners
 
@@ -45,21 +52,31 @@ pub fn Ring.restart(edit self, root: u32) {
 pub inline fn Ring.walk_to(edit self, end: u32) {
   claim @owners == old @owners and @root == old @root
   claim if succeeds { @next == end and @size > old @size }
+  claim if old @size == 0 and end == @root and is_root(@owners, @root) { succeeds }
   claim terminates
+
+  spec is_lap = @size == 0 and end == @root and is_root(@owners, @root)
+  spec lap = cycle_size(@owners, @root)
+  prove if is_lap { lap <= @owners.size and is_arc(@owners, @root, lap) } by {
+    root_has_arc(@owners, @root)
+  }
 
   loop {
     invariant @owners == old @owners and @root == old @root and @size >= old @size
+    invariant if is_lap { @size < lap }
     decreases @owners.size - @size
 
     var block = @next, size: u32 = 0
     loop {
       invariant size < longest_walk and block == follow(@owners, @root, @size + size)
       invariant is_arc(@owners, @root, @size + size)
+      invariant if is_lap { @size + size < lap }
       decreases longest_walk - size
 
       if @size + size > 0 and not @may_have(block, block) { fail Tangled {} }
       block = @owners[block]
       size += 1
+      prove block == follow(@owners, @root, @size + size)
       if block == end or size == longest_walk { break }
     }
 
@@ -97,6 +114,7 @@ inline fn Ring.push(edit self, size: u32, next: u32) {
   proved require is_arc(@owners, @root, @size + size)
   claim @owners == old @owners and @root == old @root
   claim @size == old @size + (if succeeds { size } else { 0 }) and (fails or @next == next)
+  claim fails == (old @size + size > @owners.size)
 
   if @size + size > @owners.size { fail Tangled {} }
   leg = Leg { last: @next, size }
@@ -121,4 +139,17 @@ proof fn goes_on(owners: [u32], legs: [Leg], root: u32, size: Int, leg: Leg) {
 
   prove backward(owners, leg.last, leg.size) + backward(owners, root, size)
     == backward(owners, root, size + leg.size)
+}
+
+proof fn root_has_arc(owners: [u32], root: Int) {
+  require is_root(owners, root)
+  claim cycle_size(owners, root) <= owners.size and is_arc(owners, root, cycle_size(owners, root))
+
+  cycles.comes_back(owners, root)
+  prove every steps in 1..cycle_size(owners, root) {
+    0 <= follow(owners, root, steps) < owners.size
+      and in_cycle(owners, root, follow(owners, root, steps))
+  } by {
+    cycles.stays_in_range(owners, root, steps)
+  }
 }

@@ -7,11 +7,11 @@
 part proofs/route
 
 import parallel
-import ./cycles { follow, is_shuffle }
+import ./cycles { follow, in_cycle, is_shuffle }
 import ./layout { max_blocks }
 import ./legs { Leg, Stretch, backward, stops_join, stops_of }
 import ./outline { Cycle, Outline }
-import ./par { misplaced, par_of }
+import ./par { is_all_from, misplaced, par_of }
 import ./ring { Ring, is_arc }
 import ./solution { is_solution, links_of, piece_of }
 import ./survey { Survey, Tangled, Walk }
@@ -44,7 +44,17 @@ pub fn Route.of(owners: [u32]) -> Route {
   var survey = Survey.of(owners)
   (outline, out_of_place) =
     parallel.both_complete(() => Outline.of(owners, edit survey), () => count_misplaced(owners))
-  Outline { walks, cycles, strays } = take outline
+  follow_outline(owners, outline, out_of_place)
+}
+
+fn follow_outline(owners: [u32], outline: Outline, out_of_place: Size) -> Route {
+  require 1 <= owners.size <= max_blocks
+  proved require out_of_place == misplaced(owners)
+    and every walk in outline.walks { walk.is_on(owners) }
+  claim if succeeds { result.owners == owners }
+  claim terminates
+
+  Outline { walks, cycles, strays } = outline
   var ring = Ring(owners), done = 1
   go_around(edit ring, walks, cycles[0])
   var draft = Draft(owners, ring, walks.size + 2 * (cycles.size + strays.size) + 256)
@@ -72,6 +82,48 @@ pub fn Route.of(owners: [u32]) -> Route {
   }
 
   draft.finish(out_of_place)
+}
+
+// Takes one step at a time, and needs no outline. So a disk that makes sense always has a route,
+// even if a fault in the outline makes `Route.of` give up.
+pub fn Route.plainly(owners: [u32]) -> Route {
+  require 1 <= owners.size <= max_blocks
+  proved require is_shuffle(owners)
+  claim succeeds and result.owners == owners
+  claim terminates
+
+  last = u32(owners.size - 1)
+  var ring = Ring(owners), is_visited = List.filled(owners.size, false)
+  layout.visit_cycle(owners, last, edit is_visited)
+  ring.restart(last)
+  ring.walk_to(last)
+  var draft = Draft(owners, ring, 0)
+  proof par.free_cycle_is_behind(owners)
+  proof has_whole_cycle(owners, last, ring.size)
+  for root in 0..last {
+    invariant ring.owners == owners and draft.owners == owners and draft.floor <= root
+    invariant is_visited.size == owners.size
+    invariant every block in 0..owners.size {
+      is_visited[block] == not is_all_from(owners, block, root)
+    }
+
+    invariant every block in 0..last {
+      if is_visited[block] and owners[block] != block { draft.stops().has(block) }
+    }
+
+    proof par.passing(owners, root)
+    if not is_visited[root] {
+      layout.visit_cycle(owners, root, edit is_visited)
+      ring.restart(root)
+      ring.walk_to(root)
+      proof has_whole_cycle(owners, root, ring.size)
+      draft.add(ring)
+    }
+  }
+
+  prove every block in 0..last { is_visited[block] } by { prove follow(owners, block, 0) == block }
+  proof counts_agree(owners, draft.stops(), draft.parked, last)
+  draft.finish(misplaced_among(owners, 0, last))
 }
 
 // The ring has to start at the cycle's root, so the walk that has that block is cut in two.
@@ -112,6 +164,8 @@ type Draft {
   claim homecomings(@owners, stops_of(@owners, @legs), @moves) == @moves - @opened
   claim every stop in stops_of(@owners, @legs) { is_behind(@owners, stop, @floor) }
 
+spec fn Draft.stops(self) -> List<u32> { stops_of(@owners, @legs) }
+
 // Starts with the free block's cycle, and makes room for this many legs.
 fn Draft.new(owners: [u32], ring: Ring, room: Size) -> Draft {
   from owners
@@ -119,6 +173,10 @@ fn Draft.new(owners: [u32], ring: Ring, room: Size) -> Draft {
   require 1 <= owners.size <= max_blocks
   proved require ring.is_closed() and ring.owners == owners
   claim if succeeds { result.owners == owners }
+  claim succeeds == (ring.root == owners.size - 1)
+  claim if succeeds {
+    result.floor == 0 and result.stops() == backward(owners, ring.root, ring.size)
+  }
 
   if ring.root != owners.size - 1 { fail Tangled {} }
   var legs = List<Leg>()
@@ -133,6 +191,16 @@ fn Draft.new(owners: [u32], ring: Ring, room: Size) -> Draft {
 inline fn Draft.add(edit self, ring: Ring) {
   proved require ring.is_closed() and ring.owners == @owners
   claim @owners == old @owners
+  claim if old @floor <= ring.root < @owners.size - 1 {
+    succeeds
+      and @floor <= ring.root + 1
+      and @stops()
+        == if ring.size == 1 {
+          old @stops()
+        } else {
+          old @stops() + backward(@owners, ring.root, ring.size) + [u32(@owners.size - 1)]
+        }
+  }
 
   if ring.size == 1 { return }
   last = u32(@owners.size - 1)

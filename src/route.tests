@@ -27,7 +27,9 @@ fn is_the_solvers(owners: [u32], stride: Size) -> Bool {
   solver.solve(edit game, attempt => expected.push(u32(attempt.from)))
   route = Route.of(owners)
   stops(route, owners, stride) == expected
+    and stops(Route.plainly(owners), owners, stride) == expected
     and route.moves == game.par
+    and route.par == game.par
     and route.untouched == owners.size - Set.of(expected).size
 }
 

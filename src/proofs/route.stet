@@ -119,3 +119,55 @@ proof fn misplaced_adds_up(owners: [u32], middle: Int, end: Int) {
   claim misplaced_in(owners, 0, end)
     == misplaced_in(owners, 0, middle) + misplaced_in(owners, middle, end)
 }
+
+proof fn has_whole_cycle(owners: [u32], root: u32, size: Int) {
+  require is_shuffle(owners), is_ring(owners, root, size)
+  claim every block in 0..owners.size {
+    if in_cycle(owners, root, block) {
+      any stop in backward(owners, root, size) { stop == block }
+    }
+  }
+
+  cycles.comes_back(owners, root)
+  cycles.lap_is_cycle(owners, root)
+  prove cycles.cycle_size(owners, root) <= size
+  prove every steps in 0..size {
+    backward(owners, root, size)[size - 1 - steps] == follow(owners, root, steps)
+  }
+}
+
+// A tour that stops at every misplaced block brings home as many pieces as are misplaced.
+proof fn counts_agree(owners: [u32], stops: [u32], parked: [u32], end: Int) {
+  require 0 <= end < owners.size <= max_blocks, is_tour(owners, stops, parked)
+  require every block in 0..u32(owners.size - 1) { owners[block] == block or stops.has(block) }
+  claim stops.count(stop => stop < end) == misplaced_in(owners, 0, end)
+  claim if end == owners.size - 1 {
+    homecomings(owners, stops, stops.size - 1) == misplaced(owners)
+  }
+
+  decreases end
+
+  if end > 0 {
+    block = u32(end - 1)
+    counts_agree(owners, stops, parked, block)
+    at_most_once(stops, block)
+    prove stops.has(block) == (owners[block] != block)
+    prove stops.count(stop => stop < end)
+      == stops.count(stop => stop < block) + Int(stops.has(block))
+  }
+
+  if end == owners.size - 1 {
+    count_same(stops, stop => stop < end, stop => stop != owners.size - 1)
+  }
+}
+
+proof fn at_most_once(stops: [u32], block: u32) {
+  require every k in 0..stops.size {
+    every j in 0..k { stops[k] != block or stops[j] != block }
+  }
+
+  claim stops.count(stop => stop < block + 1)
+    == stops.count(stop => stop < block) + Int(stops.has(block))
+
+  if stops.size > 0 { at_most_once(stops[..stops.size - 1], block) }
+}
