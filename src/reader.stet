@@ -6,7 +6,8 @@ import ./layout { max_blocks }
 import ./puzzle { Puzzle }
 import ./route { Route }
 import ./survey { Tangled }
-import ./words { Words, free_file, index_bits, is_space, long_index }
+import ./wording { free_file, is_space_at, words_join }
+import ./words { Words, index_bits, is_space, long_index }
 
 // Blocks are counted from 0 here, and from 1 wherever a person reads them.
 pub type ParseError =
@@ -28,29 +29,60 @@ pub fn ParseError.message(self) -> Text {
 
 // What any core can make of a chunk by itself. The bytes before its first space and after its last
 // may be parts of words. If it has no space, it's all head.
-pub type Chunk { head: List<u8>, words: Words, tail: List<u8>? }
+pub type Chunk { head: List<u8>, middle: ProofOnly<List<u8>>, words: Words, tail: List<u8>? }
+  claim @words.is_right() and @words.source == @middle.word_list()
+  claim @tail is none or (is_space_at(@middle, 0) and is_space_at(@middle, @middle.size - 1))
 
-pub fn Chunk.of(text: [u8]) -> Chunk {
-  first = text.find_where(is_space) else return Chunk { head: text, words: Words {}, tail: none }
-  last = text.find_last_where(is_space) else first
-  Chunk { head: text[..first], words: Words.of(text[first..=last]), tail: text[last + 1..].list() }
+pub spec fn Chunk.text(self) -> List<u8> {
+  if @tail is some(tail) { @head + @middle + tail } else { @head }
 }
 
-// `partial` is the word that the chunks so far have left unfinished.
-pub type Reader { words: Words = Words {}, partial: List<u8> = [] }
+pub fn Chunk.of(text: [u8]) -> Chunk {
+  claim result.text() == text
+
+  first = text.find_where(is_space)
+    else return Chunk { head: text, middle: proof_only([]), words: Words {}, tail: none }
+  last = text.find_last_where(is_space) else first
+  middle = text[first..=last]
+  Chunk {
+    head: text[..first],
+    middle: proof_only(copy middle),
+    words: Words.of(middle),
+    tail: text[last + 1..].list(),
+  }
+}
+
+// `partial` is the word that the chunks so far have left unfinished, and `done` is what's before
+// it.
+pub type Reader {
+  words: Words = Words {},
+  done: ProofOnly<List<u8>> = proof_only([]),
+  partial: List<u8> = [],
+}
+  claim @words.is_right() and @words.source == @done.word_list()
+  claim @done.size == 0 or is_space_at(@done, @done.size - 1)
+
+pub spec fn Reader.text(self) -> List<u8> { @done + @partial }
 
 // Knowing the text's size saves growing the list of words. Room that isn't used takes no memory.
 pub fn Reader.new(text_size: Size? = none) -> Reader {
+  claim result.text() == []
+
   var reader = Reader {}
   reader.words.codes.reserve((text_size else 0) / 6)
   reader
 }
 
 pub fn Reader.add(edit self, take chunk: Chunk) {
+  claim @text() == old @text() + (old chunk).text()
+
   @partial.extend(chunk.head)
   tail = chunk.tail else return
+  proof words_join(@done, @partial)
+  proof words_join(@done + @partial, chunk.middle)
   @words.add_plainly(@partial)
   @words.append(chunk.words)
+  @done = proof_only(@done + @partial + chunk.middle)
   @partial = tail
 }
 
@@ -61,23 +93,24 @@ pub fn Reader.finish(take self) -> (Puzzle, Route) {
     is_shuffle(result.0.owners) and result.1.owners == result.0.owners
   }
 
-  @words.add_plainly(@partial)
-  var owners = @words.codes.take()
-  if @words.has_bad_word { fail ParseError.bad_word(owners.size) }
-  if @words.counts[free_file] != 1 { fail ParseError.free_blocks(@words.counts[free_file]) }
+  var words = take @words
+  words.add_plainly(@partial)
+  var owners = words.codes.take()
+  if words.has_bad_word { fail ParseError.bad_word(owners.size) }
+  if words.counts[free_file] != 1 { fail ParseError.free_blocks(words.counts[free_file]) }
   if owners.size > max_blocks { fail ParseError.too_large }
 
-  files = Files(@words.counts[..max_files])
+  files = Files(words.counts[..max_files])
   var starts = [u32(0); 32], sizes = [u32(0); 32]
   for file in 0..=free_file {
-    sizes[file] = u32(@words.counts[file])
+    sizes[file] = u32(words.counts[file])
     starts[file + 1] = starts[file] + sizes[file]
   }
 
-  if @words.long_numbers.is_empty() and are_all_below(owners, sizes) {
+  if words.long_numbers.is_empty() and are_all_below(owners, sizes) {
     owners.parallel_chunks(share, (_, edit codes) => number_pieces(edit codes, starts))
   } else {
-    number_plainly(edit owners, @words.long_numbers, files)
+    number_plainly(edit owners, words.long_numbers, files)
   }
 
   route = Route.of(owners) catch Tangled {} {

@@ -3,7 +3,9 @@ import random
 fn is_read_as_plain(text: [u8]) -> Bool {
   var plain = Words {}
   plain.add_plainly(text)
-  Words.of(text) == plain
+  fast = Words.of(text)
+  (fast.codes, fast.long_numbers, fast.counts, fast.has_bad_word)
+    == (plain.codes, plain.long_numbers, plain.counts, plain.has_bad_word)
 }
 
 test "names of every length are read in lanes as they are one at a time" (seed: u64) {
