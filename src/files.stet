@@ -12,11 +12,18 @@ pub type Files { starts: List<Size>, largest_size: Size }
 // `sizes` has the number of pieces in A, in B, and so on.
 pub fn Files.new(sizes: [Size]) -> Files {
   require sizes.size <= max_files
+  claim result.starts.size == sizes.size + 1 and result.starts[0] == 0
+  claim every file, size in sizes { result.starts[file + 1] == result.starts[file] + size }
 
   var starts: List<Size> = [0]
   for file, size in sizes { starts.push(starts[file] + size) }
   Files { starts, largest_size: sizes.max() else 0 }
 }
+
+// The number of the file's first piece.
+pub spec fn Files.start(self, file: Int) -> Int { @starts.get(file) else @starts.last() else 0 }
+
+pub spec fn Files.has_every_letter(self) -> Bool { @starts.size == max_files + 1 }
 
 // The number of files that have any pieces.
 pub fn Files.count(self) -> Size {

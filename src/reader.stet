@@ -1,4 +1,6 @@
 // Reads a disk from its text, which may come in chunks that are cut anywhere.
+part proofs/reader
+
 import parallel
 import ./cycles { is_shuffle }
 import ./files { File, Files, letter, max_files }
@@ -6,8 +8,11 @@ import ./layout { max_blocks }
 import ./puzzle { Puzzle }
 import ./route { Route }
 import ./survey { Tangled }
-import ./wording { free_file, is_space_at, words_join }
-import ./words { Words, index_bits, is_space, long_index }
+import ./wording {
+  are_numbered, describe, file_in, free_file, have_homes, home_of, is_numbered, is_space_at,
+  makes_sense, number_in, size_of, start_of, words_join,
+}
+import ./words { Words, count_in, index_bits, is_code, is_space, long_index, long_numbers_in }
 
 // Blocks are counted from 0 here, and from 1 wherever a person reads them.
 pub type ParseError =
@@ -88,37 +93,76 @@ pub fn Reader.add(edit self, take chunk: Chunk) {
 
 // Planning the route also shows that no piece is in two blocks, so that takes no pass of its own.
 pub fn Reader.finish(take self) -> (Puzzle, Route) {
-  // A disk that repeats a piece is never accepted, and the route is for the disk that was read.
+  spec all = (old self).text().word_list()
+
+  // Just the texts that make sense are accepted, each as the disk that it describes.
+  claim succeeds == makes_sense(all)
+  claim if succeeds { describe(all, result.0) }
+
+  // So no piece is in two blocks. The route is for that disk.
   claim if succeeds {
     is_shuffle(result.0.owners) and result.1.owners == result.0.owners
   }
 
+  proof words_join(@done, @partial)
   var words = take @words
   words.add_plainly(@partial)
-  var owners = words.codes.take()
-  if words.has_bad_word { fail ParseError.bad_word(owners.size) }
-  if words.counts[free_file] != 1 { fail ParseError.free_blocks(words.counts[free_file]) }
-  if owners.size > max_blocks { fail ParseError.too_large }
-
-  files = Files(words.counts[..max_files])
-  var starts = [u32(0); 32], sizes = [u32(0); 32]
-  for file in 0..=free_file {
-    sizes[file] = u32(words.counts[file])
-    starts[file + 1] = starts[file] + sizes[file]
-  }
-
-  if words.long_numbers.is_empty() and are_all_below(owners, sizes) {
-    owners.parallel_chunks(share, (_, edit codes) => number_pieces(edit codes, starts))
-  } else {
-    number_plainly(edit owners, words.long_numbers, files)
-  }
-
+  Puzzle { files, owners } = number_words(words)
+  proof wording.homes_differ(all, owners)
   route = Route.of(owners) catch Tangled {} {
     refuse_repeats(owners, files)
     Route.plainly(owners) catch Tangled {} { never }
   }
 
   (Puzzle { files, owners }, route)
+}
+
+// This may let a repeated piece through.
+fn number_words(take words: Words) -> Puzzle {
+  proved require words.is_right()
+  spec all = old words.source
+  claim if makes_sense(all) { succeeds }
+  claim if succeeds {
+    1 <= all.size <= max_blocks
+      and size_of(all, free_file) == 1
+      and are_numbered(all)
+      and describe(all, result)
+  }
+
+  if words.has_bad_word { fail ParseError.bad_word(words.codes.size) }
+  prove every file in 0..32 { words.counts[file] == size_of(all, file) } by {
+    same_counts(words.codes, all, file)
+  }
+
+  if words.counts[free_file] != 1 { fail ParseError.free_blocks(words.counts[free_file]) }
+  if words.codes.size > max_blocks { fail ParseError.too_large }
+
+  proof wording.files_follow_on(all)
+  files = Files(words.counts[..max_files])
+  prove every file in 0..max_files + 1 { files.start(file) == start_of(all, file) }
+  prove all[..all.size] == all
+  var owners = words.codes.take(), starts = [u32(0); 32], sizes = [u32(0); 32]
+  for file in 0..free_file + 1 {
+    invariant every k in 0..file { sizes[k] == size_of(all, k) }
+    invariant every k in 0..file + 1 { starts[k] == start_of(all, k) }
+
+    sizes[file] = u32(words.counts[file])
+    starts[file + 1] = starts[file] + sizes[file]
+  }
+
+  spec codes = owners
+  if words.long_numbers.is_empty() and are_all_below(owners, sizes) {
+    proof all_are_short(all)
+    prove every at, code in codes {
+      is_code(code, all[at]) and index_of(code) == number_in(all[at]) - 1
+    }
+
+    number_all(edit owners, starts)
+  } else {
+    number_plainly(edit owners, words.long_numbers, files, proof_only(all))
+  }
+
+  Puzzle { files, owners }
 }
 
 fn refuse_repeats(owners: [u32], files: Files) {
@@ -142,63 +186,143 @@ fn refuse_repeats(owners: [u32], files: Files) {
 const share = 1 << 17
 const lanes = 16
 
+inline fn file_of(code: u32) -> Size { code >> index_bits }
+
+inline fn index_of(code: u32) -> u32 { code & long_index }
+
 fn are_all_below(codes: [u32], sizes: [u32; 32]) -> Bool {
-  parallel.map(codes.chunks(share).list(), some_codes => are_below(some_codes, sizes)).all(it => it)
+  claim if result {
+    every code in codes { index_of(code) < sizes[file_of(code)] }
+  }
+
+  answers = parallel.filled_by(codes.size.ceil_div(share), number => {
+    are_below(codes.chunk_up_to(number, share), sizes)
+  })
+
+  prove every at, code in codes {
+    if answers[at / share] { index_of(code) < sizes[file_of(code)] }
+  } by {
+    prove codes.chunk_up_to(at / share, share)[at % share] == code
+  }
+
+  answers.all(it => it)
 }
 
 // Whether each piece's index is below its file's size.
 simd fn are_below(codes: [u32], sizes: [u32; 32]) -> Bool {
+  claim if result {
+    every code in codes { index_of(code) < sizes[file_of(code)] }
+  }
+
   var table = sizes, over = [u32(0); lanes]
   for row in 0..codes.size / lanes {
+    invariant every at in 0..row * lanes {
+      over[at % lanes] != 0 or index_of(codes[at]) < sizes[file_of(codes[at])]
+    }
+
+    invariant every k in 0..lanes { over[k] <= 1 }
+
     var code = [u32(0); lanes]
     for k in 0..lanes { code[k] = codes[row * lanes + k] }
-    for k in 0..lanes {
-      over[k] |= u32(code[k] & long_index >= table[Int(code[k] >> index_bits)])
-    }
+    for k in 0..lanes { over[k] |= u32(index_of(code[k]) >= table[file_of(code[k])]) }
   }
 
   not over.has(1)
-    and codes.last_items(codes.size % lanes)
-      .all(code => code & long_index < sizes[code >> index_bits])
+    and codes.last_items(codes.size % lanes).all(code => index_of(code) < sizes[file_of(code)])
+}
+
+spec fn piece_for(code: u32, starts: [u32; 32]) -> Int { starts[file_of(code)] + index_of(code) }
+
+fn number_all(edit codes: [u32], starts: [u32; 32]) {
+  claim every at, code in old codes { codes[at] == piece_for(code, starts) }
+
+  codes.parallel_chunks(share, (first, edit some_codes) => {
+    invariant every at, code in old codes {
+      codes[at] == if at < first { piece_for(code, starts) } else { code }
+    }
+
+    number_pieces(edit some_codes, starts)
+  })
 }
 
 // Turns each code into its piece's number on the whole disk.
 simd fn number_pieces(edit codes: [u32], starts: [u32; 32]) {
+  claim every at, code in old codes { codes[at] == piece_for(code, starts) }
+
   var table = starts
   for row in 0..codes.size / lanes {
-    var code = [u32(0); lanes]
-    for k in 0..lanes { code[k] = codes[row * lanes + k] }
-    for k in 0..lanes {
-      code[k] = table[Int(code[k] >> index_bits)] + (code[k] & long_index)
+    invariant every at, code in old codes {
+      codes[at] == if at < row * lanes { piece_for(code, starts) } else { code }
     }
 
+    var code = [u32(0); lanes]
+    for k in 0..lanes { code[k] = codes[row * lanes + k] }
+    for k in 0..lanes { code[k] = table[file_of(code[k])] + index_of(code[k]) }
     for k in 0..lanes { codes[row * lanes + k] = code[k] }
   }
 
-  for edit code in codes.last_items(codes.size % lanes) {
-    code = starts[code >> index_bits] + (code & long_index)
+  for done in codes.size.round_down(lanes)..codes.size {
+    invariant every at, code in old codes {
+      codes[at] == if at < done { piece_for(code, starts) } else { code }
+    }
+
+    codes[done] = starts[file_of(codes[done])] + index_of(codes[done])
   }
 }
 
 // Does the same for any codes, and fails at the first that's wrong.
-fn number_plainly(edit codes: [u32], long_numbers: [Int], files: Files) {
+fn number_plainly(
+  edit codes: [u32],
+  long_numbers: [Int],
+  files: Files,
+  words: ProofOnly<List<List<u8>>>,
+) {
+  proved require codes.size == words.size and every at, code in codes { is_code(code, words[at]) }
+  proved require long_numbers == long_numbers_in(words) and size_of(words, free_file) == 1
+  proved require files.has_every_letter()
+  proved require every file in 0..max_files + 1 { files.start(file) == start_of(words, file) }
+  claim if makes_sense(words) { succeeds }
+  claim if succeeds { are_numbered(words) and have_homes(words, codes) }
+
+  proof wording.files_follow_on(words)
   var is_seen = List.filled(codes.size, false), long_count = 0
-  for edit code in codes {
-    file = Int(code >> index_bits)
-    var number = Int(code & long_index) + 1
+  for block in 0..codes.size {
+    invariant long_count == long_numbers_in(words[..block]).size and is_seen.size == codes.size
+    invariant every at in block..codes.size { is_code(codes[at], words[at]) }
+    invariant every at in 0..block {
+      is_numbered(words, words[at]) and codes[at] == home_of(words, words[at])
+    }
+
+    invariant every piece in 0..codes.size {
+      if is_seen[piece] {
+        any at in 0..block { codes[at] == piece }
+      }
+    }
+
+    proof next_long_number(words, block)
+    file = file_of(codes[block])
+    var number = Int(index_of(codes[block])) + 1
     if number > long_index {
       number = long_numbers[long_count]
       long_count += 1
     }
 
+    prove file == file_in(words[block]) and number == number_in(words[block])
     piece = if file == free_file {
       files.piece_count()
     } else {
       files.find(file, number) else fail ParseError.out_of_sequence(file, number)
     }
 
+    prove is_numbered(words, words[block]) and piece == home_of(words, words[block])
+    prove every at in 0..block {
+      if makes_sense(words) { codes[at] != piece }
+    } by {
+      wording.same_home(words, words[at], words[block])
+    }
+
     note_piece(piece, files, edit is_seen)
-    code = u32(piece)
+    codes[block] = u32(piece)
   }
 }
 

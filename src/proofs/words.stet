@@ -154,12 +154,12 @@ spec fn is_decoded(word: u64, code: u32) -> Bool {
 }
 
 // Where the word that reaches as far as `end` begins.
-spec fn start_of(text: [u8], end: Int) -> Int {
+spec fn word_start(text: [u8], end: Int) -> Int {
   decreases end
   claim result <= end and is_gap(text, result - 1)
   claim every at in result..end { not is_gap(text, at) }
 
-  if is_gap(text, end - 1) { end } else { start_of(text, end - 1) }
+  if is_gap(text, end - 1) { end } else { word_start(text, end - 1) }
 }
 
 proof fn fetched_bytes(text: [u8], end: Int) {
@@ -194,10 +194,10 @@ proof fn word_is_read(text: [u8], end: Int, code: u32) {
     are_names(text, end),
     is_decoded(text.load_be64(end - reach), code)
 
-  spec name = text[start_of(text, end)..end]
+  spec name = text[word_start(text, end)..end]
   claim name.word_list() == [name] and is_code(code, name) and number_in(name) <= long_index
 
-  start = start_of(text, end)
+  start = word_start(text, end)
   word = text.load_be64(end - reach)
   digits = end - start - 1
   fetched_bytes(text, end)
@@ -219,7 +219,7 @@ proof fn tile_is_read(text: [u8], end: Int, codes: [u32]) {
   decreases end
 
   if end > reach {
-    start = start_of(text, end)
+    start = word_start(text, end)
     before = start - 1
     prove before >= reach
       and text[reach..end] == text[reach..before] + text[before..start] + text[start..end]
