@@ -54,7 +54,11 @@ pub fn Forecast.draw(edit self, edit storm: Storm, max_moves: Size) {
   require max_moves >= 1
   claim 1 <= @moves <= max_moves
 
-  if max_moves < min_moves_for_lanes or not @draw_in_lanes(edit storm, max_moves) {
+  if storm.chance == 0 {
+    // No draw can strike, now or later, so they're only passed over.
+    (@size, @moves) = (0, min(max_moves, run))
+    storm = Storm(0, draws.skipped(storm.rng, @moves))
+  } else if max_moves < min_moves_for_lanes or not @draw_in_lanes(edit storm, max_moves) {
     (@size, @moves) = (0, 0)
     while @moves < max_moves and @moves + @size < run / 2 { @finish_move(edit storm) }
   } else if @strikes().last() is some(last) and move_of(last) == @moves {

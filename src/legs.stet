@@ -38,6 +38,7 @@ pub fn Stretch.walk(edit self, legs: [Leg], owners: [u32], spare: Size) -> Size 
 
   var size = 0
   @lanes.clear()
+  @lanes.reserve(legs.size)
   for done, leg in legs {
     invariant size == stops_of(owners, legs[..done]).size
     invariant every lane in @lanes { lane.is_in(owners, stops, 0) }
@@ -101,10 +102,11 @@ fn walk_legs(
       owners.prefetch(piece)
       blocks[Int(lane.end) - step] = lane.block
       pieces[Int(lane.end) - step] = piece
-      lanes[turn].block = piece
       if lane.size == step {
         active -= 1
         lanes[turn] = lanes[active]
+      } else {
+        lanes[turn].block = piece
       }
     }
   }

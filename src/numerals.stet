@@ -19,7 +19,17 @@ type Short = u32 where it <= max_short
 
 // Writes each number plus one, since people count from 1.
 pub simd fn Numerals.set(edit self, indexes: [u32]) {
-  require indexes.size == batch, indexes.all(index => index < max_short)
+  require indexes.size == batch
+
+  // A `require` would test these one at a time.
+  var largest: u32 = 0
+  for at in 0..batch {
+    invariant every k in 0..at { indexes[k] <= largest }  // This spares the lanes a guard.
+
+    largest = max(largest, indexes[at])
+  }
+
+  if largest >= max_short { panic("a number has too many digits") }
 
   for row in 0..batch / lanes {
     var numbers: [Short; lanes] = [0; lanes], sizes: [DigitCount; lanes] = [0; lanes]

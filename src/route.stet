@@ -223,7 +223,8 @@ inline fn add_backward(edit legs: List<Leg>, walked: [Leg]) {
   for at, leg in reverse walked {
     invariant legs == old legs + walked[at..].reversed()
 
-    legs.push(leg)
+    // A leg may have just been stored a field at a time, and reading it whole would then stall.
+    legs.push(Leg { last: leg.last, size: leg.size })
   }
 }
 

@@ -22,8 +22,10 @@ inline fn contents(piece: u32) -> u32 { (piece +% 1) *% 0x9e37_79b9 }
 pub simd fn Window.new(pieces: [u32]) -> Window {
   claim result.pieces == pieces and result.moves == 0
 
-  var slots = List.filled(pieces.size + 1, blank)
-  for k in 0..pieces.size { slots[k + 1] = contents(pieces[k]) }
+  var slots = List<u32>()
+  slots.reserve_exact(pieces.size + 1)
+  slots.push(blank)
+  for piece in pieces { slots.push(contents(piece)) }
   Window { pieces, slots }
 }
 
@@ -35,7 +37,7 @@ pub fn Window.play(edit self, outcomes: [Outcome]) {
   for outcome in outcomes {
     invariant @pieces == old @pieces
 
-    if @moves == @pieces.size { return }
+    if @moves + 1 >= @slots.size { return }
     @attempt(outcome)
   }
 
