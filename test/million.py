@@ -24,9 +24,42 @@ def run(*arguments, given=""):
     return done.stdout
 
 
+def par_of(disk, goal):
+    """One move for each misplaced piece, and one for each cycle without the free block."""
+    home = {word: block for block, word in enumerate(goal)}
+    left = {block for block, word in enumerate(disk) if word != goal[block]}
+    par = len(left) - (len(disk) - 1 in left)
+    for start in sorted(left):
+        if start in left:
+            block, has_free_block = start, False
+            while block in left:
+                left.remove(block)
+                has_free_block |= disk[block] == "."
+                block = home[disk[block]]
+
+            par += not has_free_block
+
+    return par
+
+
+def check_repeats(disk):
+    """A piece is refused wherever its second block is, before any move is printed."""
+    for block in [0, len(disk) // 2, len(disk) - 257]:
+        # Repeating a piece of the same file leaves each file its size.
+        piece = next(word for word in disk if word[0] == disk[block][0] and word != disk[block])
+        text = " ".join([*disk[:block], piece, *disk[block + 1 :]])
+        done = subprocess.run(
+            [os.environ["PROGRAM"], "solve"], input=text, capture_output=True, text=True
+        )
+        refusal = (1, "", f"defrag: {piece} is in two blocks\n")
+        assert (done.returncode, done.stdout, done.stderr) == refusal, done.stderr
+
+
 def check(disk, storm, par=None):
+    check_repeats(disk)
     *lines, summary = run("solve", "--storm", str(storm), given=" ".join(disk)).splitlines()
     goal = sorted((word for word in disk if word != "."), key=lambda w: (w[0], int(w[1:]))) + ["."]
+    assert par in (None, fewest := par_of(disk, goal))
     moves = [line.split() for line in lines if not line.startswith("!")]
     for piece, source, _, target in moves:
         source, target = int(source) - 1, int(target) - 1
@@ -34,7 +67,7 @@ def check(disk, storm, par=None):
         disk[source], disk[target] = ".", piece
 
     assert disk == goal
-    assert par is None or len(moves) == par
+    assert len(moves) == fewest
     assert summary.startswith(f"Sorted in {len(moves):,} moves (par {len(moves):,})"), summary
     assert summary.endswith(f"whole: {BLOCKS - 1:,} of {BLOCKS - 1:,}."), summary
 
