@@ -77,11 +77,40 @@ data Score { moves: Size = 0, reading: Reading = Reading(0) }
 
 // It's what the route's moves from `start` to `end` should come to.
 spec fn Score.is_perfect(self, route: Route, start: Int, end: Int) -> Bool {
+  opaque
+
   home =
     homecomings(route.owners, route.stops(), end) - homecomings(route.owners, route.stops(), start)
   0 <= start <= end < route.parked.size
     and @moves == end - start
     and @reading.is_perfect(home, route.parked[start], route.parked[end])
+}
+
+spec fn are_perfect(scores: [Score], route: Route, episodes: [Episode]) -> Bool {
+  scores.size == episodes.size and every k, episode in episodes {
+    scores[k].is_perfect(route, episode.from.moves, episode.to.moves)
+  }
+}
+
+// Only the proof needs to know that these are the scores of the episodes up to the move `end`.
+fn add_scores(
+  edit total: Score,
+  scores: [Score],
+  route: Route,
+  episodes: [Episode],
+  end: ProofOnly<Size>,
+) {
+  proved require total.is_perfect(route, 0, total.moves) and are_perfect(scores, route, episodes)
+  proved require are_between(episodes, route, total.moves, end)
+  claim total.is_perfect(route, 0, end) and end >= old total.moves + episodes.size
+
+  for k, score in scores {
+    invariant total.is_perfect(route, 0, moves_in(episodes, k, old total.moves))
+    invariant total.moves >= old total.moves + k
+
+    total.moves += score.moves
+    total.reading.add(score.reading)
+  }
 }
 
 pub type Transcript {
@@ -123,33 +152,41 @@ pub fn Transcript.write(edit self, edit pages: [Page]) -> Bool {
   edit planner = @planner
   (puzzle, route, episodes, is_quiet, max_count) =
     (@puzzle, @route, @episodes[..count], @is_quiet, pages.size)
-  spec start = @score.moves
   spec end = planner.end.moves
-  prove are_between(episodes, route, start, end)
-  var scores = List.filled(count, Score {})
-  _ = parallel.both_complete(
+  (_, scores) = parallel.both_complete(
     () => planner.plan(route, max_count),
-    () => parallel.each_index(count, k => {
-      invariant every j in 0..k {
-        scores[j].is_perfect(route, episodes[j].from.moves, episodes[j].to.moves)
-      }
-
-      scores[k] = play(episodes[k], puzzle, route, is_quiet, edit pages[k])
-    }),
+    () => play_all(episodes, puzzle, route, is_quiet, edit pages),
   )
 
-  for k, score in scores {
-    invariant @score.is_perfect(route, 0, moves_in(episodes, k, start))
-      and @score.moves >= start + k
-
-    @score.moves += score.moves
-    @score.reading.add(score.reading)
-  }
-
+  add_scores(edit @score, scores, route, episodes, proof_only(end))
   prove @score.moves == end and (@planner.count > 0) == (end < route.moves)
   if @planner.count > 0 { return true }
   pages[pages.size - 1].add(@summary().text())
   false
+}
+
+// Each episode has the page of the same number.
+fn play_all(
+  episodes: [Episode],
+  puzzle: Puzzle,
+  route: Route,
+  is_quiet: Bool,
+  edit pages: [Page],
+) -> List<Score> {
+  proved require route.owners == puzzle.owners
+    and every episode in episodes { episode.is_on(route) }
+  claim are_perfect(result, route, episodes)
+
+  var scores = List.filled(episodes.size, Score {})
+  parallel.each_index(episodes.size, k => {
+    invariant every j in 0..k {
+      scores[j].is_perfect(route, episodes[j].from.moves, episodes[j].to.moves)
+    }
+
+    scores[k] = play(episodes[k], puzzle, route, is_quiet, edit pages[k])
+  })
+
+  scores
 }
 
 // These are the route's moves from the one at `start` on, and each is what happens on the disk: by
