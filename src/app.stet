@@ -1,8 +1,10 @@
 // A player's way through the levels, and what each key does. It knows nothing about the screen.
+import ./fewest { is_sorted, moved }
 import ./files { Files }
 import ./game { Attempt, Game }
 import ./layout { Layout }
 import ./levels { Level, last_level }
+import ./par { par_of }
 import ./playback { Playback }
 import ./solver
 
@@ -68,6 +70,27 @@ pub fn App.clear_typed(edit self) { @typed = none }
 
 // Moves the piece under the cursor. The cursor stays, so after a strike the same key tries again.
 pub fn App.move_chosen(edit self, now: Duration) {
+  spec before = old @game.disk.layout
+  spec is_move = not is_sorted(before.links)
+    and old @cursor != before.free_block()
+    and 1 <= (old @typed else 1) <= before.links.size
+
+  // The news is of the piece under the cursor, and tells what became of it.
+  claim if is_move {
+    @news is :attempt(told, _)
+      and told.from == old @cursor
+      and told.from == before.links[told.piece]
+      and told.to == before.free_block()
+      and @game.moves == old @game.moves + Int(told.has_moved)
+      and if told.has_moved {
+        @game.disk.layout.is_one_move_after(before, told.piece)
+      } else {
+        @game.disk.layout.links == before.links
+      }
+  } else {
+    @game.moves == old @game.moves and @game.disk.layout.links == before.links
+  }
+
   if @game.is_won() { return }
   if @typed.take() is some(number) and not @has_block(number) {
     @news = :no_such_block(number)
@@ -80,6 +103,14 @@ pub fn App.move_chosen(edit self, now: Duration) {
 
 // Puts the cursor on a piece that's best to move.
 pub fn App.hint(edit self) {
+  spec links = old @game.disk.layout.links
+  claim @game.disk.layout.links == links and @game.moves == old @game.moves
+  claim if not is_sorted(links) {
+    @news is :hint(piece)
+      and @cursor == links[piece]
+      and par_of(moved(links, piece)) == par_of(links) - 1
+  }
+
   piece = solver.best_move(@layout()) else return
   @cursor = @layout().links[piece]
   @typed = none

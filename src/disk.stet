@@ -41,6 +41,8 @@ pub fn Disk.read(self, piece: Size) -> Block {
 
 // Reads every piece back, and returns how many of them are as they were first written.
 pub fn Disk.count_whole_pieces(self) -> Size {
+  claim result == @layout.piece_count()
+
   var whole = 0
   for piece in 0..@layout.piece_count() {
     if @read(piece) == contents(piece) { whole += 1 }

@@ -17,11 +17,21 @@ pub type Layout { pub readonly links: List<u32> }
 
 // Returns none unless the links name each block once.
 pub fn Layout.of(take links: List<u32>) -> Layout? {
+  claim (result is not none) == (1 <= old links.size <= max_blocks and is_shuffle(old links))
   claim if result is some(layout) { layout.links == old links }
 
   if links.is_empty() or links.size > max_blocks { return none }
   var is_claimed = List.filled(links.size, false)
-  for block in links {
+  for piece, block in links {
+    invariant is_claimed.size == links.size
+    invariant every other in 0..links.size {
+      is_claimed[other] == any k in 0..piece { links[k] == other }
+    }
+
+    invariant every k in 0..piece {
+      links[k] < links.size and every j in 0..k { links[j] != links[k] }
+    }
+
     if block >= links.size or is_claimed[block] { return none }
     is_claimed[block] = true
   }
@@ -37,6 +47,10 @@ pub fn Layout.free_block(self) -> Size { @links[@piece_count()] }
 
 // The piece in each block. The free block has `piece_count()`.
 pub fn Layout.owners(self) -> List<u32> {
+  claim result.size == @links.size
+  claim every block, piece in result { piece < @links.size and @links[piece] == block }
+
+  proof pigeonhole_in_range(@links, block => Int(block), 0, @links.size)
   var owners = List.filled(@links.size, u32(0))
   for piece, block in @links { owners[block] = u32(piece) }
   owners

@@ -1,5 +1,6 @@
 // A jumbled disk, and how it's written as text: a word for each block in order, which is a piece's
 // name or a dot for the free block, as in "B1 A2 . A1".
+import ./cycles { is_shuffle }
 import ./files { Files, Names }
 import ./layout { Layout }
 import ./numerals { batch }
@@ -15,6 +16,11 @@ pub fn Puzzle.of(take files: Files, layout: Layout) -> Puzzle {
 }
 
 pub fn Puzzle.layout(self) -> Layout {
+  claim result.links.size == @owners.size
+  claim if is_shuffle(@owners) {
+    every block, owner in @owners { result.links[owner] == block }
+  }
+
   var links = List.filled(@owners.size, u32(0))
   for block, owner in @owners { links[owner] = u32(block) }
   Layout.of(links) else panic("each piece is in one block")
