@@ -114,6 +114,12 @@ fn read_puzzle(path: Path?) -> (Puzzle, Route) {
 }
 
 fn solve(path: Path?, options: Solve) {
+  // The command uses the proved transcript, of the disk that the proved reader accepted.
+  claim if succeeds { Transcript.new returned _ }
+  claim before Transcript.new(puzzle, _, _, _) {
+    any Reader.finish returned found { found.0 == puzzle }
+  }
+
   cores.use_huge_pages()
   (puzzle, route) = read_puzzle(path)
   storm = Storm(options.storm, random.new(options.seed))

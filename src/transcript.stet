@@ -146,6 +146,10 @@ pub fn Transcript.write(edit self, edit pages: [Page]) -> Bool {
   claim result == (@score.moves < @route.moves)
   claim if result { @score.moves > old @score.moves }
 
+  // Only the last call has a summary, and that's the proved one.
+  claim Summary.text.calls.size == Int(not result)
+  claim before Summary.text(shown) { Transcript.summary returned shown }
+
   if @planner.count == 0 { @planner.plan(@route, 1) }
   count = @planner.count
   swap(edit @episodes, edit @planner.episodes)
@@ -212,6 +216,14 @@ fn play(episode: Episode, puzzle: Puzzle, route: Route, is_quiet: Bool, edit pag
   }
 
   claim lines.add_lines.calls.size == Int(not is_quiet)
+
+  // The strikes that are shown, and those that the moves are made under, are the episode's own.
+  claim before lines.add_lines(_, _, strikes, _) { strikes == episode.forecast.strikes() }
+  claim before Window.play(_, outcomes) {
+    any Forecast.outcomes(forecast) returned drawn {
+      forecast == episode.forecast and outcomes == drawn
+    }
+  }
 
   stretch = route.stretch(puzzle.owners, episode.from, episode.to, batch + 2)
   moves = Moves {
