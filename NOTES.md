@@ -12,6 +12,8 @@
 4. An interrupted move isn't counted against me: if I play perfectly, I finish at par in any storm.
 5. The solver sorts any disk at par, and a million blocks take it a second or two at most, in linear time.
 6. The same seed gives me the same levels and the same storms, on any number of cores.
+7. A move that I'm told of is the one that was made: that piece, from that block, to that block.
+8. The disk that's solved is the one that my text describes, and a text that repeats a piece is refused.
 
 ## Other rules
 - A level earns three stars at par with no hint, two at up to two moves over par, and otherwise one.
@@ -22,4 +24,5 @@
 - A terminal that's too small for the level shows the size it needs, and takes no moves.
 - A storm's percentage is the chance that each attempt is struck. Of those strikes, 8 in 10 land in the copy, 1 just before the relink and 1 just after it, so even a storm of 100% can be played through.
 - A disk has at most 26 files, one for each letter, and 4,294,967,295 blocks, since a link is 32 bits wide. It may skip letters, but not a file's piece numbers.
+- A piece's number may have leading zeros, so A01 is A1.
 - `deal` and `solve` use seed 1 unless they're given another.

@@ -41,28 +41,60 @@ Par is the fewest moves that sort the disk: one for each misplaced piece, plus o
     $ tmp/defrag deal --blocks 1000000 | tmp/defrag solve --storm 30 --quiet
     Sorted in 1,000,013 moves (par 1,000,013), through 410,550 strikes. Pieces that read back whole: 999,999 of 999,999.
 
-On four cores, a million blocks take about 0.01 s to deal and 0.02 s to solve, with every move printed. Ten million take 0.06 s and 0.12 s, in under 60 MB, and a hundred million are dealt and quietly solved in 1.5 s and 430 MB. Those times leave out the cost of a pipe or a file for the moves. The work is linear, and a disk of many tiny cycles needs up to four times the memory. `bench/load.py` times any builds side by side.
+On four cores, a million blocks take about 0.01 s to deal and 0.02 s to solve, with every move printed. Ten million take 0.1 s and 0.15 s, in about 60 MB, and a hundred million are dealt and quietly solved in about 2 s and 450 MB. Those times leave out the cost of a pipe or a file for the moves. The work is linear, and a disk of many tiny cycles needs up to four times the memory. `bench/load.py` times any builds side by side.
 
 It exits with 1 for a disk that makes no sense, and with 2 for a wrong option, or a file or terminal that it can't use.
 
 ## How a large disk is solved
 
-`solve` doesn't go through the game a move at a time. It reads the words as they arrive (`reader`, `words`), and plans the whole route of the free block by following all the cycles at once (`survey`, `census`, `route`). It forecasts the storm from its seed (`draws`, `forecast`). Then the cores each play a stretch of the route, read its pieces back and write its lines (`transcript`, `lines`). There a piece's contents are just its number, and a strike leaves the free block erased, as recovery does.
+`solve` doesn't go through the game a move at a time. It reads the words as they arrive (`reader`, `words`), and plans the whole route of the free block by following all the cycles at once (`survey`, `census`, `outline`, `ring`, `route`). It forecasts the storm from its seed (`draws`, `forecast`). Then the cores each take a stretch of the route, play it and write its lines (`transcript`, `legs`, `lines`).
+
+A stretch is played on a `window`, which holds the contents of just the blocks that it uses. Each move copies what its block holds, lightning spoils the copy, and the pieces are read back at the end. So "Pieces that read back whole" would fall if a move copied from the wrong block, or a spoiled copy were linked.
 
 ## What's proved
 
-These are proved of the game's disk, which `play` uses:
+**Par** (`par` has its definition, and `fewest` the argument):
 
-- Wherever the power fails in a move, and whatever it leaves in the copy, every piece of every file reads back whole, both before recovery and after. The simulation takes it as given that a relink happens wholly or not at all.
+- The par of a game, and the one that `solve` reports, is the spec's formula for the starting disk. `solve` counts it from the misplaced pieces and the cycles, and counts its moves separately, as they're relinked.
+- No sequence of moves sorts a disk in fewer than par, and best moves sort it in just that many.
+- A game's par never changes, and no player can finish under it.
+
+**The game,** which `play` uses:
+
+- Wherever the power fails in a move, and whatever it leaves in the copy, every piece of every file reads back whole, both before recovery and after.
 - No two pieces ever claim the same block, and none claims the free one.
 - A move that's interrupted changes neither the score nor the layout. One that's finished counts once and moves only its piece, and only lightning interrupts a move.
-- If the plain solver finishes, the disk is sorted. The hints choose their moves as it does.
+- Choosing a piece on an unsorted disk tries to move that piece. The move's report has that piece, the block that it was in, the block that was free, and whether it moved.
+- A hint puts the cursor on a piece whose move brings the end one move nearer.
+- When the plain solver ends, the disk is sorted, at par. It makes no attempt past par, so only lightning that never let up could keep it going.
+
+**Reading a disk** (`wording` says what a text means), however the text is cut into chunks:
+
+- A text is accepted just if it has one dot, each file's numbers run from 1 with no gap, no piece is repeated, and there are at most 4,294,967,295 blocks. So a repeated piece is never accepted.
+- Each block of the disk that's read has the piece that its word names.
+
+**The code that `solve` runs** (`solution` says what it is to solve a disk):
+
+- Each move takes its piece from the block that has it by then, into the block that's free by then. Those are the piece and the blocks that its line is written from.
+- After every move, no two pieces share a block. The disk ends sorted, at par.
+- Whichever attempts lightning strikes, every piece in a window reads back whole, before recovery and after, and an interrupted move isn't counted.
+- The route's moves are each made once, in order, and the summary comes only after the last. Its moves equal its par, and all its pieces read back whole.
+
+### Where the proofs stop
+
+- Both simulations take it as given that a relink happens wholly or not at all. In `solve`, a spoiled copy always has the same bits wrong.
+- `solve` never holds the contents of the whole disk. That the windows add up to one disk is proved of the pieces' numbers, and a piece that's parked in one window is checked against what a later one takes.
+- The claims are about calls that return. Working out par, finding a hint and playing a window are proved to end, and so is going around the cycles. It isn't proved that all of `solve` ends, or that nothing panics: indexes and sums that the compiler can't prove safe are checked at run time.
+- The fast search for cycles (`census`, `outline`) isn't proved right. What it proposes is checked on every run, and if that's refused on a good disk, a slower planner takes over, which is proved to find a route.
+- They start at the chunks that the reader is given, and stop at the numbers that a line or a summary is written from.
 
 ## What's only tested
 
-- The `solve` command has its own, faster code, and none of that is proved. It prints just what the plain solver does on the game's disk, on every disk of up to 6 blocks and on larger ones of many shapes, in any storm.
-- Par matches an exhaustive search on every disk of up to 8 blocks, and the par that `solve` prints does on those of up to 7.
-- The solver and the hints take the fewest moves on every disk of up to 7 blocks. On larger ones, the solver finishes at par in any storm.
-- A million blocks are solved in under two seconds, and a script replays the moves that are printed.
-- Dealing, reading and writing disks give the same answers as the plain versions in `src/plain.tests`. A script checks the output for up to ten million blocks against that of the first version.
-- Levels and storms from a seed, stars, the keys and the screen.
+- Passing the input's chunks to the reader, writing numbers and names as text, and printing every page in order. `solve` prints just what the plain solver does on the game's disk, on every disk of up to 6 blocks and on larger ones of many shapes, in any storm.
+- That the forecast is what the storm would do, and so which strikes `solve` shows and how many it counts.
+- Which message a refused disk gets. It's that of the plain reader in `src/plain.tests`.
+- A million blocks are solved in under two seconds. A script replays the moves that are printed, and works out par for itself.
+- Dealing and writing disks give the same answers as the plain versions. A script checks the output for up to ten million blocks against that of the first version, and for up to a million on 1, 3 and 4 cores.
+- Levels and storms from a seed, stars, which key does what, and the screen.
+
+As a check on the definitions that the proofs rest on, par also matches an exhaustive search on every disk of up to 8 blocks, and the solver, the hints and `solve`'s route do on those of up to 7.
