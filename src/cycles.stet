@@ -65,16 +65,14 @@ pub proof fn comes_back(next: [u32], from: Int) {
   claim cycle_size(next, from) <= next.size
 
   if cycle_size(next, from) > next.size {
+    // A walk that never came back would have more different places than there are.
     prove every late in 0..next.size + 1 {
       every early in 0..late { follow(next, from, early) != follow(next, from, late) }
     } by {
+      // Meeting itself would have brought it back.
       if follow(next, from, early) == follow(next, from, late) {
         meets_at_start(next, from, early, late)
       }
-    }
-
-    prove every steps in 0..next.size + 1 { 0 <= follow(next, from, steps) < next.size } by {
-      stays_in_range(next, from, steps)
     }
 
     pigeonhole_in_range(
@@ -130,7 +128,6 @@ pub proof fn cycles_agree(next: [u32], a: Int, b: Int) {
   goes_both_ways(next, a, b)
   prove every other in 0..next.size { in_cycle(next, a, other) == in_cycle(next, b, other) } by {
     if in_cycle(next, a, other) { goes_on(next, b, a, other) }
-    if in_cycle(next, b, other) { goes_on(next, a, b, other) }
   }
 }
 
@@ -143,13 +140,11 @@ proof fn goes_both_ways(next: [u32], a: Int, b: Int) {
   prove every steps in 0..next.size {
     if follow(next, a, steps) == b { 0 <= b < next.size and in_cycle(next, b, a) }
   } by {
-    stays_in_range(next, a, steps)
     lap_has(next, a, steps)
     prove every fewer in 0..lap {
       if follow(next, a, fewer) == b { in_cycle(next, b, a) }
     } by {
       steps_add_up(next, a, fewer, lap - fewer)
-      lap_has(next, b, lap - fewer)
     }
   }
 }

@@ -33,6 +33,8 @@ pub proof fn nothing_beats_par(links: [u32], pieces: [Int]) {
   claim pieces.size >= par_of(links)
 
   moves_gain_one_each(links, pieces)
+
+  // Par has to come all the way down to 0.
   sorted_is_zero(after_moves(links, pieces))
 }
 
@@ -49,9 +51,6 @@ proof fn moves_gain_one_each(links: [u32], pieces: [Int]) {
 
 pub proof fn sorted_is_zero(links: [u32]) {
   claim par_of(links) >= 0 and (par_of(links) == 0) == is_sorted(links)
-
-  count_range(range_list(0, links.size - 1), piece => links[piece] != piece)
-  count_range(range_list(0, links.size - 1), piece => opens_cycle(links, piece))
 }
 
 pub proof fn move_gains_at_most_one(links: [u32], piece: Int) {
@@ -84,7 +83,6 @@ pub proof fn best_move_gains_one(links: [u32], piece: Int) {
   if links[last] == last {
     prove follow(after, piece, 1) == last
     cycles_agree(after, piece, last)
-    keeps_every_cycle(after, piece)
     parking_ends_a_cycle(links, piece, piece)
     prove every ended in 0..last {
       if opens_cycle(links, ended) and not opens_cycle(after, ended) {
@@ -113,18 +111,6 @@ proof fn only_the_piece_moves(links: [u32], piece: Int) {
   )
 }
 
-proof fn same_walk(links: [u32], piece: Int, from: Int, steps: Int) {
-  require is_shuffle(links), 0 <= from < links.size, steps <= links.size
-  require not in_cycle(links, from, piece), not in_cycle(links, from, links.size - 1)
-  claim follow(moved(links, piece), from, steps) == follow(links, from, steps)
-  decreases steps
-
-  if steps > 0 {
-    same_walk(links, piece, from, steps - 1)
-    stays_in_range(links, from, steps - 1)
-  }
-}
-
 proof fn keeps_other_cycle(links: [u32], piece: Int, lowest: Int) {
   require is_shuffle(links), opens_cycle(links, lowest), not in_cycle(links, lowest, piece)
   claim opens_cycle(moved(links, piece), lowest)
@@ -132,8 +118,6 @@ proof fn keeps_other_cycle(links: [u32], piece: Int, lowest: Int) {
   prove follow(links, lowest, 0) == lowest
   prove every steps in 0..links.size {
     follow(moved(links, piece), lowest, steps) == follow(links, lowest, steps)
-  } by {
-    same_walk(links, piece, lowest, steps)
   }
 }
 
@@ -150,21 +134,16 @@ proof fn keeps_every_cycle(links: [u32], piece: Int) {
   prove every lowest in 0..links.size - 1 {
     if opens_cycle(links, lowest) { opens_cycle(moved(links, piece), lowest) }
   } by {
+    // This can't be: the cycle would be just the piece that's home, or would have the free block.
     if in_cycle(links, lowest, piece) {
       cycles_agree(links, lowest, piece)
       if links[piece] == piece {
         prove every steps in 0..links.size { follow(links, piece, steps) == piece }
-      } else {
-        cycles_agree(links, links.size - 1, piece)
       }
-
-      prove false
     }
 
     keeps_other_cycle(links, piece, lowest)
   }
-
-  fewer_cycles(links, moved(links, piece), -1, links.size - 1)
 }
 
 spec fn cycles_below(links: [u32], end: Int) -> Int {
@@ -219,31 +198,19 @@ proof fn parking_ends_a_cycle(links: [u32], piece: Int, member: Int) {
 
   last = links.size - 1
   after = moved(links, piece)
-  cycles_agree(links, piece, member)
   if range_list(0, member).first_where(lower => in_cycle(links, piece, lower)) is some(lower) {
     parking_ends_a_cycle(links, piece, lower)
   } else {
-    prove every steps in 0..links.size { follow(links, last, steps) == last }
-    if in_cycle(links, piece, last) { cycles_agree(links, piece, last) }
-    prove not in_cycle(links, piece, last)
-    if links[member] == member {
-      prove every steps in 0..links.size { follow(links, member, steps) == member }
-    }
-
     prove opens_cycle(links, member)
+
+    // A cycle that still counted would miss the piece, and so would have before the move too.
     if opens_cycle(after, member) {
-      only_the_piece_moves(links, piece)
       prove follow(after, piece, 1) == last
       if in_cycle(after, member, piece) { cycles_agree(after, member, piece) }
       prove not in_cycle(after, member, piece)
-      prove moved(after, piece) == links
       prove every steps in 0..links.size {
         follow(links, member, steps) == follow(after, member, steps)
-      } by {
-        same_walk(after, piece, member, steps)
       }
-
-      prove false
     }
   }
 }

@@ -53,7 +53,6 @@ pub fn Game.play(edit self, piece: Size) -> Attempt {
   to = @disk.layout.free_block()
   cut = @storm.next_cut()
   has_moved = @disk.move(piece, cut)
-  prove if has_moved { @disk.layout.links == moved(before, piece) }
   if has_moved { @moves += 1 }
   if cut is not none {
     @strikes += 1

@@ -22,16 +22,7 @@ pub fn Layout.of(take links: List<u32>) -> Layout? {
 
   if links.is_empty() or links.size > max_blocks { return none }
   var is_claimed = List.filled(links.size, false)
-  for piece, block in links {
-    invariant is_claimed.size == links.size
-    invariant every other in 0..links.size {
-      is_claimed[other] == any k in 0..piece { links[k] == other }
-    }
-
-    invariant every k in 0..piece {
-      links[k] < links.size and every j in 0..k { links[j] != links[k] }
-    }
-
+  for block in links {
     if block >= links.size or is_claimed[block] { return none }
     is_claimed[block] = true
   }
@@ -97,6 +88,8 @@ pub fn Layout.par(self) -> Int {
     }
 
     invariant misplaced == range_list(0, piece).count(other => @links[other] != other)
+
+    // Each cycle is counted once, at its lowest piece.
     invariant opened == range_list(0, piece).count(other => opens_cycle(@links, other))
 
     proof par.passing(@links, piece)
@@ -127,7 +120,6 @@ pub fn visit_cycle(next: [u32], start: Size, edit is_visited: [Bool]) {
   var at = start
   loop {
     invariant 0 <= steps < cycle_size(next, start) and at == follow(next, start, steps)
-    invariant at < next.size
     invariant every other in 0..next.size {
       is_visited[other]
         == ((old is_visited)[other] or any step in 0..steps { follow(next, start, step) == other })

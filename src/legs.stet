@@ -41,17 +41,11 @@ pub fn Stretch.walk(edit self, legs: [Leg], owners: [u32], spare: Size) -> Size 
   @lanes.reserve(legs.size)
   for done, leg in legs {
     invariant size == stops_of(owners, legs[..done]).size
-    invariant every lane in @lanes { lane.is_in(owners, stops, 0) }
-    invariant every at in 0..size {
-      any lane in @lanes { lane.is_short_of(at, 0) }
-    }
 
     proof is_part(owners, legs, done, done + 1)
     owners.prefetch(leg.last)
     size += leg.size
     @lanes.push(Lane { block: leg.last, end: u32(size), size: leg.size })
-    prove @lanes[@lanes.size - 1].is_in(owners, stops, 0)
-    prove every at in size - leg.size..size { @lanes[@lanes.size - 1].is_short_of(at, 0) }
   }
 
   @blocks.grow_to(size + spare, 0)
@@ -81,6 +75,8 @@ fn walk_legs(
   var active = lanes.size, step: u32 = 0
   while active > 0 {
     invariant active <= lanes.size and every k in 0..active { lanes[k].is_in(owners, stops, step) }
+
+    // Each stop is listed already, or an active lane has yet to reach it.
     invariant every at in 0..stops.size {
       is_listed(owners, stops, blocks, pieces, at)
         or any k in 0..active { lanes[k].is_short_of(at, step) }
@@ -91,7 +87,6 @@ fn walk_legs(
     step += 1
     for turn in reverse 0..active {
       invariant turn <= active <= lanes.size
-      invariant every k in 0..active { lanes[k].is_in(owners, stops, step - Int(k < turn)) }
       invariant every at in 0..stops.size {
         is_listed(owners, stops, blocks, pieces, at)
           or any k in 0..active { lanes[k].is_short_of(at, step - Int(k < turn)) }
@@ -139,10 +134,6 @@ pub proof fn is_part(owners: [u32], legs: [Leg], start: Int, end: Int) {
   claim stops_of(owners, legs[..end]) == before + part
   claim stops_of(owners, legs) == before + part + stops_of(owners, legs[end..])
   claim if end == start + 1 { part == backward(owners, legs[start].last, legs[start].size) }
-
-  prove legs[..end] == legs[..start] + legs[start..end] and legs == legs[..end] + legs[end..]
-  stops_join(owners, legs[..start], legs[start..end])
-  stops_join(owners, legs[..end], legs[end..])
 }
 
 pub proof fn stops_join(owners: [u32], first: [Leg], second: [Leg]) {

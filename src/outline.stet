@@ -41,8 +41,6 @@ fn join_cycles(owners: [u32], take walks: List<Walk>) -> (List<Walk>, List<Cycle
     start = in_order.size
     var cycle = Cycle { root: u32(owners.size - 1), start, opening: start, end: start }, at = first
     loop {
-      invariant (every walk in walks { walk.is_on(owners) })
-        and every walk in in_order { walk.is_on(owners) }
       decreases walks.count(walk => walk.size > 0)
 
       walk = walks[at]

@@ -37,7 +37,6 @@ pub proof fn free_cycle_is_behind(links: [u32]) {
     in_cycle(links, last, other) == in_cycle(links, other, last)
   } by {
     if in_cycle(links, last, other) { cycles_agree(links, last, other) }
-    if in_cycle(links, other, last) { cycles_agree(links, other, last) }
   }
 }
 
@@ -56,6 +55,5 @@ pub proof fn passing(links: [u32], piece: Int) {
         and not (is_all_from(links, piece, piece) and in_cycle(links, piece, other)))
   } by {
     if in_cycle(links, piece, other) { cycles_agree(links, piece, other) }
-    if in_cycle(links, other, piece) { cycles_agree(links, other, piece) }
   }
 }

@@ -83,6 +83,8 @@ pub fn Reader.add(edit self, take chunk: Chunk) {
 
   @partial.extend(chunk.head)
   tail = chunk.tail else return
+
+  // Both joins are beside a space, so neither cuts a word.
   proof words_join(@done, @partial)
   proof words_join(@done + @partial, chunk.middle)
   @words.add_plainly(@partial)
@@ -104,7 +106,6 @@ pub fn Reader.finish(take self) -> (Puzzle, Route) {
     is_shuffle(result.0.owners) and result.1.owners == result.0.owners
   }
 
-  proof words_join(@done, @partial)
   var words = take @words
   words.add_plainly(@partial)
   Puzzle { files, owners } = number_words(words)
@@ -140,7 +141,6 @@ fn number_words(take words: Words) -> Puzzle {
   proof wording.files_follow_on(all)
   files = Files(words.counts[..max_files])
   prove every file in 0..max_files + 1 { files.start(file) == start_of(all, file) }
-  prove all[..all.size] == all
   var owners = words.codes.take(), starts = [u32(0); 32], sizes = [u32(0); 32]
   for file in 0..free_file + 1 {
     invariant every k in 0..file { sizes[k] == size_of(all, k) }
@@ -169,18 +169,7 @@ fn refuse_repeats(owners: [u32], files: Files) {
   claim succeeds == is_shuffle(owners)
 
   var is_seen = List.filled(owners.size, false)
-  for block, piece in owners {
-    invariant is_seen.size == owners.size
-    invariant every other in 0..owners.size {
-      is_seen[other] == any k in 0..block { owners[k] == other }
-    }
-
-    invariant every k in 0..block {
-      owners[k] < owners.size and every j in 0..k { owners[j] != owners[k] }
-    }
-
-    note_piece(piece, files, edit is_seen)
-  }
+  for piece in owners { note_piece(piece, files, edit is_seen) }
 }
 
 const share = 1 << 17
@@ -201,8 +190,6 @@ fn are_all_below(codes: [u32], sizes: [u32; 32]) -> Bool {
 
   prove every at, code in codes {
     if answers[at / share] { index_of(code) < sizes[file_of(code)] }
-  } by {
-    prove codes.chunk_up_to(at / share, share)[at % share] == code
   }
 
   answers.all(it => it)
@@ -262,10 +249,6 @@ simd fn number_pieces(edit codes: [u32], starts: [u32; 32]) {
   }
 
   for done in codes.size.round_down(lanes)..codes.size {
-    invariant every at, code in old codes {
-      codes[at] == if at < done { piece_for(code, starts) } else { code }
-    }
-
     codes[done] = starts[file_of(codes[done])] + index_of(codes[done])
   }
 }
@@ -284,7 +267,6 @@ fn number_plainly(
   claim if makes_sense(words) { succeeds }
   claim if succeeds { are_numbered(words) and have_homes(words, codes) }
 
-  proof wording.files_follow_on(words)
   var is_seen = List.filled(codes.size, false), long_count = 0
   for block in 0..codes.size {
     invariant long_count == long_numbers_in(words[..block]).size and is_seen.size == codes.size

@@ -62,8 +62,6 @@ pub inline fn Ring.walk_to(edit self, end: u32) {
   }
 
   loop {
-    invariant @owners == old @owners and @root == old @root and @size >= old @size
-    invariant if is_lap { @size < lap }
     decreases @owners.size - @size
 
     var block = @next, size: u32 = 0
@@ -76,7 +74,6 @@ pub inline fn Ring.walk_to(edit self, end: u32) {
       if @size + size > 0 and not @may_have(block, block) { fail Tangled {} }
       block = @owners[block]
       size += 1
-      prove block == follow(@owners, @root, @size + size)
       if block == end or size == longest_walk { break }
     }
 
@@ -95,8 +92,6 @@ pub fn Ring.add(edit self, walk: Walk) {
 
   prove every steps in @size..@size + walk.size + 1 {
     follow(@owners, @root, steps) == follow(@owners, walk.first, steps - @size)
-  } by {
-    cycles.steps_add_up(@owners, @root, @size, steps - @size)
   }
 
   @push(walk.size, walk.end)
@@ -128,17 +123,9 @@ proof fn goes_on(owners: [u32], legs: [Leg], root: u32, size: Int, leg: Leg) {
   require stops_of(owners, legs.reversed()) == backward(owners, root, size)
   claim stops_of(owners, (legs + [leg]).reversed()) == backward(owners, root, size + leg.size)
 
-  prove (legs + [leg]).reversed() == [leg] + legs.reversed()
-
-  stops_join(owners, [leg], legs.reversed())
   prove every steps in 0..leg.size {
     follow(owners, leg.last, steps) == follow(owners, root, size + steps)
-  } by {
-    cycles.steps_add_up(owners, root, size, steps)
   }
-
-  prove backward(owners, leg.last, leg.size) + backward(owners, root, size)
-    == backward(owners, root, size + leg.size)
 }
 
 proof fn root_has_arc(owners: [u32], root: Int) {
@@ -149,7 +136,5 @@ proof fn root_has_arc(owners: [u32], root: Int) {
   prove every steps in 1..cycle_size(owners, root) {
     0 <= follow(owners, root, steps) < owners.size
       and in_cycle(owners, root, follow(owners, root, steps))
-  } by {
-    cycles.stays_in_range(owners, root, steps)
   }
 }

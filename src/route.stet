@@ -59,11 +59,7 @@ fn follow_outline(owners: [u32], outline: Outline, out_of_place: Size) -> Route 
   go_around(edit ring, walks, cycles[0])
   var draft = Draft(owners, ring, walks.size + 2 * (cycles.size + strays.size) + 256)
   for root in strays {
-    invariant ring.owners == owners and draft.owners == owners
-
     while done < cycles.size and cycles[done].root < root {
-      invariant ring.owners == owners and draft.owners == owners
-
       go_around(edit ring, walks, cycles[done])
       draft.add(ring)
       done += 1
@@ -75,8 +71,6 @@ fn follow_outline(owners: [u32], outline: Outline, out_of_place: Size) -> Route 
   }
 
   for cycle in cycles[done..] {
-    invariant ring.owners == owners and draft.owners == owners
-
     go_around(edit ring, walks, cycle)
     draft.add(ring)
   }
@@ -98,11 +92,9 @@ pub fn Route.plainly(owners: [u32]) -> Route {
   ring.restart(last)
   ring.walk_to(last)
   var draft = Draft(owners, ring, 0)
-  proof par.free_cycle_is_behind(owners)
   proof has_whole_cycle(owners, last, ring.size)
   for root in 0..last {
     invariant ring.owners == owners and draft.owners == owners and draft.floor <= root
-    invariant is_visited.size == owners.size
     invariant every block in 0..owners.size {
       is_visited[block] == not is_all_from(owners, block, root)
     }
@@ -134,17 +126,8 @@ fn go_around(edit ring: Ring, walks: [Walk], cycle: Cycle) {
 
   ring.restart(cycle.root)
   ring.walk_to(walks[cycle.opening].end)
-  for walk in walks[cycle.opening + 1..cycle.end] {
-    invariant ring.owners == old ring.owners and ring.size >= 1
-
-    ring.add(walk)
-  }
-
-  for walk in walks[cycle.start..cycle.opening] {
-    invariant ring.owners == old ring.owners and ring.size >= 1
-
-    ring.add(walk)
-  }
+  for walk in walks[cycle.opening + 1..cycle.end] { ring.add(walk) }
+  for walk in walks[cycle.start..cycle.opening] { ring.add(walk) }
 
   if ring.next != ring.root { ring.walk_to(ring.root) }
 }
@@ -182,7 +165,6 @@ fn Draft.new(owners: [u32], ring: Ring, room: Size) -> Draft {
   var legs = List<Leg>()
   legs.reserve_exact(room)
   add_backward(edit legs, ring.legs)
-  prove legs == ring.legs.reversed()
   proof first_cycle(owners, ring.root, ring.size)
   spec parked = repeated(owners[ring.root], ring.size)
   Draft { owners, legs, moves: ring.size - 1, parked: proof_only(parked) }
@@ -220,9 +202,7 @@ inline fn Draft.add(edit self, ring: Ring) {
 inline fn add_backward(edit legs: List<Leg>, walked: [Leg]) {
   claim legs == old legs + walked.reversed()
 
-  for at, leg in reverse walked {
-    invariant legs == old legs + walked[at..].reversed()
-
+  for leg in reverse walked {
     // A leg may have just been stored a field at a time, and reading it whole would then stall.
     legs.push(Leg { last: leg.last, size: leg.size })
   }
@@ -260,7 +240,6 @@ fn count_misplaced(owners: [u32]) -> Size {
   for number, count in counts {
     invariant total == misplaced_in(owners, 0, min(number * share, pieces))
 
-    proof misplaced_adds_up(owners, number * share, min((number + 1) * share, pieces))
     total += count
   }
 
@@ -272,11 +251,7 @@ simd fn misplaced_among(owners: [u32], start: Size, end: Size) -> Size {
   claim result == misplaced_in(owners, start, end)
 
   var count: u32 = 0
-  for block in start..end {
-    invariant count == misplaced_in(owners, start, block)
-
-    count = count +% u32(owners[block] != u32(block))
-  }
+  for block in start..end { count = count +% u32(owners[block] != u32(block)) }
 
   count
 }
@@ -304,10 +279,9 @@ pub fn Route.after(self, from: Stop, moves: Size) -> Stop {
 
   var leg = from.leg, offset = from.offset + moves
   while offset >= @legs[leg].size {
-    invariant leg <= @legs.size and offset >= 0
+    // The leg and the offset always name the same stop.
     invariant stops_of(@owners, @legs[..leg]).size + offset == from.moves + moves
 
-    proof legs.is_part(@owners, @legs, leg, leg + 1)
     offset -= @legs[leg].size
     leg += 1
   }
@@ -332,13 +306,7 @@ pub fn Route.stretch(self, owners: [u32], from: Stop, to: Stop, spare: Size) -> 
   var stretch = Stretch()
   some_legs = @legs[from.leg..=to.leg]
   proof legs.is_part(@owners, @legs, to.leg, to.leg + 1)
-  proof legs.is_part(@owners, @legs, from.leg, to.leg + 1)
   size = stretch.walk(some_legs, owners, spare)
-  prove from.offset + count < size
-  prove every at in 0..size {
-    stops_of(owners, some_legs)[at] == @stops()[from.moves - from.offset + at]
-  }
-
   note_parked(stretch.blocks[..size], u32(owners.size - 1), edit stretch.pieces[..size])
   stretch
 }

@@ -63,14 +63,8 @@ pub fn Survey.of(owners: [u32]) -> Survey {
   walks.reserve_exact(parts.sum(part => part.walks.size))
   walks.grow_to(landmarks, Walk {})
   for part in parts {
-    invariant every walk in walks { walk.is_on(owners) }
-
     for at, walk in part.walks {
-      invariant every added in walks { added.is_on(owners) }
-
       moved = Walk { ..walk, next: walk.next + (if walk.next < landmarks { 0 } else { offset }) }
-      prove walk.is_on(owners)
-      prove moved.is_on(owners)
       if at < part.landmarks { walks[part.start + at] = moved } else { walks.push(moved) }
     }
 

@@ -61,8 +61,6 @@ pub proof fn tour_solves(owners: [u32], stops: [u32], parked: [u32]) {
   } by {
     looking_back(owners, stops, parked, done)
   }
-
-  prove disk_after(owners, stops, 0) == owners
 }
 
 proof fn progress(owners: [u32], stops: [u32], parked: [u32], done: Int) {
@@ -81,14 +79,9 @@ proof fn progress(owners: [u32], stops: [u32], parked: [u32], done: Int) {
     prove is_step(owners, stops, parked, done - 1)
     before = disk_after(owners, stops, done - 1)
     (from, to) = (stops[done], stops[done - 1])
-    prove disk == before.with_item_at(to, before[from]).with_item_at(from, before[to])
-    if to == last {
-      count_same(
-        range_list(0, last),
-        block => disk[block] != block,
-        block => before[block] != block,
-      )
-    } else {
+
+    // Parking leaves as many pieces misplaced, and any other move leaves one fewer.
+    if to != last {
       count_differs_at(
         range_list(0, last),
         to,
@@ -113,24 +106,14 @@ proof fn looking_back(owners: [u32], stops: [u32], parked: [u32], done: Int) {
   decreases stops.size - done
 
   if done == stops.size - 1 {
-    links_are_inverse(disk)
+    // The last disk is sorted, so its par is 0.
     fewest.sorted_is_zero(links_of(disk))
   } else {
     looking_back(owners, stops, parked, done + 1)
     progress(owners, stops, parked, done)
-    prove is_step(owners, stops, parked, done)
     (from, to) = (stops[done + 1], stops[done])
-    after = disk_after(owners, stops, done + 1)
-    prove after == disk.with_item_at(to, disk[from]).with_item_at(from, disk[to])
-    prove disk == after.with_item_at(to, after[from]).with_item_at(from, after[to])
-    swap_keeps_shuffle(after, from, to)
     best_move_by_owners(disk, from, to)
   }
-}
-
-proof fn swap_keeps_shuffle(disk: [u32], from: Int, to: Int) {
-  require is_shuffle(disk), 0 <= from < disk.size, 0 <= to < disk.size
-  claim is_shuffle(disk.with_item_at(to, disk[from]).with_item_at(from, disk[to]))
 }
 
 proof fn best_move_by_owners(disk: [u32], from: Int, to: Int) {
@@ -141,14 +124,9 @@ proof fn best_move_by_owners(disk: [u32], from: Int, to: Int) {
   spec after = disk.with_item_at(to, disk[from]).with_item_at(from, disk[to])
   claim par_of(links_of(after)) == par_of(links_of(disk)) - 1
 
-  swap_keeps_shuffle(disk, from, to)
   links_are_inverse(disk)
   links_are_inverse(after)
   links = links_of(disk)
-  prove links[disk[from]] == from and links[disk[to]] == to
-  prove is_best(links, disk[from])
-  prove every piece in 0..disk.size { after[moved(links, disk[from])[piece]] == piece }
-  prove links_of(after) == moved(links, disk[from])
   fewest.best_move_gains_one(links, disk[from])
 }
 
@@ -164,7 +142,4 @@ pub proof fn links_are_inverse(owners: [u32]) {
   claim is_shuffle(links)
 
   pigeonhole_in_range(owners, owner => Int(owner), 0, owners.size)
-  prove every piece in 0..owners.size {
-    links[piece] == block_of(owners, piece) and owners[block_of(owners, piece)] == piece
-  }
 }

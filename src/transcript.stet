@@ -58,9 +58,6 @@ fn Planner.plan(edit self, route: Route, max_count: Size) {
 
   @count = 0
   while @count < max_count and @end.moves < route.moves {
-    invariant @goes_on_from(route, old @end.moves)
-    invariant @count == 0 or old @end.moves < route.moves
-
     @episodes.grow_to(@count + 1, Episode {})
     edit episode = @episodes[@count]
     episode.forecast.draw(edit @storm, route.moves - @end.moves)
@@ -163,7 +160,6 @@ pub fn Transcript.write(edit self, edit pages: [Page]) -> Bool {
   )
 
   add_scores(edit @score, scores, route, episodes, proof_only(end))
-  prove @score.moves == end and (@planner.count > 0) == (end < route.moves)
   if @planner.count > 0 { return true }
   pages[pages.size - 1].add(@summary().text())
   false
@@ -243,9 +239,6 @@ fn play(episode: Episode, puzzle: Puzzle, route: Route, is_quiet: Bool, edit pag
 
   (blocks, last) = (moves.blocks[..=moves.count], u32(puzzle.owners.size - 1))
   spec parked = route.parked[start..start + moves.count + 1]
-  prove every k in 0..moves.count {
-    is_step(route.owners, route.stops(), route.parked, start + k)
-  }
 
   prove route.stops()[..start + moves.count] == route.stops()[..start] + blocks[..moves.count]
   Score { moves: window.moves, reading: window.read_back(blocks, last, proof_only(parked)) }

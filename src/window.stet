@@ -35,8 +35,6 @@ pub fn Window.play(edit self, outcomes: [Outcome]) {
   claim terminates
 
   for outcome in outcomes {
-    invariant @pieces == old @pieces
-
     if @moves + 1 >= @slots.size { return }
     @attempt(outcome)
   }
@@ -152,11 +150,6 @@ simd fn count_home(blocks: [u32], slots: [u32], last: u32) -> Size {
 
   var count: u32 = 0
   for k in 0..blocks.size {
-    invariant count <= k
-    invariant if every j, block in blocks { block == last or slots[j] == contents(block) } {
-      count == blocks[..k].count(block => block != last)
-    }
-
     count += u32((blocks[k] != last) & (slots[k] == contents(blocks[k])))
   }
 

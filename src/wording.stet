@@ -79,23 +79,9 @@ pub proof fn words_join(first: [u8], second: [u8]) {
   claim (first + second).word_list() == first.word_list() + second.word_list()
   decreases first.size
 
-  both = first + second
   start = first.word_start(0)
-  if first.size == 0 or second.size == 0 {
-    prove both == first or both == second
-  } else if start == first.size {
-    later = second.word_start(0)
-    prove both.word_start(0) == first.size + later
-    if later < second.size {
-      end = second.word_end(later + 1)
-      prove both.word_end(first.size + later + 1) == first.size + end
-      prove both[first.size + later..first.size + end] == second[later..end]
-      prove both[first.size + end..] == second[end..]
-    }
-  } else {
+  if start < first.size and second.size > 0 {
     end = first.word_end(start + 1)
-    prove both.word_start(0) == start and both.word_end(start + 1) == end
-    prove both[start..end] == first[start..end] and both[end..] == first[end..] + second
     words_join(first[end..], second)
   }
 }
@@ -121,8 +107,6 @@ pub proof fn same_home(words: [List<u8>], a: [u8], b: [u8]) {
   claim home_of(words, a) < words.size
 
   files_follow_on(words)
-  prove home_of(words, a) < start_of(words, file_in(a) + 1)
-  prove home_of(words, b) < start_of(words, file_in(b) + 1)
 }
 
 pub proof fn homes_differ(words: [List<u8>], owners: [u32]) {
@@ -130,6 +114,7 @@ pub proof fn homes_differ(words: [List<u8>], owners: [u32]) {
   require are_numbered(words), have_homes(words, owners)
   claim is_shuffle(owners) == makes_sense(words)
 
+  // Two blocks have the same owner just if their words name the same piece.
   prove every a in 0..words.size {
     every b in 0..words.size {
       owners[a] < owners.size

@@ -56,10 +56,7 @@ pub fn Words.append(edit self, later: Words) {
   spec first = @source
   spec second = later.source
   @source = proof_only(first + second)
-  if @has_bad_word {
-    prove (first + second)[..@codes.size] == first[..@codes.size]
-    return
-  }
+  if @has_bad_word { return }
 
   prove (first + second)[..@codes.size + later.codes.size] == first + second[..later.codes.size]
   @codes.extend(later.codes)
@@ -141,7 +138,6 @@ pub fn Words.of(text: [u8]) -> Words {
     size = min(tile, (text.size - done).round_down(64))
     if size > 0
         and read_tile(text[done - reach..done + size], edit scratch) is some((count, read)) {
-      prove text[done - reach..done + size][reach..reach + read] == text[done..done + read]
       words.add_codes(scratch.codes[..count], proof_only(text[done..done + read].word_list()))
       done += read
     } else {
@@ -151,13 +147,11 @@ pub fn Words.of(text: [u8]) -> Words {
     }
 
     prove text[..done] == text[..start] + text[start..done]
-    proof words_join(text[..start], text[start..done])
   }
 
   // This reads nothing, since it's at the end of the text or has met a bad word.
   words.add_plainly(text[done..])
   prove text == text[..done] + text[done..]
-  proof words_join(text[..done], text[done..])
   words
 }
 
@@ -190,7 +184,6 @@ fn Words.add_codes(edit self, codes: [u32], words: ProofOnly<List<List<u8>>>) {
   proved require @is_right() and not @has_bad_word and are_short_codes(codes, words)
   claim @is_right() and @source == old @source + words
 
-  prove long_numbers_in(words) == [] by { none_are_long(codes, words) }
   prove (@source + words)[..@codes.size + codes.size] == @source[..@codes.size] + words
   @source = proof_only(@source + words)
   @codes.extend(codes)
@@ -230,44 +223,28 @@ simd fn fetch(text: [u8], edit fetched: [u64; room]) -> (Size, Size)? {
     var row = [u8(0); 64]
     for k in 0..64 { row[k] = bytes[reach + k] }
     was_space = spaces >> 63
-    prove has_bit(spaces, 63) == is_gap(text, start - 1)
     spaces = masks.bitmask_x64(k => is_space(row[k]))
     letters = masks.bitmask_x64(k => row[k] -% 'A' < 26)
     digits = masks.bitmask_x64(k => row[k] -% '0' < 10)
     after_space = (spaces <<% 1) | was_space
     prove every k in 0..64 { has_bit(spaces, k) == is_gap(text, start + k) }
-    prove every k in 0..64 { has_bit(after_space, k) == is_gap(text, start + k - 1) }
     fitting = spaces | (after_space & letters) | (~after_space & digits)
     prove every k in 0..64 { has_bit(fitting, k) == fits_name(text, start + k) }
     odd |= ~fitting
-    prove if odd == 0 {
-      every at in start..start + 64 { has_bit(fitting, at - start) and fits_name(text, at) }
-    }
 
     ends = spaces & ~after_space
     proof mask_has_ends(text, start, ends, 0)
-    spec earlier = fetched[..count]
     fetch_ends(bytes, ends, edit fetched[count..][..32])
     count += ends.count_ones()
-    prove fetched[..count] == earlier + fetched_by(bytes, ends)
   }
 
   if odd != 0 or spaces == 0 or count == 0 { return none }
 
   // Fill the last row with a word that's no worse than the others.
-  spec all = fetched[..count]
-  for k in 0..lanes {
-    invariant fetched[..count] == all
-
-    fetched[count + k] = fetched[0]
-  }
+  for k in 0..lanes { fetched[count + k] = fetched[0] }
 
   read = 64 * blocks - 1 - spaces.leading_zeros()
   prove has_bit(spaces, 63 - spaces.leading_zeros())
-  prove every k in 64 - spaces.leading_zeros()..64 { not has_bit(spaces, k) }
-  prove every at in reach + read + 1..reach + 64 * blocks {
-    not has_bit(spaces, at - reach - 64 * blocks + 64) and not is_gap(text, at)
-  }
 
   proof no_more_ends(text, reach + read + 1, reach + 64 * blocks)
   (count, read)
@@ -317,9 +294,6 @@ simd fn decode(fetched: [u64; room], count: Size, edit codes: [u32; room]) -> Bo
     for k in 0..lanes { high[k] = u32(fetched[row * lanes + k] >> 32) }
     for k in 0..lanes {
       invariant every j in 0..lanes { least[j] <= earlier[j] }
-      invariant every j in 0..k {
-        least[j] == 0 or is_decoded(fetched[row * lanes + j], code[j])
-      }
 
       (word_code, check) = decode_word(low[k], high[k], proof_only(fetched[row * lanes + k]))
       least[k] = min(least[k], check)
@@ -327,13 +301,6 @@ simd fn decode(fetched: [u64; room], count: Size, edit codes: [u32; room]) -> Bo
     }
 
     for k in 0..lanes { codes[row * lanes + k] = code[k] }
-    prove if every k in 0..lanes { least[k] != 0 } {
-      every at in row * lanes..row * lanes + lanes {
-        least[at - row * lanes] != 0
-          and codes[at] == code[at - row * lanes]
-          and is_decoded(fetched[at], codes[at])
-      }
-    }
   }
 
   not least.has(0)
@@ -355,17 +322,12 @@ inline fn decode_word(low: u32, high: u32, word: ProofOnly<u64>) -> (u32, u32) {
   code = ((letter -% 1) <<% index_bits) | (number -% 1)
   spec kept = start & (bit -% 1)
   prove bit == 0 or not every k in 0..8 { is_digit(byte_of(word, k)) }
-  prove every k in 0..4 { nibble(low, k) == byte_of(word, k) & 15 }
   prove every digits in 0..8 {
     if ends_with_name(word, digits) { is_short == (digits < 4) and bit == 1 << (8 * (digits % 4)) }
-  } by {
-    cases digits
   }
 
   prove every digits in 0..8 {
     if ends_with_name(word, digits) { letter == byte_of(word, digits) - 64 }
-  } by {
-    cases digits
   }
 
   prove every digits in 0..8 {
@@ -374,8 +336,6 @@ inline fn decode_word(low: u32, high: u32, word: ProofOnly<u64>) -> (u32, u32) {
         nibble(kept, k) == worth(word, digits, if digits < 4 { k } else { k + 4 })
       }
     }
-  } by {
-    cases digits
   }
 
   prove every digits in 0..8 {
@@ -388,7 +348,6 @@ inline fn decode_word(low: u32, high: u32, word: ProofOnly<u64>) -> (u32, u32) {
     code >> index_bits == letter - 1 and code & long_index == number - 1
   }
 
-  prove if min(number, bit) != 0 { is_decoded(word, code) } by { unfold is_decoded(word, code) }
   (code, min(number, bit))
 }
 
@@ -411,8 +370,6 @@ fn count_files(codes: [u32]) -> [Size; 32] {
 
   var counts = [[0; 32]; tables], totals: [Size; 32] = [0; 32]
   for row in 0..codes.size / lanes {
-    invariant are_counts(counts, codes[..row * lanes])
-
     for k in 0..lanes {
       invariant are_counts(counts, codes[..row * lanes + k])
 

@@ -36,13 +36,6 @@ proof fn ring_stops(owners: [u32], root: u32, size: Int) {
   prove every k in 0..size { follow(owners, lap[k], k + 1) == root } by {
     cycles.steps_add_up(owners, root, size - 1 - k, k + 1)
   }
-
-  prove every k in 0..size {
-    every j in 0..k { lap[j] != lap[k] }
-  } by {
-    cycles.steps_add_up(owners, root, size - 1 - k, j + 1)
-    prove follow(owners, root, size - k + j) != root
-  }
 }
 
 proof fn first_cycle(owners: [u32], last: u32, size: Int) {
@@ -54,10 +47,6 @@ proof fn first_cycle(owners: [u32], last: u32, size: Int) {
   claim every stop in lap { is_behind(owners, stop, 0) }
 
   ring_stops(owners, last, size)
-  prove every move in 0..size - 1 { is_step(owners, lap, repeated(owners[last], size), move) }
-  prove every k in 0..size { is_behind(owners, lap[k], 0) } by {
-    prove follow(owners, lap[k], k + 1) == last
-  }
 }
 
 proof fn never_leaves(owners: [u32], root: u32, size: Int, steps: Int) {
@@ -94,30 +83,13 @@ proof fn next_cycle(owners: [u32], stops: [u32], parked: [u32], floor: Int, root
     }
   }
 
-  prove every k in 0..size { is_behind(owners, lap[k], root + 1) } by {
-    prove follow(owners, lap[k], k + 1) == root
-  }
-
-  prove every move in 0..longer.size - 1 {
-    is_step(owners, longer, parked + repeated(root, size + 1), move)
-  } by {
-    if move < stops.size - 1 { prove is_step(owners, stops, parked, move) }
-  }
-
   prove longer[..longer.size - 1] == stops[..stops.size - 1] + [last] + lap
-  prove lap.count(stop => stop != owners.size - 1) == size
 }
 
 spec fn misplaced_in(owners: [u32], start: Int, end: Int) -> Int {
   require 0 <= start, end <= owners.size
 
   range_list(start, end).count(block => owners[block] != block)
-}
-
-proof fn misplaced_adds_up(owners: [u32], middle: Int, end: Int) {
-  require 0 <= middle <= end <= owners.size
-  claim misplaced_in(owners, 0, end)
-    == misplaced_in(owners, 0, middle) + misplaced_in(owners, middle, end)
 }
 
 proof fn has_whole_cycle(owners: [u32], root: u32, size: Int) {
@@ -128,12 +100,7 @@ proof fn has_whole_cycle(owners: [u32], root: u32, size: Int) {
     }
   }
 
-  cycles.comes_back(owners, root)
   cycles.lap_is_cycle(owners, root)
-  prove cycles.cycle_size(owners, root) <= size
-  prove every steps in 0..size {
-    backward(owners, root, size)[size - 1 - steps] == follow(owners, root, steps)
-  }
 }
 
 // A tour that stops at every misplaced block brings home as many pieces as are misplaced.
@@ -152,8 +119,6 @@ proof fn counts_agree(owners: [u32], stops: [u32], parked: [u32], end: Int) {
     counts_agree(owners, stops, parked, block)
     at_most_once(stops, block)
     prove stops.has(block) == (owners[block] != block)
-    prove stops.count(stop => stop < end)
-      == stops.count(stop => stop < block) + Int(stops.has(block))
   }
 
   if end == owners.size - 1 {

@@ -7,17 +7,6 @@ spec fn are_short_codes(codes: [u32], words: [List<u8>]) -> Bool {
   }
 }
 
-proof fn none_are_long(codes: [u32], words: [List<u8>]) {
-  require are_short_codes(codes, words)
-  claim long_numbers_in(words) == []
-
-  if words.size > 0 {
-    last = words.size - 1
-    none_are_long(codes[..last], words[..last])
-    prove is_code(codes[last], words[last]) and words == words[..last] + [words[last]]
-  }
-}
-
 spec fn are_counts(counts: [[Int; 32]; tables], codes: [u32]) -> Bool {
   every file in 0..32 {
     counts[0][file] + counts[1][file] + counts[2][file] + counts[3][file] == count_in(codes, file)
@@ -165,10 +154,6 @@ spec fn word_start(text: [u8], end: Int) -> Int {
 proof fn fetched_bytes(text: [u8], end: Int) {
   require reach <= end <= text.size
   claim every k in 0..8 { byte_of(text.load_be64(end - reach), k) == text[end - 1 - k] }
-
-  prove every k in 0..8 { byte_of(text.load_be64(end - reach), k) == text[end - 1 - k] } by {
-    cases k
-  }
 }
 
 proof fn digits_are_worth(number: [u8], word: u64) {
@@ -178,15 +163,6 @@ proof fn digits_are_worth(number: [u8], word: u64) {
   }
 
   claim value_of_digits(number, 10) == value_in(word, number.size)
-
-  size = number.size
-  prove every k in 0..size { worth(word, size, k) == digit_of(number[size - 1 - k]) }
-  prove every k in 0..size {
-    value_of_digits(number[..size - k], 10)
-      == 10 * value_of_digits(number[..size - k - 1], 10) + worth(word, size, k)
-  }
-
-  prove value_of_digits(number[..size], 10) == value_in(word, size) by { cases size }
 }
 
 proof fn word_is_read(text: [u8], end: Int, code: u32) {
@@ -223,14 +199,10 @@ proof fn tile_is_read(text: [u8], end: Int, codes: [u32]) {
     before = start - 1
     prove before >= reach
       and text[reach..end] == text[reach..before] + text[before..start] + text[start..end]
-    prove text[before..start].word_list() == []
-    words_join(text[reach..before], text[before..start])
-    words_join(text[reach..before] + text[before..start], text[start..end])
     if start == end {
       tile_is_read(text, before, codes)
     } else {
       no_more_ends(text, start, end)
-      prove word_ends(text, end + 1) == word_ends(text, start) + [text.load_be64(end - reach)]
       tile_is_read(text, before, codes[..codes.size - 1])
       word_is_read(text, end, codes[codes.size - 1])
     }
