@@ -54,6 +54,13 @@ test "a block is chosen by its number or by the arrows" {
   expect player.press("40\r").contains("There's no block 40.")
 }
 
+test "a number of three digits isn't taken for its last one" {
+  var player = Player(7, 10)
+  screen = player.press("101\r")
+  expect player.state.game.moves == 0
+  expect screen.contains("There's no block 101.")
+}
+
 test "a level is played to its end, through strikes, and the next one begins" {
   var player = Player(1, 10), screen = player.press("n"), recoveries = 0
   while not player.state.game.is_won() {
