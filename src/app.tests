@@ -53,6 +53,32 @@ test "choosing the free block, or one that isn't there, costs nothing" {
   expect app.game.moves == 0 and app.game.strikes == 0
 }
 
+type Digit = Int where 0 <= it <= 9
+
+test "Enter tries the block that all the typed digits name, or none" (
+  seed: u64,
+  level: Level,
+  first: Digit,
+  rest: List<Digit>,
+) {
+  var app = App(seed, level), keys = ""
+  for digit in [first] + rest {
+    app.type_digit(digit)
+    keys.add("{digit}")
+  }
+
+  named = keys.to_int().map(number => number - 1)
+  has_piece = named is some(block)
+    and 0 <= block < app.layout().block_count()
+    and block != app.layout().free_block()
+  app.move_chosen(0s)
+  if has_piece {
+    expect app.news is :attempt(attempt, _) and named == attempt.from
+  } else {
+    expect app.game.moves == 0 and app.game.strikes == 0
+  }
+}
+
 test "the cursor follows the digits, and stays on the disk" {
   var app = App(1, 10)
   for (digit, cursor) in [(2, 1), (7, 26), (3, 2), (6, 35)] {
