@@ -20,6 +20,7 @@
 - A restart brings back the same disk and the same storm, and forgets any hint.
 - After the last level comes the first level of the next seed. Nothing is saved, so quitting prints the command that returns to the level.
 - Choosing the free block, or a number that isn't on the disk, costs no move. A sorted disk takes no more moves.
+- The cursor follows a number as it's typed, for as long as it names a block, and stays there if the number is canceled or refused. Digits after the third, not counting leading zeros, are ignored.
 - Keys work while a move is being played back, and the next move cuts the playback short.
 - A terminal that's too small for the level shows the size it needs, and takes no moves.
 - A storm's percentage is the chance that each attempt is struck. Of those strikes, 8 in 10 land in the copy, 1 just before the relink and 1 just after it, so even a storm of 100% can be played through.

@@ -19,6 +19,7 @@ Par is the fewest moves that sort the disk: one for each misplaced piece, plus o
 | Key | What it does |
 |-|-|
 | Arrows, or a block's number | Chooses a block |
+| Backspace | Cancels the number, so that you can type another |
 | Enter or Space | Moves its piece into the free block |
 | h | Chooses a best move for you |
 | r, n, q | Restarts the level, goes on to the next once it's sorted, or quits |

@@ -59,9 +59,11 @@ pub fn App.step_cursor(edit self, step: Int) {
   if 0 <= @cursor + step < @layout().block_count() { @cursor += step }
 }
 
-// A block's number has two digits at most, so a third begins a new one.
+// A number of three digits is past the end of every level's disk, so any more are ignored.
 pub fn App.type_digit(edit self, digit: Int) {
-  number = if @typed is some(tens) and tens < 10 { 10 * tens + digit } else { digit }
+  so_far = @typed else 0
+  if so_far >= 100 { return }
+  number = 10 * so_far + digit
   @typed = number
   if @has_block(number) { @cursor = number - 1 }
 }

@@ -81,7 +81,13 @@ test "Enter tries the block that all the typed digits name, or none" (
 
 test "the cursor follows the digits, and stays on the disk" {
   var app = App(1, 10)
-  for (digit, cursor) in [(2, 1), (7, 26), (3, 2), (6, 35)] {
+  for (digit, cursor) in [(2, 1), (7, 26), (3, 26), (6, 26)] {
+    app.type_digit(digit)
+    expect app.cursor == cursor
+  }
+
+  app.clear_typed()
+  for (digit, cursor) in [(3, 2), (6, 35)] {
     app.type_digit(digit)
     expect app.cursor == cursor
   }
