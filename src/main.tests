@@ -53,6 +53,17 @@ test "solve says what's wrong with its input" with scenarios {
   })
 }
 
+test "solve refuses what isn't a disk without waiting for its end" with scenarios {
+  with_tool(() => {
+    for start in ["y\ny\n", "\0\0\0\0"] {
+      process = start_command("solve")
+      process.type_text(start)
+      expect process.wait_for_exit(1s) == 1
+      expect process.stderr().starts_with("defrag: block 1 should be a piece")
+    }
+  })
+}
+
 test "deal prints a disk that solve can read" with scenarios {
   with_tool(() => {
     disk = run_command("deal --blocks 500 --seed 3").stdout

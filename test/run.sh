@@ -13,3 +13,11 @@ code=0
 echo 'A1 A1 .' | "$PROGRAM" solve 2> err || code=$?
 test "$code" = 1
 grep -q 'A1 is in two blocks' err
+
+# A real disk's image, given by mistake, is refused at once. This one is all hole, and takes no room.
+truncate -s 1T image
+code=0
+timeout 10 "$PROGRAM" solve image 2> err || code=$?
+rm image
+test "$code" = 1
+grep -q 'block 1 should be a piece' err
