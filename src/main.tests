@@ -1,4 +1,5 @@
 // These tests run the real main on a simulated machine.
+import sim
 import extra/tui
 import server/scenarios { CommandResult, HostProcess, becomes_true, run_command, start_command }
 
@@ -61,6 +62,25 @@ test "solve refuses what isn't a disk without waiting for its end" with scenario
       expect process.wait_for_exit(1s) == 1
       expect process.stderr().starts_with("defrag: block 1 should be a piece")
     }
+  })
+}
+
+test "a word that can't be a piece ends the reading, wherever it is and however it arrives" (
+  good_words: u8,
+  chunk_size: u8,
+) with scenarios {
+  // Each is past mending at its last byte, though only the first three have ended.
+  bad = sim.one_of(["A0 ", "A\n", "y\n", "\0\0", "12", "a1", ".1", "..", "AB", "A1,", "A007x"])
+  with_tool(() => {
+    process = start_command("solve")
+    process.type_text(List.filled_by(good_words, index => "A{index + 1} ").join(""))
+    for chunk in bad.bytes.chunks(1 + chunk_size % 6) {
+      expect process.wait_for_exit(10ms) is none
+      process.type_bytes(chunk)
+    }
+
+    expect process.wait_for_exit(1s) == 1
+    expect process.stderr().starts_with("defrag: block {Int(good_words) + 1} should be a piece")
   })
 }
 

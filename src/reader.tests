@@ -61,6 +61,12 @@ test "no input panics" (text: List<u8>) {
   _ = parse(text) catch _ { return }
 }
 
+test "a file's size alone never uses up the memory" (size: Size) {
+  var reader = Reader(size)
+  reader.add(Chunk.of("A1 ."))
+  expect reader.finish().0.owners == [0, 1]
+}
+
 type Outcome = accepted(Puzzle) | refused(ParseError)
 
 fn reads_as_plain(text: [u8], sizes: [u16]) -> Bool {
