@@ -26,4 +26,5 @@
 - A storm's percentage is the chance that each attempt is struck. Of those strikes, 8 in 10 land in the copy, 1 just before the relink and 1 just after it, so even a storm of 100% can be played through.
 - A disk has at most 26 files, one for each letter, and 4,294,967,295 blocks, since a link is 32 bits wide. It may skip letters, but not a file's piece numbers.
 - A piece's number may have leading zeros, so A01 is A1.
+- `solve` stops reading at the first word that can't be a piece, without waiting for the input to end. A letter followed only by digits is read to its end, however long it is.
 - `deal` and `solve` use seed 1 unless they're given another.

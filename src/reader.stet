@@ -9,8 +9,8 @@ import ./puzzle { Puzzle }
 import ./route { Route }
 import ./survey { Tangled }
 import ./wording {
-  are_numbered, describe, file_in, free_file, have_homes, home_of, is_numbered, is_space_at,
-  makes_sense, number_in, size_of, start_of, words_join,
+  are_numbered, describe, file_in, free_file, has_no_space, have_homes, home_of, is_hopeless,
+  is_numbered, is_space_at, makes_sense, number_in, size_of, start_of, words_join,
 }
 import ./words { Words, count_in, index_bits, is_code, is_space, long_index, long_numbers_in }
 
@@ -37,6 +37,7 @@ pub fn ParseError.message(self) -> Text {
 pub type Chunk { head: List<u8>, middle: ProofOnly<List<u8>>, words: Words, tail: List<u8>? }
   claim @words.is_right() and @words.source == @middle.word_list()
   claim @tail is none or (is_space_at(@middle, 0) and is_space_at(@middle, @middle.size - 1))
+  claim has_no_space(@head) and if @tail is some(tail) { has_no_space(tail) }
 
 pub spec fn Chunk.text(self) -> List<u8> {
   if @tail is some(tail) { @head + @middle + tail } else { @head }
@@ -66,19 +67,42 @@ pub type Reader {
 }
   claim @words.is_right() and @words.source == @done.word_list()
   claim @done.size == 0 or is_space_at(@done, @done.size - 1)
+  claim has_no_space(@partial)
 
 pub spec fn Reader.text(self) -> List<u8> { @done + @partial }
 
-// Knowing the text's size saves growing the list of words. Room that isn't used takes no memory.
+// A huge file may not be a disk at all, so past this many words the list grows as they're read.
+const max_reserved_words = 1 << 24
+
+// Knowing the text's size saves growing the list of words.
 pub fn Reader.new(text_size: Size? = none) -> Reader {
   claim result.text() == []
 
   var reader = Reader {}
-  reader.words.codes.reserve((text_size else 0) / 6)
+  reader.words.codes.reserve(min((text_size else 0) / 6, max_reserved_words))
   reader
 }
 
+// Fails at a word that can't be a piece, since what isn't a disk may be huge, or have no end.
 pub fn Reader.add(edit self, take chunk: Chunk) {
+  claim @text() == old @text() + (old chunk).text()
+  claim if fails { is_hopeless(@text()) }
+
+  checked = if chunk.tail is none { @partial.size } else { 0 }
+  @join(chunk)
+  if @words.has_bad_word or starts_badly(@partial, checked) {
+    proof wording.bad_word_stays(@done, @partial)
+    fail ParseError.bad_word(@words.codes.size)
+  }
+}
+
+// Whether the start of a word already rules it out. Its first `checked` bytes have passed before.
+fn starts_badly(word: [u8], checked: Size) -> Bool {
+  word.size > 1
+    and (word[0] is not 'A'..='Z' or word[max(checked, 1)..].any(byte => not byte.is_digit()))
+}
+
+fn Reader.join(edit self, take chunk: Chunk) {
   claim @text() == old @text() + (old chunk).text()
 
   @partial.extend(chunk.head)

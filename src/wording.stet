@@ -86,6 +86,44 @@ pub proof fn words_join(first: [u8], second: [u8]) {
   }
 }
 
+pub spec fn has_no_space(text: [u8]) -> Bool {
+  every at in 0..text.size { not is_space_at(text, at) }
+}
+
+// However the text goes on, it won't make sense.
+pub spec fn is_hopeless(text: [u8]) -> Bool {
+  every rest: List<u8> { not makes_sense((text + rest).word_list()) }
+}
+
+spec fn is_bad_start(word: [u8]) -> Bool {
+  any at in 1..word.size { file_in(word) == free_file or word[at] is not '0'..='9' }
+}
+
+// Nothing that follows can mend a finished word, or one that has started badly.
+pub proof fn bad_word_stays(done: [u8], partial: [u8]) {
+  require done.size == 0 or is_space_at(done, done.size - 1), has_no_space(partial)
+  require is_bad_start(partial) or any word in done.word_list() { number_in(word) == 0 }
+  claim is_hopeless(done + partial)
+
+  prove every rest: List<u8> { not makes_sense((done + partial + rest).word_list()) } by {
+    words_join(done, partial + rest)
+    prove done + partial + rest == done + (partial + rest)
+    if is_bad_start(partial) {
+      first_word_is_bad(partial, rest)
+      prove number_in((done + partial + rest).word_list()[done.word_list().size]) == 0
+    }
+  }
+}
+
+proof fn first_word_is_bad(start: [u8], rest: [u8]) {
+  require has_no_space(start), is_bad_start(start)
+  claim (start + rest).word_list().first() is some(word) and number_in(word) == 0
+
+  text = start + rest
+  prove text.word_start(0) == 0 and text.word_end(1) >= start.size
+  prove is_bad_start(text[..text.word_end(1)])
+}
+
 pub proof fn files_follow_on(words: [List<u8>]) {
   claim start_of(words, 0) == 0 and start_of(words, free_file + 1) == words.size
   claim every file in 0..free_file + 1 {
