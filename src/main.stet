@@ -120,6 +120,13 @@ fn solve(path: Path?, options: Solve) {
     any Reader.finish returned found { found.0 == puzzle }
   }
 
+  // It starts with the options that were given.
+  claim before Transcript.new(_, _, storm, is_quiet) {
+    storm.chance == options.storm
+      and identical(storm.rng, random.new(options.seed))
+      and is_quiet == options.quiet
+  }
+
   cores.use_huge_pages()
   (puzzle, route) = read_puzzle(path)
   storm = Storm(options.storm, random.new(options.seed))

@@ -34,7 +34,16 @@ pub fn Window.play(edit self, outcomes: [Outcome]) {
   claim @pieces == old @pieces and @moves == @pieces.size
   claim terminates
 
-  for outcome in outcomes {
+  // No strike is skipped: each outcome gets its attempt, in order, until the moves run out.
+  claim before Window.attempt(_, outcome) { outcomes.get(Window.attempt.calls.size) == outcome }
+  claim Window.attempt.calls.size == outcomes.size
+    or outcomes[..Window.attempt.calls.size].count(outcome => outcome.has_moved)
+      == @pieces.size - old @moves
+
+  for done, outcome in outcomes {
+    invariant Window.attempt.calls.size == done
+    invariant @moves == old @moves + outcomes[..done].count(earlier => earlier.has_moved)
+
     if @moves + 1 >= @slots.size { return }
     @attempt(outcome)
   }
