@@ -86,15 +86,7 @@ inline fn last_digits(number: Short, size: DigitCount) -> u64 {
 inline fn eight_digits(number: Short) -> u64 {
   claim has_digits(result, 8, number)
 
-  (high, low) = (number / 10_000, number % 10_000)
-  prove every k in 0..4 {
-    high / powers[k] % 10 == number / powers[k + 4] % 10
-      and low / powers[k] % 10 == number / powers[k] % 10
-  } by {
-    cases k
-  }
-
-  as_text(four_digits(high), four_digits(low))
+  as_text(four_digits(number / 10_000), four_digits(number % 10_000))
 }
 
 // Each half has the value of a digit in each byte.

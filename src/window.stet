@@ -41,7 +41,6 @@ pub fn Window.play(edit self, outcomes: [Outcome]) {
       == @pieces.size - old @moves
 
   for done, outcome in outcomes {
-    invariant Window.attempt.calls.size == done
     invariant @moves == old @moves + outcomes[..done].count(earlier => earlier.has_moved)
 
     if @moves + 1 >= @slots.size { return }

@@ -107,21 +107,13 @@ pub proof fn bad_word_stays(done: [u8], partial: [u8]) {
 
   prove every rest: List<u8> { not makes_sense((done + partial + rest).word_list()) } by {
     words_join(done, partial + rest)
-    prove done + partial + rest == done + (partial + rest)
-    if is_bad_start(partial) {
-      first_word_is_bad(partial, rest)
-      prove number_in((done + partial + rest).word_list()[done.word_list().size]) == 0
-    }
+    if is_bad_start(partial) { first_word_is_bad(partial, rest) }
   }
 }
 
 proof fn first_word_is_bad(start: [u8], rest: [u8]) {
   require has_no_space(start), is_bad_start(start)
   claim (start + rest).word_list().first() is some(word) and number_in(word) == 0
-
-  text = start + rest
-  prove text.word_start(0) == 0 and text.word_end(1) >= start.size
-  prove is_bad_start(text[..text.word_end(1)])
 }
 
 pub proof fn files_follow_on(words: [List<u8>]) {
