@@ -4,6 +4,9 @@
 - **Does a move count if lightning strikes just after its relink?** It does here. The relink happened wholly, so the move was finished and not interrupted. If it were free, luck could beat par.
 - **Is the free block ever "misplaced", and is a block at home a "cycle"?** Neither is here. That's the only reading in which par matches an exhaustive search.
 - **What layout should a disk reach?** Here it's always the files in alphabetical order, each with its pieces in order, and the free block last.
+- **Must `solve` simulate one whole disk?** Here it holds the contents a window at a time, and adds up "Pieces that read back whole" from those. Holding them all would let it read every piece back at the end, but would take more time and memory.
+- **Should a restart forget that a hint was used?** It does here, so a player can learn the moves from hints, restart, and earn three stars.
+- **Should a disk's text be allowed to begin with a byte-order mark,** as some editors save it? Here it's refused, as a bad word in block 1.
 
 ## Rules that must always hold
 1. Wherever the power fails, every file reads back whole after recovery.

@@ -42,9 +42,9 @@ Par is the fewest moves that sort the disk: one for each misplaced piece, plus o
     $ tmp/defrag deal --blocks 1000000 | tmp/defrag solve --storm 30 --quiet
     Sorted in 1,000,013 moves (par 1,000,013), through 410,550 strikes. Pieces that read back whole: 999,999 of 999,999.
 
-On four cores, a million blocks take about 0.01 s to deal and 0.02 s to solve, with every move printed. Ten million take 0.1 s and 0.15 s, in about 60 MB, and a hundred million are dealt and quietly solved in about 2 s and 450 MB. Those times leave out the cost of a pipe or a file for the moves. The work is linear, and a disk of many tiny cycles needs up to four times the memory. `bench/load.py` times any builds side by side.
+On four cores, a million blocks take about 0.01 s to deal and 0.02 s to solve, with every move printed. Ten million take 0.1 s and 0.15 s, in about 60 MB, and a hundred million are dealt and quietly solved in about 2 s and 450 MB. Those times leave out the cost of a pipe or a file for the moves. The work is linear, but a disk of many tiny cycles needs up to four times the memory, and one that's built to defeat the search for cycles takes about 0.1 s for a million blocks and 3 s for ten million. `bench/load.py` times any builds side by side.
 
-It exits with 1 for a disk that makes no sense, and with 2 for a wrong option, or a file or terminal that it can't use.
+It exits with 1 for a disk that makes no sense, with 2 for a wrong option, or a file or terminal that it can't use, and with 102 if it can't get the memory for a disk.
 
 ## How a large disk is solved
 
@@ -72,14 +72,16 @@ A stretch is played on a `window`, which holds the contents of just the blocks t
 **Reading a disk** (`wording` says what a text means), however the text is cut into chunks:
 
 - A text is accepted just if it has one dot, each file's numbers run from 1 with no gap, no piece is repeated, and there are at most 4,294,967,295 blocks. So a repeated piece is never accepted.
+- The reader gives up early only on a text that no ending could make into a disk.
 - Each block of the disk that's read has the piece that its word names.
 
 **The code that `solve` runs** (`solution` says what it is to solve a disk):
 
 - Each move takes its piece from the block that has it by then, into the block that's free by then. Those are the piece and the blocks that its line is written from.
 - After every move, no two pieces share a block. The disk ends sorted, at par.
-- Whichever attempts lightning strikes, every piece in a window reads back whole, before recovery and after, and an interrupted move isn't counted.
+- Whichever attempts lightning strikes, every piece in a window reads back whole, before recovery and after, and an interrupted move isn't counted. A window skips none of the strikes that it's given.
 - The route's moves are each made once, in order, and the summary comes only after the last. Its moves equal its par, and all its pieces read back whole.
+- The fast code that turns numbers of up to eight digits into text gives the right digits.
 
 ### Where the proofs stop
 
@@ -87,15 +89,15 @@ A stretch is played on a `window`, which holds the contents of just the blocks t
 - `solve` never holds the contents of the whole disk. That the windows add up to one disk is proved of the pieces' numbers, and a piece that's parked in one window is checked against what a later one takes.
 - The claims are about calls that return. Working out par, finding a hint and playing a window are proved to end, and so is going around the cycles. It isn't proved that all of `solve` ends, or that nothing panics: indexes and sums that the compiler can't prove safe are checked at run time.
 - The fast search for cycles (`census`, `outline`) isn't proved right. What it proposes is checked on every run, and if that's refused on a good disk, a slower planner takes over, which is proved to find a route.
-- They start at the chunks that the reader is given, and stop at the numbers that a line or a summary is written from.
+- They start at the chunks that the reader is given, and stop at the numbers that a line or a summary is written from. In the game, they start at the cursor and stop short of the screen.
 
 ## What's only tested
 
-- Passing the input's chunks to the reader, writing numbers and names as text, and printing every page in order. `solve` prints just what the plain solver does on the game's disk, on every disk of up to 6 blocks and on larger ones of many shapes, in any storm.
-- That the forecast is what the storm would do, and so which strikes `solve` shows and how many it counts.
-- Which message a refused disk gets. It's that of the plain reader in `src/plain.tests`.
+- Passing the input's chunks to the reader, naming pieces, putting lines together, and printing every page in order. `solve` prints just what the plain solver does on the game's disk, on every disk of up to 6 blocks and on larger ones of many shapes, in any storm.
+- That the forecast is what the storm would do, and so which strikes `solve` shows, counts and gives to its windows.
+- That a bad word is refused at once, and which message a refused disk gets. It's that of the plain reader in `src/plain.tests`.
 - A million blocks are solved in under two seconds. A script replays the moves that are printed, and works out par for itself.
 - Dealing and writing disks give the same answers as the plain versions. A script checks the output for up to ten million blocks against that of the first version, and for up to a million on 1, 3 and 4 cores.
-- Levels and storms from a seed, stars, which key does what, and the screen.
+- Levels and storms from a seed, stars, which key does what, which block a typed number chooses, and the screen.
 
 As a check on the definitions that the proofs rest on, par also matches an exhaustive search on every disk of up to 8 blocks, and the solver, the hints and `solve`'s route do on those of up to 7.
