@@ -1,33 +1,49 @@
 # Notes
 
 ## Open questions about the spec
-- **Does a move count if lightning strikes just after its relink?** It does here. The relink happened wholly, so the move was finished and not interrupted. If it were free, luck could beat par.
-- **Is the free block ever "misplaced", and is a block at home a "cycle"?** Neither is here. That's the only reading in which par matches an exhaustive search.
-- **What layout should a disk reach?** Here it's always the files in alphabetical order, each with its pieces in order, and the free block last.
-- **Must `solve` simulate one whole disk?** Here it holds the contents a window at a time, and adds up "Pieces that read back whole" from those. Holding them all would let it read every piece back at the end, but would take more time and memory.
-- **Should a restart forget that a hint was used?** It does here, so a player can learn the moves from hints, restart, and earn three stars.
-- **Should a disk's text be allowed to begin with a byte-order mark,** as some editors save it? Here it's refused, as a bad word in block 1.
+None.
 
 ## Rules that must always hold
 1. Wherever the power fails, every file reads back whole after recovery.
 2. No two pieces ever claim the same block, and none claims the free one.
-3. Par is the fewest moves that can sort the disk.
+3. Par is the fewest moves that can sort the disk. With `--any-order`, no sequence of moves packs it in fewer.
 4. An interrupted move isn't counted against me: if I play perfectly, I finish at par in any storm.
 5. The solver sorts any disk at par, and a million blocks take it a second or two at most, in linear time.
 6. The same seed gives me the same levels and the same storms, on any number of cores.
 7. A move that I'm told of is the one that was made: that piece, from that block, to that block.
 8. The disk that's solved is the one that my text describes, and a text that repeats a piece is refused.
+9. With `--any-order`, the solver, or a player who follows every hint, packs the disk at par in any storm.
+10. Changing my plan never moves a piece, costs a move, or changes par or the storm.
 
 ## Other rules
+- A move counts if lightning strikes just after its relink, since it was finished.
+- The free block is never misplaced, and a piece that's home isn't a cycle.
+- Without `--any-order`, a disk is sorted when its files are in alphabetical order, each with its pieces in order, and the free block is last.
 - A level earns three stars at par with no hint, two at up to two moves over par, and otherwise one.
-- A restart brings back the same disk and the same storm, and forgets any hint.
+- A restart brings back the same disk and the same storm, and forgets any hint, so three stars can still be earned.
 - After the last level comes the first level of the next seed. Nothing is saved, so quitting prints the command that returns to the level.
 - Choosing the free block, or a number that isn't on the disk, costs no move. A sorted disk takes no more moves.
 - The cursor follows a number as it's typed, for as long as it names a block, and stays there if the number is canceled or refused. Digits after the third, not counting leading zeros, are ignored.
 - Keys work while a move is being played back, and the next move cuts the playback short.
 - A terminal that's too small for the level shows the size it needs, and takes no moves.
 - A storm's percentage is the chance that each attempt is struck. Of those strikes, 8 in 10 land in the copy, 1 just before the relink and 1 just after it, so even a storm of 100% can be played through.
-- A disk has at most 26 files, one for each letter, and 4,294,967,295 blocks, since a link is 32 bits wide. It may skip letters, but not a file's piece numbers.
+- A disk has at most 26 files, one for each letter, and 4,294,967,295 blocks, since a link is 32 bits wide. It may skip letters, but not a file's piece numbers. `deal --blocks` goes up to the same limit.
 - A piece's number may have leading zeros, so A01 is A1.
+- A text that begins with a byte-order mark is refused, as a bad word in block 1.
+- `solve` needn't hold one whole disk. It may hold the contents a window at a time, and add up "Pieces that read back whole" from those.
 - `solve` stops reading at the first word that can't be a piece, without waiting for the input to end. A letter followed only by digits is read to its end, however long it is.
 - `deal` and `solve` use seed 1 unless they're given another.
+
+### With `--any-order`
+- Any packed disk is sorted: each file's pieces lie side by side in order from 1, and the free block is first, last or between two files.
+- The nearest order is the one that takes the fewest moves. Ties go to the first in dictionary order, with the dot after Z.
+- `solve` prints the nearest order first, unless it's quiet. Each move brings home the piece that belongs in the free block, or if none does, moves the misplaced piece whose goal block is lowest. A seed strikes the same attempts as without the option.
+- `solve` takes at most 8 files and 100 blocks, within two seconds. Skipped letters aren't files, and the free block is a block. A larger disk gets only an error with both limits, and exit code 2, but one that makes no sense gets 1 at any size.
+- `play` has the same disks and storms as without the option. Every level fits 80 by 24, and answers each key within a fifth of a second.
+- The goal row and the ticks follow the player's plan, which starts alphabetical with the dot last, as it does after `r`.
+- `[` and `]` swap the file or free block that the plan has at the cursor with its neighbour. The cursor stays on its goal piece, a half-typed number is canceled, and a hint's advice gives way to the instructions. A move's playback goes on.
+- With no neighbour on that side, nothing happens, so even a half-typed number stays. Without the option, those keys never do anything.
+- The level is won as soon as the disk is packed. The plan becomes the order reached, and can't be changed.
+- "on par" and "2 over" assume perfect play to the order that's nearest now, whatever the plan.
+- `h` keeps the plan if no order takes fewer moves. Otherwise it changes the plan to the nearest, and says so. It then chooses the move that `solve` would make towards the plan.
+- `r`, `n` and the command that's printed on quitting keep the option.
