@@ -145,7 +145,7 @@ fn attempt_news(state: App, attempt: Attempt) -> Text {
 fn victory(state: App) -> Text {
   stars = "★".repeat(state.stars()) + "☆".repeat(3 - state.stars())
   over_par = state.game.moves - state.game.par
-  result = if over_par == 0 { "at par" } else { "in {over_par} over par" }
+  result = if over_par == 0 { "at par" } else { "{over_par.with_noun("move", "moves")} over par" }
   help = if state.had_help { ", with help" } else { "" }
   ending = if state.level == last_level {
     "\nThat was the last level. The storm has passed."

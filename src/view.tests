@@ -74,6 +74,19 @@ test "a level is played to its end, through strikes, and the next one begins" {
   expect player.press("n").contains("Level 1 of 10")
 }
 
+// Moves the piece in this block, however many tries that takes.
+fn Player.insist(edit self, block: Size) {
+  moves = @state.game.moves
+  while @state.game.moves == moves { _ = @press("{block + 1}\r") }
+}
+
+test "a win says how many moves it was over par" {
+  var player = Player(1, 1)
+  for _ in 0..2 { player.insist(player.state.layout().links[0]) }
+  while not player.state.game.is_won() { _ = player.press("h\r") }
+  expect player.screen().contains("★★☆ Sorted 2 moves over par, with help, and 5 of 5 pieces")
+}
+
 test "a terminal that's too small says so, and takes no moves" {
   var player = Player(1, 1, (60, 20))
   expect player.press("h\r").contains("needs a terminal of 80 by")
