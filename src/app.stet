@@ -113,7 +113,7 @@ pub fn App.hint(edit self) {
       and par_of(moved(links, piece)) == par_of(links) - 1
   }
 
-  piece = solver.best_move(@layout()) else return
+  piece = solver.best_move(@layout(), Layout.sorted(@layout().block_count())) else return
   @cursor = @layout().links[piece]
   @typed = none
   @news = :hint(piece)

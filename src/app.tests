@@ -4,7 +4,8 @@ fn App.enter(edit self, number: Int) {
 }
 
 fn App.finish(edit self) {
-  while solver.best_move(@layout()) is some(piece) { @enter(@layout().links[piece] + 1) }
+  goal = Layout.sorted(@layout().block_count())
+  while solver.best_move(@layout(), goal) is some(piece) { @enter(@layout().links[piece] + 1) }
 }
 
 // Moves the piece, however many tries that takes.

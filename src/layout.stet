@@ -1,8 +1,9 @@
 // Where everything is on a disk: the link table.
 //
-// Pieces are numbered in the order that they should end up in, so piece 3's home is block 3. The
-// free space's home is the last block.
+// Pieces are numbered in alphabetical order, so on a sorted disk piece 3's home is block 3, and the
+// free space's is the last block. A goal is a layout too, whose links are the homes.
 import ./cycles { cycle_size, follow, in_cycle, is_shuffle }
+import ./goals { distance }
 import ./par { is_all_from, opens_cycle, par_of }
 
 pub const max_blocks = (1 << 32) - 1  // A link is 32 bits wide.
@@ -28,6 +29,12 @@ pub fn Layout.of(take links: List<u32>) -> Layout? {
   }
 
   Layout { links }
+}
+
+pub fn Layout.sorted(blocks: BlockCount) -> Layout {
+  claim result.links.size == blocks and every piece, block in result.links { block == piece }
+
+  Layout { links: List.filled_by(blocks, block => u32(block)) }
 }
 
 pub fn Layout.block_count(self) -> Size { @links.size }
@@ -102,6 +109,16 @@ pub fn Layout.par(self) -> Int {
   }
 
   misplaced + opened
+}
+
+// The fewest moves that lead to the goal.
+pub fn Layout.distance_to(self, goal: Layout) -> Int {
+  require goal.links.size == @links.size
+  claim result == distance(@links, goal.links)
+  claim terminates
+
+  wanted = goal.owners()
+  Layout { links: @links.map(block => wanted[block]) }.par()
 }
 
 // Marks the members of the cycle through `start`.

@@ -1,86 +1,84 @@
-// Sorts a disk in the fewest moves, by following its permutation.
-import ./fewest { is_best, is_sorted, moved }
+// Brings a disk to its goal in the fewest moves, by following its permutation.
+import ./fewest { moved }
 import ./game { Attempt, Game }
+import ./goals { distance }
 import ./layout { Layout }
-import ./par { par_of }
+import ./par
 
-// Returns a piece whose move is a step of a shortest solution, or none if the disk is sorted.
-pub fn best_move(layout: Layout) -> Size? {
-  claim (result is none) == is_sorted(layout.links)
-  claim if result is some(piece) {
-    par_of(moved(layout.links, piece)) == par_of(layout.links) - 1
-  }
-
+// Returns a piece whose move is a step of a shortest way to the goal, or none if the disk is there.
+pub fn best_move(layout: Layout, goal: Layout) -> Size? {
+  require goal.links.size == layout.links.size
+  claim (result is none) == (layout.links == goal.links)
+  claim if result is some(piece) { is_next(layout, goal, piece) }
   claim terminates
 
   var settled: Size = 0
-  next_move(layout, edit settled)
+  next_move(layout, goal, goal.owners(), edit settled)
 }
 
 // Plays until the disk is sorted, and shows `watch` each attempt. This is the plain solver, which
 // the tests compare the solve command with.
 pub fn solve<E>(edit game: Game, watch: fn(Attempt) fails E) {
-  claim if succeeds { are_home(game.disk.layout, game.disk.layout.piece_count()) }
-  claim if succeeds {
-    game.moves == old game.moves + par_of(old game.disk.layout.links)
-  }
+  spec end = old game.moves + par.par_of(old game.disk.layout.links)
+  claim if succeeds { fewest.is_sorted(game.disk.layout.links) }
+  claim if succeeds { game.moves == end }
 
   // It makes no attempt past par, so only lightning that never lets up could keep it going.
-  claim before Game.play(now, _) {
-    now.moves < old game.moves + par_of(old game.disk.layout.links)
-  }
+  claim before Game.play(now, _) { now.moves < end }
 
+  goal = Layout.sorted(game.disk.layout.block_count())
+  wanted = goal.owners()
   var settled: Size = 0
-  spec goal = game.moves + par_of(game.disk.layout.links)
   loop {
     // Neither a move nor a strike disturbs the pieces that have settled.
-    invariant are_home(game.disk.layout, settled)
-    invariant game.moves + par_of(game.disk.layout.links) == goal
+    invariant are_home(game.disk.layout, goal, settled)
+    invariant game.moves + distance(game.disk.layout.links, goal.links) == end
 
     spec before = game.disk.layout.links
-    proof fewest.sorted_is_zero(before)
-    piece = next_move(game.disk.layout, edit settled) else return
+    piece = next_move(game.disk.layout, goal, wanted, edit settled) else return
     attempt = game.play(piece)
     prove if attempt.has_moved { game.disk.layout.links == moved(before, piece) }
     watch(attempt)
   }
 }
 
-// The first `count` pieces are where they belong.
-spec fn are_home(layout: Layout, count: Int) -> Bool {
-  count <= layout.piece_count() and every piece in 0..count { layout.links[piece] == piece }
+// The pieces that belong in the first `count` blocks are there.
+pub spec fn are_home(layout: Layout, goal: Layout, count: Int) -> Bool {
+  layout.links.size == goal.links.size and every piece in 0..goal.piece_count() {
+    if goal.links[piece] < count { layout.links[piece] == goal.links[piece] }
+  }
 }
 
-// `settled` counts the first pieces, which are known to be home. They never move again, so a whole
-// solution passes over each just once, and takes linear time.
-fn next_move(layout: Layout, edit settled: Size) -> Size? {
-  proved require are_home(layout, settled)
-  claim are_home(layout, settled)
+// The piece belongs in the free block, or if none does, it's the misplaced one whose home is
+// lowest. Moving it brings the goal one move nearer.
+pub spec fn is_next(layout: Layout, goal: Layout, piece: Int) -> Bool {
+  goals.is_best_for(layout.links, goal.links, piece)
+    and (goal.links[piece] == layout.free_block() or are_home(layout, goal, goal.links[piece]))
+    and distance(moved(layout.links, piece), goal.links) == distance(layout.links, goal.links) - 1
+}
+
+// `wanted` has the piece that belongs in each block. `settled` counts the first blocks, whose
+// pieces are known to be home. They never move again, so a whole solution passes over each just
+// once, and takes linear time.
+fn next_move(layout: Layout, goal: Layout, wanted: [u32], edit settled: Size) -> Size? {
+  proved require wanted.size == goal.links.size
+    and every block, piece in wanted { piece < wanted.size and goal.links[piece] == block }
+  proved require are_home(layout, goal, settled)
+  claim are_home(layout, goal, settled)
   claim if result is some(piece) {
-    settled <= piece < layout.piece_count()
+    is_next(layout, goal, piece)
   } else {
-    settled == layout.piece_count()
-  }
-
-  claim if result is some(piece) {
-    is_best(layout.links, piece) and par_of(moved(layout.links, piece)) == par_of(layout.links) - 1
-  }
-
-  prove every piece in 0..layout.piece_count() {
-    if is_best(layout.links, piece) {
-      par_of(moved(layout.links, piece)) == par_of(layout.links) - 1
-    }
-  } by {
-    fewest.best_move_gains_one(layout.links, piece)
+    layout.links == goal.links
   }
 
   // If a piece belongs in the free block, bring it home.
-  free = layout.free_block()
-  if free < layout.piece_count() { return free }
+  due = wanted[layout.free_block()]
+  if due < layout.piece_count() { return due }
 
-  // Otherwise open the next cycle, by parking one of its pieces in the last block.
-  while settled < layout.piece_count() {
-    if layout.links[settled] != settled { return settled }
+  // Otherwise open the next cycle, by parking one of its pieces there.
+  while settled < layout.block_count() {
+    piece = wanted[settled]
+    if layout.links[piece] != settled { return piece }
     settled += 1
   }
 

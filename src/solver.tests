@@ -17,13 +17,33 @@ test "the best move always brings the end one move nearer" {
   distances = search.fewest_moves(each(1..=7))
   for links, fewest in distances {
     var layout = layout_of(links)
-    best = best_move(layout)
+    best = best_move(layout, Layout.sorted(links.size))
     expect (best is none) == (fewest == 0)
     if best is some(piece) {
       layout.relink(piece)
       expect distances.get(layout.links) == fewest - 1
     }
   }
+}
+
+test "on up to 5 blocks, the distance and the best move to any goal match an exhaustive search" {
+  for homes, _ in search.fewest_moves(each(1..=5)) {
+    goal = layout_of(homes)
+    distances = search.fewest_moves_to([homes])
+    for links, fewest in distances {
+      var layout = layout_of(links)
+      best = best_move(layout, goal)
+      expect layout.distance_to(goal) == fewest and (best is none) == (fewest == 0)
+      if best is some(piece) {
+        layout.relink(piece)
+        expect distances.get(layout.links) == fewest - 1
+      }
+    }
+  }
+}
+
+test "of the misplaced pieces, the one whose home is lowest is parked" {
+  expect best_move(layout_of([1, 3, 0, 2]), layout_of([3, 1, 0, 2])) == 1
 }
 
 test "larger disks are solved at par, and every attempt is shown" (
