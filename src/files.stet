@@ -39,6 +39,9 @@ pub fn Files.file_of(self, piece: Size) -> File {
   @starts.partition_point(start => start <= piece) - 1
 }
 
+// Whether the piece begins a file. The free block, which follows the last piece, stands alone too.
+pub fn Files.is_first(self, piece: Size) -> Bool { @starts.has(piece) }
+
 // Returns the piece that has this number in the file, counting from 1.
 pub fn Files.find(self, file: File, number: Int) -> Size? {
   end = try @starts.get(file + 1)
