@@ -1,30 +1,39 @@
 // One disk being sorted in one storm, and the score so far. The player and the plain solver both
 // move through this.
+import ./aim { Aim }
 import ./disk { Cut, Disk }
 import ./fewest { moved }
+import ./goals { distance, is_best_for }
 import ./layout { Layout }
 import ./par { par_of }
 import ./storm { Storm }
 
+// `nearest` is the sorted layout that takes the fewest moves from here.
 pub type Game {
   pub readonly disk: Disk,
   pub readonly storm: Storm,
+  pub readonly aim: Aim,
+  pub readonly nearest: Layout,
   pub readonly par: Int,
   pub readonly moves: Int = 0,
   pub readonly strikes: Int = 0,
 }
+  claim @aim.is_nearest(@disk.layout.links, @nearest.links)
   // Nobody can finish under par, however they play and wherever lightning strikes.
-  claim @moves + par_of(@disk.layout.links) >= @par
-  claim every method { @par == old @par }
+  claim @moves + distance(@disk.layout.links, @nearest.links) >= @par
+  claim every method { @par == old @par and @aim == old @aim }
 
 // What happened to one move. `from` and `to` are blocks.
 pub data Attempt { piece: Size, from: Size, to: Size, cut: Cut?, has_moved: Bool }
 
-pub fn Game.new(take layout: Layout, take storm: Storm) -> Game {
-  claim result.disk.layout.links == old layout.links and result.par == par_of(old layout.links)
+pub fn Game.new(take layout: Layout, take storm: Storm, take aim: Aim = :alphabetical) -> Game {
+  claim result.disk.layout.links == old layout.links and result.aim == old aim
+  claim result.par == distance(old layout.links, result.nearest.links)
+  claim if result.aim is :alphabetical { result.par == par_of(old layout.links) }
   claim result.moves == 0 and result.strikes == 0
 
-  Game { par: layout.par(), disk: Disk(layout), storm }
+  nearest = aim.nearest(layout)
+  Game { par: layout.distance_to(nearest), disk: Disk(layout), storm, aim, nearest }
 }
 
 // Tries to move the piece into the free block, and recovers if the power fails.
@@ -47,13 +56,18 @@ pub fn Game.play(edit self, piece: Size) -> Attempt {
   claim result.has_moved == (result.cut is none or result.cut == :after_relink)
   claim @strikes == old @strikes + Int(result.cut is not none)
 
-  spec before = @disk.layout.links
-  proof fewest.move_gains_at_most_one(before, piece)
+  // Only a move that strays from the nearest layout can make another one the nearest.
+  claim if not result.has_moved or is_best_for(old @disk.layout.links, old @nearest.links, piece) {
+    @nearest.links == old @nearest.links
+  }
+
+  is_on_course = @disk.layout.is_best_move(@nearest, piece)
   from = @disk.layout.links[piece]
   to = @disk.layout.free_block()
   cut = @storm.next_cut()
   has_moved = @disk.move(piece, cut)
   if has_moved { @moves += 1 }
+  if has_moved and not is_on_course { @nearest = @aim.nearest(@disk.layout) }
   if cut is not none {
     @strikes += 1
     @disk.recover()
@@ -62,7 +76,12 @@ pub fn Game.play(edit self, piece: Size) -> Attempt {
   Attempt { piece, from, to, cut, has_moved }
 }
 
-pub fn Game.is_won(self) -> Bool { @disk.layout.is_sorted() }
+pub fn Game.is_won(self) -> Bool {
+  claim result == @aim.accepts(@disk.layout.links)
+  claim if result { @moves >= @par }
+
+  @disk.layout.links == @nearest.links
+}
 
 // How far over par the player will finish, with perfect play from here.
-pub fn Game.wasted_moves(self) -> Int { @moves + @disk.layout.par() - @par }
+pub fn Game.wasted_moves(self) -> Int { @moves + @disk.layout.distance_to(@nearest) - @par }

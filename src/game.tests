@@ -1,4 +1,5 @@
 import random
+import ./plain
 import ./storm { Percent }
 
 // Two pieces that have swapped places, which takes three moves.
@@ -35,4 +36,23 @@ test "perfect play finishes at par in any storm" (chance: Percent, seed: u64) {
   }
 
   expect game.is_won() and game.moves == 3 and game.par == 3 and game.strikes == strikes
+}
+
+fn any_order(disk: Str) -> Game {
+  puzzle = plain.parse(disk)
+  Game(puzzle.layout(), Storm(0, random.new(1)), :any_order(puzzle.files))
+}
+
+test "in any order, just the packed disks are won" {
+  expect any_order(each("B1 B2 . A1", ". A1 B1 B2", "B1 B2 A1 .")).is_won()
+  expect not any_order(each("B1 . B2 A1", "B2 B1 A1 .", "B1 A1 B2 .", "B2 A1 . B1")).is_won()
+}
+
+test "in any order, wasted moves are counted to the order that's nearest now" {
+  // Par is 1, by moving A3. Moving A2 instead leaves only A1 to follow it to the right.
+  var game = any_order("A1 A2 . A3")
+  _ = game.play(1)
+  expect game.par == 1 and game.wasted_moves() == 1
+  _ = game.play(0)
+  expect game.is_won() and game.moves == 2 and game.par == 1
 }

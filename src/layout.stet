@@ -3,7 +3,7 @@
 // Pieces are numbered in alphabetical order, so on a sorted disk piece 3's home is block 3, and the
 // free space's is the last block. A goal is a layout too, whose links are the homes.
 import ./cycles { cycle_size, follow, in_cycle, is_shuffle }
-import ./goals { distance }
+import ./goals { distance, is_best_for }
 import ./par { is_all_from, opens_cycle, par_of }
 
 pub const max_blocks = (1 << 32) - 1  // A link is 32 bits wide.
@@ -52,16 +52,6 @@ pub fn Layout.owners(self) -> List<u32> {
   var owners = List.filled(@links.size, u32(0))
   for piece, block in @links { owners[block] = u32(piece) }
   owners
-}
-
-pub fn Layout.is_sorted(self) -> Bool {
-  claim result == every piece in 0..@piece_count() { @links[piece] == piece }
-
-  for piece in 0..@piece_count() {
-    if @links[piece] != piece { return false }
-  }
-
-  true
 }
 
 // The piece has traded places with the free space, and nothing else has changed.
@@ -119,6 +109,14 @@ pub fn Layout.distance_to(self, goal: Layout) -> Int {
 
   wanted = goal.owners()
   Layout { links: @links.map(block => wanted[block]) }.par()
+}
+
+pub fn Layout.is_best_move(self, goal: Layout, piece: Size) -> Bool {
+  require goal.links.size == @links.size, piece < @piece_count()
+  claim result == is_best_for(@links, goal.links, piece)
+
+  home = goal.links[piece]
+  home == @free_block() or (goal.free_block() == @free_block() and home != @links[piece])
 }
 
 // Marks the members of the cycle through `start`.

@@ -26,6 +26,6 @@ test "par, worked out by hand" {
 test "par matches an exhaustive search on every disk of up to 8 blocks" {
   for links, fewest in search.fewest_moves(each(1..=8)) {
     expect layout(links).par() == fewest
-    expect layout(links).is_sorted() == (fewest == 0)
+    expect (layout(links) == Layout.sorted(links.size)) == (fewest == 0)
   }
 }

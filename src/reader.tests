@@ -20,7 +20,7 @@ test "a disk is read from its words, however they're spaced" {
   puzzle = parse(" C1 A2\r\n.\tA1\n")
   expect puzzle.layout().links == [3, 1, 0, 2]
   expect puzzle.text() == "C1 A2 . A1\n"
-  expect parse(".").layout().is_sorted()
+  expect parse(".").layout().links == [0]
 }
 
 test "a disk that makes no sense is refused" {

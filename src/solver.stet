@@ -3,7 +3,6 @@ import ./fewest { moved }
 import ./game { Attempt, Game }
 import ./goals { distance }
 import ./layout { Layout }
-import ./par
 
 // Returns a piece whose move is a step of a shortest way to the goal, or none if the disk is there.
 pub fn best_move(layout: Layout, goal: Layout) -> Size? {
@@ -16,17 +15,21 @@ pub fn best_move(layout: Layout, goal: Layout) -> Size? {
   next_move(layout, goal, goal.owners(), edit settled)
 }
 
-// Plays until the disk is sorted, and shows `watch` each attempt. This is the plain solver, which
-// the tests compare the solve command with.
+// Plays to the nearest sorted layout, and shows `watch` each attempt. This is the plain solver,
+// which the tests compare the solve command with.
 pub fn solve<E>(edit game: Game, watch: fn(Attempt) fails E) {
-  spec end = old game.moves + par.par_of(old game.disk.layout.links)
-  claim if succeeds { fewest.is_sorted(game.disk.layout.links) }
+  spec end = old game.moves + distance(old game.disk.layout.links, old game.nearest.links)
+  claim if succeeds {
+    game.disk.layout.links == old game.nearest.links
+      and (old game.aim).accepts(game.disk.layout.links)
+  }
+
   claim if succeeds { game.moves == end }
 
   // It makes no attempt past par, so only lightning that never lets up could keep it going.
   claim before Game.play(now, _) { now.moves < end }
 
-  goal = Layout.sorted(game.disk.layout.block_count())
+  goal = game.nearest
   wanted = goal.owners()
   var settled: Size = 0
   loop {
