@@ -93,7 +93,7 @@ fn Forecast.finish_move(edit self, edit storm: Storm) {
   @moves += 1
 }
 
-table outcome_of(cut: Cut?) -> Outcome {
+pub table outcome_of(cut: Cut?) -> Outcome {
   none                     => :calm
   some(:during_copy(_, _)) => :spoiled
   some(:before_relink)     => :before_relink

@@ -1,6 +1,7 @@
 // The transcript's line for each move and each strike.
 import ./files { Files, Names }
 import ./forecast { Outcome, Strike, move_of, moves_before, outcome_number }
+import ./game { Attempt }
 import ./numerals { Numerals, batch, max_short }
 import ./page { Page }
 
@@ -9,6 +10,15 @@ table opening(outcome: Outcome) -> Str {
   :spoiled       => "! lightning spoiled the copy of "
   :before_relink => "! lightning struck before the relink of "
   :after_relink  => "! lightning struck just after the relink of "
+}
+
+// The lines for one attempt of a game.
+pub fn add_attempt(files: Files, attempt: Attempt, edit text: Text) {
+  name = files.name(attempt.piece)
+  if attempt.has_moved { text.add("{name} {attempt.from + 1} -> {attempt.to + 1}\n") }
+  if attempt.cut is not none {
+    text.add("{opening(forecast.outcome_of(attempt.cut))}{name}\n")
+  }
 }
 
 // Move k takes `pieces[k]` from `blocks[k + 1]` to `blocks[k]`. Both lists go on for a batch after

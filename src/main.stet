@@ -8,6 +8,7 @@ import screen_io { ScreenIo }
 import system
 import terminal
 import extra/term_ui as ui
+import ./any_order { TooLarge }
 import ./app { App }
 import ./layout { BlockCount }
 import ./levels { Level }
@@ -42,6 +43,7 @@ data Solve {
   storm: Percent = 0,  // the chance that lightning strikes a move
   seed: u64 = 1,       // chooses the storm
   quiet: Bool,         // print only the summary
+  any_order: Bool,     // pack the files in whichever order takes the fewest moves
 }
 
 Options is cli.Cli { command as "COMMAND" }
@@ -134,10 +136,26 @@ fn solve(path: Path?, options: Solve) {
   print_pages(edit transcript, Transcript.write)
 }
 
+fn solve_in_any_order(path: Path?, options: Solve) {
+  // It solves the disk that the proved reader accepted, with the options that were given.
+  claim if succeeds { any_order.transcript returned _ }
+  claim before any_order.transcript(puzzle, storm, is_quiet) {
+    (any Reader.finish returned found { found.0 == puzzle })
+      and storm.chance == options.storm
+      and identical(storm.rng, random.new(options.seed))
+      and is_quiet == options.quiet
+  }
+
+  (puzzle, _) = read_puzzle(path)
+  text = any_order.transcript(puzzle, Storm(options.storm, random.new(options.seed)), options.quiet)
+  io.with_stdout(print => print(text))
+}
+
 fn run(command: Command) {
   match command {
     :play(options) => play(options)
     :deal(options) => deal(options)
+    :solve(file, options) if options.any_order => solve_in_any_order(file?.path(), options)
     :solve(file, options) => solve(file?.path(), options)
   }
 }
@@ -147,6 +165,7 @@ fn main() -> u8 {
   run(options.command else :play(Play { seed: none })) catch e {
     return match e {
       ParseError(problem) => io.report(1, "defrag: {system.unquoted_line(problem.message())}")
+      TooLarge(disk) => io.report(2, "defrag: {system.unquoted_line(disk.message())}")
       io.Error(problem) => io.report(2, "defrag: {problem}")
       else => io.report(2, "defrag: can't use the terminal: {e}")
     }

@@ -84,6 +84,103 @@ test "a word that can't be a piece ends the reading, wherever it is and however 
   })
 }
 
+fn check_any_order(options: Str, input: Str, expected: Str) {
+  expect run_command("solve --any-order {options}", input: input)
+    == CommandResult { stdout: "{expected}\n" }
+}
+
+test "solve --any-order prints the nearest order, and the moves that reach it" with scenarios {
+  with_tool(() => {
+    check_any_order(
+      "",
+      "B1 B2 . A1",
+      """
+        Goal: B . A
+        Sorted in 0 moves (par 0), through 0 strikes. Pieces that read back whole: 3 of 3.
+        """,
+    )
+    check_any_order(
+      "",
+      "A2 B2 . A1 B1 C1",
+      """
+        Goal: B A . C
+        A1 4 -> 3
+        A2 1 -> 4
+        B1 5 -> 1
+        Sorted in 3 moves (par 3), through 0 strikes. Pieces that read back whole: 5 of 5.
+        """,
+    )
+    check_any_order(
+      "",
+      "A3 . A1 D1 D3 B1 B3 D2 B2 A2",
+      """
+        Goal: B D . A
+        B2 9 -> 2
+        A2 10 -> 9
+        A3 1 -> 10
+        B1 6 -> 1
+        D3 5 -> 6
+        D2 8 -> 5
+        A1 3 -> 8
+        B3 7 -> 3
+        Sorted in 8 moves (par 8), through 0 strikes. Pieces that read back whole: 9 of 9.
+        """,
+    )
+    check_any_order(
+      "",
+      "Z4 Z2 Z3 A3 . A1 A2 Z1 A4",
+      """
+        Goal: Z . A
+        Z1 8 -> 5
+        A3 4 -> 8
+        Z4 1 -> 4
+        Z1 5 -> 1
+        Sorted in 4 moves (par 4), through 0 strikes. Pieces that read back whole: 8 of 8.
+        """,
+    )
+    check_any_order(
+      "--storm 60 --seed 1",
+      "B2 A1 B1 . A2",
+      """
+        Goal: A B .
+        B2 1 -> 4
+        ! lightning spoiled the copy of A1
+        A1 2 -> 1
+        ! lightning struck just after the relink of A1
+        ! lightning spoiled the copy of A2
+        A2 5 -> 2
+        Sorted in 3 moves (par 3), through 3 strikes. Pieces that read back whole: 4 of 4.
+        """,
+    )
+  })
+}
+
+test "solve --any-order takes 8 files and 100 blocks" with scenarios {
+  disk = """
+    G5 B6 H13 B13 D5 F15 E5 B4 E2 G6 F2 C3 D14 G7 D10 B1 A5 F4 D4 C9 C6 B8 A10 B11 D3 H3 D9 F1 H6
+    H14 C7 E10 G2 C5 A8 F5 A6 F6 H5 A11 H10 H7 G3 B7 F8 H8 C2 A4 D2 C4 D11 H1 A7 E6 C10 . H2 F9
+    F10 G8 A3 G1 E7 A2 E4 D1 E8 B5 B10 B12 D7 H9 C1 F12 C11 D8 E1 G4 F14 C8 B9 H11 D12 A1 E9 E3 F3
+    D13 H12 G9 F7 B3 B2 H15 A9 H4 D6 F13 F11 A12
+    """
+  summary = "Sorted in 93 moves (par 93), through 0 strikes. Pieces that read back whole: 99 of 99."
+  with_tool(() => check_any_order("--quiet", disk, summary))
+}
+
+test "solve --any-order refuses a larger disk with 2, unless it makes no sense" with scenarios {
+  with_tool(() => {
+    for (input, size) in [
+      ("A1 B1 C1 D1 E1 F1 G1 H1 I1 .", "9 files and 10 blocks"),
+      (List.filled_by(100, index => "A{index + 1} ").join("") + ".", "1 file and 101 blocks"),
+    ] {
+      limit = "--any-order takes at most 8 files and 100 blocks"
+      expect run_command("solve --any-order", input: input)
+        == CommandResult { exit_code: 2, stderr: "defrag: {limit}, but this disk has {size}\n" }
+      expect run_command("solve --any-order", input: "{input} A1")
+        == CommandResult { exit_code: 1, stderr: "defrag: A1 is in two blocks\n" }
+    }
+  })
+}
+
 test "deal prints a disk that solve can read" with scenarios {
   with_tool(() => {
     disk = run_command("deal --blocks 500 --seed 3").stdout

@@ -244,7 +244,7 @@ fn play(episode: Episode, puzzle: Puzzle, route: Route, is_quiet: Bool, edit pag
   Score { moves: window.moves, reading: window.read_back(blocks, last, proof_only(parked)) }
 }
 
-data Summary { moves: Int, par: Int, strikes: Int, whole: Int, pieces: Int }
+pub data Summary { moves: Int, par: Int, strikes: Int, whole: Int, pieces: Int }
 
 fn Transcript.summary(self) -> Summary {
   proved require @score.moves == @route.moves
@@ -260,7 +260,7 @@ fn Transcript.summary(self) -> Summary {
   }
 }
 
-fn Summary.text(self) -> Text {
+pub fn Summary.text(self) -> Text {
   "Sorted in {@moves.with_noun("move", "moves")} (par {@par.with_commas()}), "
     + "through {@strikes.with_noun("strike", "strikes")}. "
     + "Pieces that read back whole: {@whole.with_commas()} of {@pieces.with_commas()}.\n"
