@@ -1,10 +1,11 @@
 // A player's way through the levels, and what each key does. It knows nothing about the screen.
-import ./fewest { is_sorted, moved }
+import ./aim { Aim }
+import ./fewest { moved }
 import ./files { Files }
 import ./game { Attempt, Game }
+import ./goals { distance }
 import ./layout { Layout }
 import ./levels { Level, last_level }
-import ./par { par_of }
 import ./playback { Playback }
 import ./solver
 
@@ -12,31 +13,36 @@ import ./solver
 pub type News =
   | fresh_disk
   | attempt(Attempt, started: Duration)
-  | hint(piece: Size)
+  | hint(piece: Size, has_changed_plan: Bool)
   | chose_free_block
   | no_such_block(number: Int)
 
+// `plan` is the layout that the goal row shows.
 // `cursor` is a block, and `typed` is the block number that's being typed, counting from 1.
 pub type App {
   pub readonly seed: u64,
   pub readonly level: Level,
   pub readonly files: Files,
   pub readonly game: Game,
+  pub readonly plan: Layout,
   pub readonly cursor: Size = 0,
   pub readonly typed: Int? = none,
   pub readonly news: News = :fresh_disk,
   pub readonly had_help: Bool = false,
 }
+  claim @plan.links.size == @game.disk.layout.links.size and @game.aim.accepts(@plan.links)
 
-pub fn App.new(seed: u64, level: Level) -> App {
+pub fn App.new(seed: u64, level: Level, is_any_order: Bool = false) -> App {
   puzzle = levels.level_puzzle(seed, level)
-  App {
-    seed,
-    level,
-    files: puzzle.files,
-    game: Game(puzzle.layout(), levels.level_storm(seed, level)),
-  }
+  aim: Aim = if is_any_order { :any_order(puzzle.files) } else { :alphabetical }
+  game = Game(puzzle.layout(), levels.level_storm(seed, level), aim)
+
+  // By a remote chance, a disk may be dealt packed.
+  plan = if game.is_won() { game.nearest } else { Layout.sorted(puzzle.owners.size) }
+  App { seed, level, files: puzzle.files, game, plan }
 }
+
+pub fn App.is_any_order(self) -> Bool { @game.aim is :any_order(_) }
 
 pub fn App.layout(self) -> read Layout { @game.disk.layout }
 
@@ -46,11 +52,12 @@ pub fn App.playback(self, now: Duration) -> Playback? {
   playback.at(attempt, now - started)
 }
 
-pub fn App.restart(edit self) { self = App(@seed, @level) }
+pub fn App.restart(edit self) { self = App(@seed, @level, @is_any_order()) }
 
 // After the last level, the next seed's first one follows.
 pub fn App.next_level(edit self) {
-  self = if @level < last_level { App(@seed, @level + 1) } else { App(@seed +% 1, 1) }
+  (seed, level) = if @level < last_level { (@seed, @level + 1) } else { (@seed +% 1, 1) }
+  self = App(seed, level, @is_any_order())
 }
 
 // The cursor stays where it is if the step would take it off the disk.
@@ -73,7 +80,7 @@ pub fn App.clear_typed(edit self) { @typed = none }
 // Moves the piece under the cursor. The cursor stays, so after a strike the same key tries again.
 pub fn App.move_chosen(edit self, now: Duration) {
   spec before = old @game.disk.layout
-  spec is_move = not is_sorted(before.links)
+  spec is_move = not (old @game.aim).accepts(before.links)
     and old @cursor != before.free_block()
     and 1 <= (old @typed else 1) <= before.links.size
 
@@ -100,23 +107,29 @@ pub fn App.move_chosen(edit self, now: Duration) {
     @news = :chose_free_block
   } else {
     @news = :attempt(@game.play(@layout().owners()[@cursor]), now)
+    if @game.is_won() { @plan = @game.nearest }
   }
 }
 
-// Puts the cursor on a piece that's best to move.
+// Puts the cursor on a piece that's best to move. It changes the plan only if another is nearer.
 pub fn App.hint(edit self) {
   spec links = old @game.disk.layout.links
   claim @game.disk.layout.links == links and @game.moves == old @game.moves
-  claim if not is_sorted(links) {
-    @news is :hint(piece)
+  spec fewest = distance(links, old @game.nearest.links)
+  claim if not (old @game.aim).accepts(links) {
+    @news is :hint(piece, has_changed_plan)
       and @cursor == links[piece]
-      and par_of(moved(links, piece)) == par_of(links) - 1
+      and distance(moved(links, piece), @plan.links) == fewest - 1
+      and has_changed_plan == (distance(links, old @plan.links) > fewest)
+      and @plan == if has_changed_plan { @game.nearest } else { old @plan }
   }
 
-  piece = solver.best_move(@layout(), Layout.sorted(@layout().block_count())) else return
+  is_detour = @layout().distance_to(@plan) > @layout().distance_to(@game.nearest)
+  if is_detour { @plan = @game.nearest }
+  piece = solver.best_move(@layout(), @plan) else return
   @cursor = @layout().links[piece]
   @typed = none
-  @news = :hint(piece)
+  @news = :hint(piece, is_detour)
   @had_help = true
 }
 

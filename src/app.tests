@@ -1,11 +1,12 @@
+import ./packing
+
 fn App.enter(edit self, number: Int) {
   for digit in "{number}".bytes { @type_digit(digit - '0') }
   @move_chosen(0s)
 }
 
 fn App.finish(edit self) {
-  goal = Layout.sorted(@layout().block_count())
-  while solver.best_move(@layout(), goal) is some(piece) { @enter(@layout().links[piece] + 1) }
+  while solver.best_move(@layout(), @plan) is some(piece) { @enter(@layout().links[piece] + 1) }
 }
 
 // Moves the piece, however many tries that takes.
@@ -108,4 +109,63 @@ test "a restart deals the same disk, and the last level leads to a new seed" {
   expect (app.seed, app.level) == (5, 10)
   app.next_level()
   expect (app.seed, app.level) == (6, 1)
+}
+
+fn App.order(self) -> Text { packing.order_of(@files, @plan) }
+
+test "in any order, the disk and the storm are the same, and the hints win at par" (
+  seed: u64,
+  level: Level,
+) {
+  var app = App(seed, level, true)
+  usual = App(seed, level)
+  expect app.layout() == usual.layout() and app.plan == usual.plan
+  expect app.game.storm.chance == usual.game.storm.chance
+  expect app.game.storm.rng.stand_in() == usual.game.storm.rng.stand_in()
+  while not app.game.is_won() {
+    app.hint()
+    app.move_chosen(0s)
+  }
+
+  expect app.game.moves == app.game.par and app.stars() == 2
+}
+
+test "any packed disk wins whatever the plan, and becomes the plan" (seed: u64, level: Level) {
+  var app = App(seed, level, true)
+  (goal, plan) = (app.game.nearest, app.plan)
+  while solver.best_move(app.layout(), goal) is some(piece) {
+    expect app.plan == plan and app.game.wasted_moves() == 0
+    app.insist(piece)
+  }
+
+  expect app.game.is_won() and app.plan == goal and app.stars() == 3
+}
+
+test "after any moves, the hints finish just as far over par as was shown" (
+  seed: u64,
+  level: Level,
+  blocks: [u8; 6],
+) {
+  var app = App(seed, level, true)
+  for block in blocks {
+    app.enter(1 + block % app.layout().block_count())
+    expect app.game.nearest == app.game.aim.nearest(app.layout())
+  }
+
+  wasted = app.game.wasted_moves()
+  app.hint()
+  app.finish()
+  expect app.game.is_won() and app.game.moves == app.game.par + wasted
+}
+
+test "a restart resets the plan, and it and the next level keep the option" {
+  var app = App(5, 9, true)
+  app.hint()
+  expect app.order() != "A B C D E F G ."
+  app.restart()
+  expect app.is_any_order() and app.order() == "A B C D E F G ."
+  for order in ["A B C D E F G H .", "A B ."] {
+    app.next_level()
+    expect app.is_any_order() and app.order() == order
+  }
 }

@@ -33,6 +33,7 @@ type Face = free | whole(piece: Size) | partial(piece: Size, columns: Size, fill
 
 pub fn draw(edit frame: Frame, top: Int, app: App, playback: Playback?) {
   is_dark = playback is some(shown) and shown.is_dark()
+  wanted = app.plan.owners()
   for block, owner in app.layout().owners() {
     (column, row) = corner(block, top)
     if block % blocks_per_band == 0 {
@@ -42,9 +43,9 @@ pub fn draw(edit frame: Frame, top: Int, app: App, playback: Playback?) {
     settled: Face = if block == app.layout().free_block() { :free } else { :whole(owner) }
     face = if playback is some(shown) { face_during(shown, block) else settled } else { settled }
     draw_block(edit frame, (column, row), block, face, app.files, is_dark)
-    draw_goal(edit frame, column, row + 2, block, app, is_dark)
+    draw_goal(edit frame, column, row + 2, wanted[block], app, is_dark)
 
-    is_home = if face is :whole(piece) { piece == block } else { false }
+    is_home = if face is :whole(piece) { app.plan.links[piece] == block } else { false }
     if is_home and not is_dark {
       frame.put(column + block_width, row + 2, "✓", Style { color: :green, bold: true })
     }
@@ -106,10 +107,10 @@ fn draw_tile(edit frame: Frame, at: (Int, Int), number: Str, name: Str, backgrou
   frame.put(column, row + 1, name, Style { color: :numbered(16), background, bold: true })
 }
 
-fn draw_goal(edit frame: Frame, column: Int, row: Int, block: Size, app: App, is_dark: Bool) {
-  if block == app.layout().piece_count() { return frame.put(column, row, "free", faint) }
-  color: Color = if is_dark { unlit } else { color_of(app.files, block) }
-  frame.put(column, row, cell(app.files.name(block)), Style { color })
+fn draw_goal(edit frame: Frame, column: Int, row: Int, piece: Size, app: App, is_dark: Bool) {
+  if piece == app.layout().piece_count() { return frame.put(column, row, "free", faint) }
+  color: Color = if is_dark { unlit } else { color_of(app.files, piece) }
+  frame.put(column, row, cell(app.files.name(piece)), Style { color })
 }
 
 fn draw_cursor(edit frame: Frame, at: (Int, Int)) {

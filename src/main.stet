@@ -31,6 +31,7 @@ type Command =
 data Play {
   level: Level = 1,  // start at this level
   seed: u64?,        // chooses the disks and the storms (random by default)
+  any_order: Bool,   // let the files end up in any order
 }
 
 data Deal {
@@ -55,7 +56,8 @@ Solve is cli.Cli { storm as "--storm PERCENT", quiet as "-q --quiet" }
 const random_seeds = 100_000
 
 fn play(options: Play) {
-  var state = App(options.seed else u64(Random.below(random_seeds)), options.level)
+  var state =
+    App(options.seed else u64(Random.below(random_seeds)), options.level, options.any_order)
   (_, received) = terminal.full_screen(2s, screen => with ScreenIo = screen.io() {
     ui.run(edit state, ui.Options { uses_mouse: false }, (edit draft, edit provider) => {
       with ui.View = edit provider { view.show(edit draft) }
@@ -63,7 +65,10 @@ fn play(options: Play) {
   })
 
   if received is some(signal) { Signals.exit_with_signal(signal) }
-  Console.print("To come back to this level: defrag play --seed {state.seed} --level {state.level}")
+  option = if state.is_any_order() { " --any-order" } else { "" }
+  Console.print(
+    "To come back to this level: defrag play --seed {state.seed} --level {state.level}{option}"
+  )
 }
 
 fn deal(options: Deal) {
@@ -162,7 +167,7 @@ fn run(command: Command) {
 
 fn main() -> u8 {
   options = cli.read<Options>("defrag") catch e { return cli.report(e) }
-  run(options.command else :play(Play { seed: none })) catch e {
+  run(options.command else :play(Play { seed: none, any_order: false })) catch e {
     return match e {
       ParseError(problem) => io.report(1, "defrag: {system.unquoted_line(problem.message())}")
       TooLarge(disk) => io.report(2, "defrag: {system.unquoted_line(disk.message())}")

@@ -218,6 +218,17 @@ test "play takes keys from the terminal, and says how to come back" with scenari
   })
 }
 
+test "the command that comes back to a level keeps --any-order" with scenarios {
+  command = "play --seed 7 --level 2" + each("", " --any-order")
+  with_tool(() => {
+    process = start_command(command, has_terminal: true)
+    expect shows(process, "Level 2 of 10")
+    process.type_text("q")
+    expect process.wait_for_exit(1s) == 0
+    expect process.terminal_output().trim().ends_with("defrag {command}")
+  })
+}
+
 test "with no command it plays, which needs a terminal" with scenarios {
   with_tool(() => {
     expect shows(start_command("", has_terminal: true), "Level 1 of 10")

@@ -5,6 +5,7 @@ import ./app { App }
 import ./board
 import ./game { Attempt }
 import ./levels { last_level }
+import ./packing
 import ./playback { Playback }
 import ./sky
 
@@ -117,17 +118,33 @@ fn news(state: App, playing: Playback?) -> Text {
 
   if state.game.is_won() { return victory(state) }
   match state.news {
-    :fresh_disk => "Get each piece above its goal. A move copies one piece into the free block, "
-      + "and frees its old place. A move that lightning interrupts isn't counted."
+    :fresh_disk => instructions(state)
     :attempt(attempt, _) => attempt_news(state, attempt)
-    :hint(piece) => if piece == state.layout().free_block() {
-      "{state.files.name(piece)} belongs in the free block, so bring it home."
-    } else {
-      "Nothing belongs in the free block. Park {state.files.name(piece)} there to open its cycle."
-    }
+    :hint(piece, has_changed_plan) => hint_news(state, piece, has_changed_plan)
     :chose_free_block => "That's the free block. Choose the piece to copy into it."
     :no_such_block(number) => "There's no block {number}."
   }
+}
+
+fn instructions(state: App) -> Text {
+  if state.is_any_order() {
+    return "Pack each file's pieces side by side, from 1 up, with the files in any order."
+  }
+
+  "Get each piece above its goal. A move copies one piece into the free block, "
+    + "and frees its old place. A move that lightning interrupts isn't counted."
+}
+
+fn hint_news(state: App, piece: Size, has_changed_plan: Bool) -> Text {
+  name = state.files.name(piece)
+  advice = if state.plan.links[piece] == state.layout().free_block() {
+    "{name} belongs in the free block, so bring it home."
+  } else {
+    "Nothing belongs in the free block. Park {name} there to open its cycle."
+  }
+
+  if not has_changed_plan { return advice }
+  "Changed your plan to the nearest order: {packing.order_of(state.files, state.plan)}\n{advice}"
 }
 
 fn attempt_news(state: App, attempt: Attempt) -> Text {

@@ -1,10 +1,16 @@
 // A Session runs the view with no terminal.
 import ./levels { Level }
+import ./orders
 
 type Player { state: App, session: ui.Session }
 
-fn Player.new(seed: u64, level: Level, size: (Int, Int) = (80, 24)) -> Player {
-  Player { state: App(seed, level), session: ui.Session.new(size) }
+fn Player.new(
+  seed: u64,
+  level: Level,
+  size: (Int, Int) = (80, 24),
+  is_any_order: Bool = false,
+) -> Player {
+  Player { state: App(seed, level, is_any_order), session: ui.Session.new(size) }
 }
 
 fn Player.screen(edit self) -> Text {
@@ -36,7 +42,7 @@ fn without_marks(screen: Str) -> Text {
 }
 
 test "every level fits 80 by 24, and shows its disk and its goal" (seed: u64, level: Level) {
-  var player = Player(seed, level)
+  var player = Player(seed, level, is_any_order: each(false, true))
   screen = without_marks(player.screen())
   disk = levels.level_puzzle(seed, level).text()
   expect words_after(screen, "holds") == disk.words().list()
@@ -96,7 +102,7 @@ test "a terminal that's too small says so, and takes no moves" {
 }
 
 test "no keys panic, or push text off the screen" (seed: u64, level: Level, choices: List<u8>) {
-  var player = Player(seed, level)
+  var player = Player(seed, level, is_any_order: each(false, true))
   _ = player.screen()
   for choice in choices.first_items(30) {
     events = player.session.active_events()
@@ -124,4 +130,31 @@ test "a strike shows the bolt and the spoiled copy, and then the disk as it was"
   recovered = player.wait(500ms)
   expect recovered.contains("No move counted")
   expect words_after(recovered, "holds") == words_after(before, "holds")
+}
+
+fn row(screen: Str, label: Str) -> List<Text> {
+  words_after(without_marks(screen), label).map(word => "{word}")
+}
+
+test "a hint shows the model's nearest order, its ticks and its first move" (seed: u64) {
+  var player = Player(seed, each(1, 5), is_any_order: true)
+  before = player.screen()
+  disk = row(before, "holds")
+  order = orders.nearest(disk)
+  goal = orders.packed(disk, order)
+
+  screen = player.press("h")
+  expect row(screen, "goal") == goal and row(screen, "holds") == disk
+  expect screen.contains("Changed your plan to the nearest order: {orders.name(order)}")
+    == (goal != row(before, "goal"))
+  for block, word in goal {
+    expect screen.contains("{word.pad_end(3)}✓") == (word != "." and word == disk[block])
+  }
+
+  first_move = orders.moves(disk, goal)[0]
+  (name, _) = first_move.cut(' ')
+  is_parked = disk.find(".") == goal.find(".")
+  expect disk[player.state.cursor] == name
+  expect screen.contains(if is_parked { "Park {name} there" } else { "{name} belongs in the free" })
+  expect not player.press("h").contains("Changed your plan")
 }
