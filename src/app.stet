@@ -6,12 +6,13 @@ import ./game { Attempt, Game }
 import ./goals { distance }
 import ./layout { Layout }
 import ./levels { Level, last_level }
+import ./packing { Side }
 import ./playback { Playback }
 import ./solver
 
 // The latest thing that the player should be told. Times count from the program's start.
 pub type News =
-  | fresh_disk
+  | instructions
   | attempt(Attempt, started: Duration)
   | hint(piece: Size, has_changed_plan: Bool)
   | chose_free_block
@@ -27,7 +28,7 @@ pub type App {
   pub readonly plan: Layout,
   pub readonly cursor: Size = 0,
   pub readonly typed: Int? = none,
-  pub readonly news: News = :fresh_disk,
+  pub readonly news: News = :instructions,
   pub readonly had_help: Bool = false,
 }
   claim @plan.links.size == @game.disk.layout.links.size and @game.aim.accepts(@plan.links)
@@ -111,10 +112,28 @@ pub fn App.move_chosen(edit self, now: Duration) {
   }
 }
 
+// Swaps the file, or the free block, that the plan has at the cursor with its neighbour. The cursor
+// stays on its goal piece.
+pub fn App.swap_in_plan(edit self, side: Side) {
+  // The disk, the score, par and the storm are all in the game.
+  claim identical(@game, old @game) and @had_help == old @had_help
+  claim if @game.aim.accepts(@game.disk.layout.links) { @plan == old @plan }
+
+  if @game.is_won() { return }
+  :any_order(files) = @game.aim else return
+  piece = @plan.owners()[@cursor]
+  @plan = packing.swapped(files, @plan, @cursor, side) else return
+  @cursor = @plan.links[piece]
+  @typed = none
+
+  // A hint's advice was for the old plan.
+  if @news is :hint(_, _) { @news = :instructions }
+}
+
 // Puts the cursor on a piece that's best to move. It changes the plan only if another is nearer.
 pub fn App.hint(edit self) {
   spec links = old @game.disk.layout.links
-  claim @game.disk.layout.links == links and @game.moves == old @game.moves
+  claim identical(@game, old @game)
   spec fewest = distance(links, old @game.nearest.links)
   claim if not (old @game.aim).accepts(links) {
     @news is :hint(piece, has_changed_plan)

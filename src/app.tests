@@ -1,4 +1,4 @@
-import ./packing
+import ./orders
 
 fn App.enter(edit self, number: Int) {
   for digit in "{number}".bytes { @type_digit(digit - '0') }
@@ -113,6 +113,10 @@ test "a restart deals the same disk, and the last level leads to a new seed" {
 
 fn App.order(self) -> Text { packing.order_of(@files, @plan) }
 
+fn App.goal_row(self) -> List<Text> {
+  @plan.owners().map(piece => if piece == @plan.piece_count() { "." } else { @files.name(piece) })
+}
+
 test "in any order, the disk and the storm are the same, and the hints win at par" (
   seed: u64,
   level: Level,
@@ -168,4 +172,64 @@ test "a restart resets the plan, and it and the next level keep the option" {
     app.next_level()
     expect app.is_any_order() and app.order() == order
   }
+}
+
+type Swap { block: u8, side: Side }
+
+test "a swap changes the plan as the model does, takes the cursor along, and leaves the game" (
+  seed: u64,
+  level: Level,
+  swaps: List<Swap>,
+) {
+  var app = App(seed, level, true)
+  (game, pieces) = (app.game, app.goal_row())
+  var order = app.order().bytes.filter(letter => letter != ' ')
+  for step in swaps {
+    app.step_cursor(step.block % pieces.size - app.cursor)
+    app.type_digit(0)
+    chosen = app.goal_row()[app.cursor]
+    at = order.find(chosen[0]) else panic("not in the order")
+    neighbour = if step.side is :left { at - 1 } else { at + 1 }
+    has_neighbour = 0 <= neighbour < order.size
+    if has_neighbour { order.swap(at, neighbour) }
+
+    app.swap_in_plan(step.side)
+    expect app.goal_row() == orders.packed(pieces, order) and app.goal_row()[app.cursor] == chosen
+    expect (app.typed is none) == has_neighbour
+    expect app.game.disk == game.disk and app.game.moves == 0 and app.game.par == game.par
+    expect app.game.storm.rng.stand_in() == game.storm.rng.stand_in()
+    expect app.game.wasted_moves() == 0
+  }
+}
+
+test "a hint keeps a plan that ties with the nearest, and changes a worse one" {
+  var ties = 0
+  for seed in 0..40 {
+    var app = App(u64(seed), 1, true)
+    for block in [0, 0, 5, 2, 0, 3] {
+      app.step_cursor(block - app.cursor)
+      app.swap_in_plan(if block == 0 { :right } else { :left })
+      is_best = app.layout().distance_to(app.plan) == app.game.par
+      if is_best and app.plan != app.game.nearest { ties += 1 }
+
+      var helped = copy app
+      helped.hint()
+      expect helped.plan == if is_best { app.plan } else { app.game.nearest }
+      expect helped.news is :hint(_, has_changed_plan) and has_changed_plan != is_best
+      helped.finish()
+      expect helped.game.moves == helped.game.par
+    }
+  }
+
+  expect ties > 0
+}
+
+test "the plan can't be changed without the option, or after a win" {
+  is_any_order = each(false, true)
+  var app = App(3, 4, is_any_order)
+  if is_any_order { app.finish() }
+  app.type_digit(6)
+  before = (app.plan, app.cursor, app.typed)
+  app.swap_in_plan(each(Side.all))
+  expect (app.plan, app.cursor, app.typed) == before
 }

@@ -19,3 +19,47 @@ pub fn order_of(files: Files, packed: Layout) -> Text {
     })
     .join(" ")
 }
+
+pub type Side = left | right
+
+// Swaps the file, or the free block, that has this block with its neighbour. Returns none if it has
+// no neighbour on that side.
+pub fn swapped(files: Files, packed: Layout, block: Size, side: Side) -> Layout? {
+  require block < packed.links.size
+  proved require is_packed(files, packed.links)
+  claim if result is some(after) {
+    after.links.size == packed.links.size and is_packed(files, after.links)
+  }
+
+  owners = packed.owners()
+  (start, end) = (start_of(files, owners, block), end_of(files, owners, block))
+  match side {
+    :left if start > 0 => exchanged(packed, start_of(files, owners, start - 1), start, end)
+    :right if end < owners.size => exchanged(packed, start, end, end_of(files, owners, end))
+    else => none
+  }
+}
+
+// The first block of the file that has this one.
+fn start_of(files: Files, owners: [u32], block: Size) -> Size {
+  var start = block
+  while not files.is_first(owners[start]) { start -= 1 }
+  start
+}
+
+// The block after that file's last.
+fn end_of(files: Files, owners: [u32], block: Size) -> Size {
+  var end = block + 1
+  while end < owners.size and not files.is_first(owners[end]) { end += 1 }
+  end
+}
+
+// What lies from `start` up to `middle` trades places with what lies from there up to `end`.
+fn exchanged(layout: Layout, start: Size, middle: Size, end: Size) -> Layout {
+  links = layout.links.map(block => {
+    if start <= block < middle { return u32(block + end - middle) }
+    if middle <= block < end { u32(block - middle + start) } else { block }
+  })
+
+  Layout.of(links) else panic("each block still has one piece")
+}

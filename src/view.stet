@@ -82,6 +82,8 @@ fn handle_keys(edit state: App) {
   if ui.is_pressed(:backspace) { state.clear_typed() }
   if ui.is_pressed(:enter) or ui.is_pressed(:char(' ')) { state.move_chosen(ui.elapsed()) }
   if ui.is_pressed(:char('h')) { state.hint() }
+  if ui.is_pressed(:char('[')) { state.swap_in_plan(:left) }
+  if ui.is_pressed(:char(']')) { state.swap_in_plan(:right) }
 }
 
 fn help(state: App) -> Text {
@@ -91,7 +93,8 @@ fn help(state: App) -> Text {
   }
 
   if state.typed is some(number) { return "Block {number}_   Enter move   Backspace cancel" }
-  "Arrows or number choose   Enter move   h hint   r restart   q quit"
+  plan = if state.is_any_order() { "[ ] plan   " } else { "" }
+  "Arrows or number choose   Enter move   {plan}h hint   r restart   q quit"
 }
 
 fn score(state: App) -> List<Run> {
@@ -118,7 +121,7 @@ fn news(state: App, playing: Playback?) -> Text {
 
   if state.game.is_won() { return victory(state) }
   match state.news {
-    :fresh_disk => instructions(state)
+    :instructions => instructions(state)
     :attempt(attempt, _) => attempt_news(state, attempt)
     :hint(piece, has_changed_plan) => hint_news(state, piece, has_changed_plan)
     :chose_free_block => "That's the free block. Choose the piece to copy into it."
@@ -128,7 +131,9 @@ fn news(state: App, playing: Playback?) -> Text {
 
 fn instructions(state: App) -> Text {
   if state.is_any_order() {
-    return "Pack each file's pieces side by side, from 1 up, with the files in any order."
+    return "Pack each file's pieces side by side, from 1 up, with the files in any order.\n"
+      + "A move copies a piece into the free block. The goal row is only your plan:\n"
+      + "[ and ] swap its file or free block at the cursor to the left or right."
   }
 
   "Get each piece above its goal. A move copies one piece into the free block, "

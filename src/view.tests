@@ -96,7 +96,7 @@ test "a win says how many moves it was over par" {
 test "a terminal that's too small says so, and takes no moves" {
   var player = Player(1, 1, (60, 20))
   expect player.press("h\r").contains("needs a terminal of 80 by")
-  expect player.state.news == :fresh_disk
+  expect player.state.news == :instructions
   _ = player.press("q")
   expect player.session.has_quit()
 }
@@ -157,4 +157,45 @@ test "a hint shows the model's nearest order, its ticks and its first move" (see
   expect disk[player.state.cursor] == name
   expect screen.contains(if is_parked { "Park {name} there" } else { "{name} belongs in the free" })
   expect not player.press("h").contains("Changed your plan")
+}
+
+test "the brackets are explained and change the goal row, but only in any order" {
+  is_any_order = each(false, true)
+  var player = Player(7, 4, is_any_order: is_any_order)
+  screen = player.screen()
+  for words in ["files in any order.", "[ and ] swap", "to the left or right.", "[ ] plan"] {
+    expect screen.contains(words) == is_any_order
+  }
+
+  for (keys, order) in [("[", "ABC."), ("]", "BAC."), ("]]]", "BC.A"), ("9[", "B.CA")] {
+    expect row(player.press(keys), "goal")
+      == orders.packed(row(screen, "holds"), if is_any_order { order } else { "ABC." })
+  }
+}
+
+test "a hint's advice goes when the plan changes" {
+  var player = Player(7, 4, is_any_order: true)
+  expect player.press("h").contains("belongs in the free block")
+  expect not player.press("1]").contains("belongs in the free block")
+}
+
+test "packing in an order that takes one more move wins 1 move over par" {
+  var wins = 0
+  for seed in 0..20 {
+    var player = Player(u64(seed), 1, is_any_order: true)
+    disk = row(player.screen(), "holds")
+    for line in orders.moves(disk, orders.packed(disk, ".BA")) {
+      from = line.words().list()[1].to_int() else panic("not a move")
+      if not player.state.game.is_won() { player.insist(from - 1) }
+    }
+
+    screen = player.press("[]]")
+    expect row(screen, "goal") == row(screen, "holds")
+    if player.state.game.moves == player.state.game.par + 1 {
+      wins += 1
+      expect screen.contains("1 over") and screen.contains("★★☆ Sorted 1 move over par, and 5 of")
+    }
+  }
+
+  expect wins > 0
 }
