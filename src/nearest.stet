@@ -1,7 +1,7 @@
 // Finds the packed layout that takes the fewest moves.
 //
-// It lays out the files from the left, trying the orders in dictionary order. Every misplaced piece
-// takes a move, so it drops an order as soon as too many are sure to be misplaced.
+// It lays out the files from the left, trying the orders in dictionary order. A file's place alone
+// makes some moves certain, so it drops an order as soon as those add up to the best so far.
 import ./cycles { is_shuffle }
 import ./files { Files }
 import ./goals { distance }
@@ -22,13 +22,13 @@ pub fn packed(files: Files, layout: Layout) -> Layout {
   goal = Layout.sorted(layout.block_count())
   var best = Best { moves: layout.distance_to(goal), goal }
   var places: List<Size?> = List.filled(parts.size, none)
-  lay_out(layout, parts, edit places, 0, parts.sum(part => part.least_misplaced), edit best)
+  lay_out(layout, parts, edit places, 0, parts.sum(part => part.least_moves), edit best)
   best.goal
 }
 
-// A file, or the free block, which has the pieces from `first` up to `end`. `misplaced` says, for
-// each block, how many of them would have to move if it began there.
-data Part { first: Size, end: Size, misplaced: List<Size>, least_misplaced: Size }
+// A file, or the free block, which has the pieces from `first` up to `end`. `moves` says, for
+// each block, how many moves they're sure to take if it begins there.
+data Part { first: Size, end: Size, moves: List<Int>, least_moves: Int }
 
 data Best { goal: Layout, moves: Int }
 
@@ -46,32 +46,46 @@ fn parts_of(files: Files, layout: Layout) -> List<Part> {
 }
 
 fn Part.new(layout: Layout, first: Size, end: Size) -> Part {
-  misplaced =
-    List.filled_by(layout.block_count(), place => { count_misplaced(layout, first, end, place) })
-
-  Part { first, end, least_misplaced: misplaced.min() else panic("a disk has a block"), misplaced }
+  moves = List.filled_by(layout.block_count(), place => sure_moves(layout.links, first, end, place))
+  Part { first, end, least_moves: moves.min() else panic("a disk has a block"), moves }
 }
 
-fn count_misplaced(layout: Layout, first: Size, end: Size, place: Size) -> Size {
-  var count = 0
+// One for each of the pieces that would be misplaced, and one for each cycle of just those pieces.
+fn sure_moves(links: [u32], first: Size, end: Size, place: Size) -> Int {
+  shift = place - first
+  var moves = 0
   for piece in first..end {
-    if piece < layout.piece_count() and layout.links[piece] != place + piece - first { count += 1 }
+    if piece < links.size - 1 and links[piece] != piece + shift {
+      moves += 1 + Int(opens_own_cycle(links, piece, end, shift))
+    }
   }
 
-  count
+  moves
+}
+
+// Whether the piece's cycle stays between it and `end`, if each piece there belongs in the block
+// that's `shift` past its number.
+fn opens_own_cycle(links: [u32], piece: Size, end: Size, shift: Int) -> Bool {
+  var at: Int = piece
+  for _ in piece..end {
+    at = Int(links[at]) - shift
+    if not (piece < at < end) { return at == piece }
+  }
+
+  false
 }
 
 // Tries each way to go on from `block`. `places` has the first block of each part that lies before
-// it, and however the rest are laid out, at least `misplaced` pieces will have to move.
+// it, and however the rest are laid out, the order takes `at_least` moves.
 fn lay_out(
   layout: Layout,
   parts: [Part],
   edit places: [Size?],
   block: Size,
-  misplaced: Int,
+  at_least: Int,
   edit best: Best,
 ) {
-  if misplaced >= best.moves { return }
+  if at_least >= best.moves { return }
   if block == layout.block_count() {
     goal = goal_of(parts, places)
     moves = layout.distance_to(goal)
@@ -82,8 +96,8 @@ fn lay_out(
   for k, part in parts {
     if places[k] is not none { continue }
     places[k] = block
-    extra = part.misplaced[block] - part.least_misplaced
-    lay_out(layout, parts, edit places, block + part.end - part.first, misplaced + extra, edit best)
+    extra = part.moves[block] - part.least_moves
+    lay_out(layout, parts, edit places, block + part.end - part.first, at_least + extra, edit best)
     places[k] = none
   }
 }
