@@ -33,6 +33,12 @@ pub fn Game.new(take layout: Layout, take storm: Storm, take aim: Aim = :alphabe
   claim result.moves == 0 and result.strikes == 0
 
   nearest = aim.nearest(layout)
+  prove if aim is :alphabetical {
+    distance(layout.links, nearest.links) == par_of(layout.links)
+  } by {
+    goals.sorted_is_par_away(layout.links, nearest.links)
+  }
+
   Game { par: layout.distance_to(nearest), disk: Disk(layout), storm, aim, nearest }
 }
 
@@ -61,13 +67,17 @@ pub fn Game.play(edit self, piece: Size) -> Attempt {
     @nearest.links == old @nearest.links
   }
 
+  spec before = @disk.layout.links
+  proof @aim.stays_nearest(before, @nearest.links, piece)
   is_on_course = @disk.layout.is_best_move(@nearest, piece)
   from = @disk.layout.links[piece]
   to = @disk.layout.free_block()
   cut = @storm.next_cut()
   has_moved = @disk.move(piece, cut)
+  prove if has_moved { @disk.layout.links == moved(before, piece) }
   if has_moved { @moves += 1 }
   if has_moved and not is_on_course { @nearest = @aim.nearest(@disk.layout) }
+  proof goals.move_gains(before, @nearest.links, piece)
   if cut is not none {
     @strikes += 1
     @disk.recover()
@@ -80,6 +90,7 @@ pub fn Game.is_won(self) -> Bool {
   claim result == @aim.accepts(@disk.layout.links)
   claim if result { @moves >= @par }
 
+  proof @aim.is_met_at_nearest(@disk.layout.links, @nearest.links)
   @disk.layout.links == @nearest.links
 }
 

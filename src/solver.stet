@@ -24,7 +24,7 @@ pub fn solve<E>(edit game: Game, watch: fn(Attempt) fails E) {
       and (old game.aim).accepts(game.disk.layout.links)
   }
 
-  claim if succeeds { game.moves == end }
+  claim if succeeds { game.moves == end and game.par == old game.par }
 
   // It makes no attempt past par, so only lightning that never lets up could keep it going.
   claim before Game.play(now, _) { now.moves < end }
@@ -36,8 +36,10 @@ pub fn solve<E>(edit game: Game, watch: fn(Attempt) fails E) {
     // Neither a move nor a strike disturbs the pieces that have settled.
     invariant are_home(game.disk.layout, goal, settled)
     invariant game.moves + distance(game.disk.layout.links, goal.links) == end
+    invariant game.nearest.links == goal.links and game.par == old game.par
 
     spec before = game.disk.layout.links
+    proof goals.only_the_goal_is_zero(before, goal.links)
     piece = next_move(game.disk.layout, goal, wanted, edit settled) else return
     attempt = game.play(piece)
     prove if attempt.has_moved { game.disk.layout.links == moved(before, piece) }
@@ -72,6 +74,14 @@ fn next_move(layout: Layout, goal: Layout, wanted: [u32], edit settled: Size) ->
     is_next(layout, goal, piece)
   } else {
     layout.links == goal.links
+  }
+
+  prove every piece in 0..layout.piece_count() {
+    if goals.is_best_for(layout.links, goal.links, piece) {
+      distance(moved(layout.links, piece), goal.links) == distance(layout.links, goal.links) - 1
+    }
+  } by {
+    goals.move_gains(layout.links, goal.links, piece)
   }
 
   // If a piece belongs in the free block, bring it home.
