@@ -59,7 +59,6 @@ pub proof fn Aim.is_met_at_nearest(self, links: [u32], goal: [u32]) {
   claim @accepts(links) == (links == goal) and @accepts(links) == (distance(links, goal) <= 0)
 
   goals.only_the_goal_is_zero(links, goal)
-  goals.only_the_goal_is_zero(links, links)
 }
 
 pub proof fn Aim.stays_nearest(self, links: [u32], goal: [u32], piece: Int) {

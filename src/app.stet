@@ -143,7 +143,6 @@ pub fn App.hint(edit self) {
       and @plan == if has_changed_plan { @game.nearest } else { old @plan }
   }
 
-  proof @game.aim.is_met_at_nearest(links, @game.nearest.links)
   is_detour = @layout().distance_to(@plan) > @layout().distance_to(@game.nearest)
   if is_detour { @plan = @game.nearest }
   piece = solver.best_move(@layout(), @plan) else return

@@ -48,7 +48,6 @@ pub proof fn sorted_is_par_away(links: [u32], goal: [u32]) {
   renaming_finds_homes(links, goal)
   last = goal.size - 1
   prove goal[goal[last]] == goal[last]
-  prove renamed(links, goal) == links
 }
 
 pub proof fn only_the_goal_is_zero(links: [u32], goal: [u32]) {
@@ -56,13 +55,6 @@ pub proof fn only_the_goal_is_zero(links: [u32], goal: [u32]) {
   claim distance(links, goal) >= 0 and (distance(links, goal) == 0) == (links == goal)
 
   renaming_finds_homes(links, goal)
-  names = renamed(links, goal)
-  fewest.sorted_is_zero(names)
-  if is_sorted(names) {
-    last = goal.size - 1
-    prove names[names[last]] == names[last]
-    prove every piece in 0..links.size { names[piece] == piece and links[piece] == goal[piece] }
-  }
 }
 
 // No move brings any goal more than one move nearer, and a best move does so by one.
@@ -77,7 +69,6 @@ pub proof fn move_gains(links: [u32], goal: [u32], piece: Int) {
   renaming_finds_homes(links, goal)
   prove renamed(moved(links, piece), goal) == moved(renamed(links, goal), piece)
   fewest.move_gains_at_most_one(links, piece)
-  fewest.move_gains_at_most_one(renamed(links, goal), piece)
   if is_best_for(links, goal, piece) { fewest.best_move_gains_one(renamed(links, goal), piece) }
 }
 

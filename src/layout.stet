@@ -108,10 +108,7 @@ pub fn Layout.distance_to(self, goal: Layout) -> Int {
   claim terminates
 
   wanted = goal.owners()
-  links = @links.map(block => wanted[block])
-  proof goals.renaming_finds_homes(@links, goal.links)
-  prove links == goals.renamed(@links, goal.links)
-  Layout { links }.par()
+  Layout { links: @links.map(block => wanted[block]) }.par()
 }
 
 pub fn Layout.is_best_move(self, goal: Layout, piece: Size) -> Bool {

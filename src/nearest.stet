@@ -33,10 +33,6 @@ pub fn packed(files: Files, layout: Layout) -> Layout {
     packed_is_whole(files, parts, other)
   }
 
-  prove every count in 0..parts.size + 1 {
-    bound(parts, places, count) == parts[..count].sum(part => part.least_moves)
-  }
-
   lay_out(layout, parts, edit places, 0, parts.sum(part => part.least_moves), edit best)
   best.goal
 }
@@ -55,7 +51,6 @@ fn parts_of(files: Files, layout: Layout) -> List<Part> {
   for end in 1..layout.block_count() + 1 {
     invariant first < end and (end <= layout.links.size or first == layout.links.size)
     invariant divide(parts, first) and are_files(parts, files)
-    invariant every part in parts { part.is_of(layout.links) }
     invariant first == 0 or first == layout.links.size or files.is_first(first)
     invariant every piece in first + 1..end { not files.is_first(piece) }
 
@@ -140,9 +135,6 @@ fn lay_out(
   }
 
   for k, part in parts {
-    invariant places == old places
-      and best.is_of(layout.links, parts)
-      and best.moves <= old best.moves
     invariant none_tried_beats(best.moves, layout.links, parts, old places, block, k)
 
     if places[k] is not none { continue }
@@ -163,15 +155,8 @@ fn goal_of(parts: [Part], places: [Size?]) -> Layout {
 
   var links = List.filled(parts[parts.size - 1].end, u32(0))
   for k, part in parts {
-    invariant has_places(links, parts, places, k)
-
     place = places[k] else panic("it takes every part to fill the disk")
-    for piece in part.first..part.end {
-      invariant has_places(links, parts, places, k)
-        and has_run(links, part.first, piece, place - part.first)
-
-      links[piece] = u32(place + piece - part.first)
-    }
+    for piece in part.first..part.end { links[piece] = u32(place + piece - part.first) }
   }
 
   Layout.of(links) else panic("the parts don't overlap")

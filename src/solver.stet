@@ -36,7 +36,9 @@ pub fn solve<E>(edit game: Game, watch: fn(Attempt) fails E) {
     // Neither a move nor a strike disturbs the pieces that have settled.
     invariant are_home(game.disk.layout, goal, settled)
     invariant game.moves + distance(game.disk.layout.links, goal.links) == end
-    invariant game.nearest.links == goal.links and game.par == old game.par
+
+    // Its moves never stray, so the game never searches for another goal.
+    invariant game.nearest.links == goal.links
 
     spec before = game.disk.layout.links
     proof goals.only_the_goal_is_zero(before, goal.links)

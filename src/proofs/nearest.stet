@@ -65,17 +65,13 @@ proof fn stays_on_lap(
 
   decreases steps
 
-  goals.renaming_finds_homes(links, goal)
   if steps > lap {
     stays_on_lap(links, goal, piece, end, shift, lap, lap)
     stays_on_lap(links, goal, piece, end, shift, lap, steps - lap)
     cycles.steps_add_up(renamed(links, goal), piece, lap, steps - lap)
   } else if steps > 0 {
     stays_on_lap(links, goal, piece, end, shift, lap, steps - 1)
-    prove piece <= walk(links, piece, shift, steps) < end
     prove goal[walk(links, piece, shift, steps)] == links[walk(links, piece, shift, steps - 1)]
-  } else {
-    prove piece <= walk(links, piece, shift, 0) < end
   }
 }
 
@@ -172,26 +168,11 @@ spec fn keeps_whole(goal: [u32], parts: [Part]) -> Bool {
   }
 }
 
-proof fn file_is_a_run(files: Files, goal: [u32], first: Size, end: Size) {
-  require is_packed(files, goal), first < end <= goal.size
-  require every piece in first + 1..end { not files.is_first(piece) }
-  claim has_run(goal, first, end, goal[first] - first)
-  decreases end
-
-  if end > first + 1 { file_is_a_run(files, goal, first, end - 1) }
-}
-
 proof fn packed_is_whole(files: Files, parts: [Part], goal: [u32]) {
   require divide(parts, goal.size), are_files(parts, files)
   claim is_packed(files, goal) == keeps_whole(goal, parts)
 
-  if is_packed(files, goal) {
-    prove every part in parts {
-      has_run(goal, part.first, part.end, goal[part.first] - part.first)
-    } by {
-      file_is_a_run(files, goal, part.first, part.end)
-    }
-  } else if keeps_whole(goal, parts) {
+  if keeps_whole(goal, parts) {
     prove every piece in 1..goal.size {
       files.is_first(piece) or goal[piece] == goal[piece - 1] + 1
     } by {
@@ -270,9 +251,6 @@ proof fn bound_is_sure(
     end = min(part.end, links.size - 1)
     bound_is_sure(links, goal, parts, places, block, count - 1)
     share_is_sure(links, goal, part.first, end, end, goal[part.first] - part.first)
-    prove part.least_moves
-      <= part.moves[goal[part.first]]
-      <= share(links, goal, part.first, part.end)
   }
 
   prove par_below(renamed(links, goal), links.size) == distance(links, goal) by {
