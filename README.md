@@ -5,6 +5,7 @@ A terminal puzzle. Sort the coloured files on a disk that has one free block, wh
     stet build -o tmp/defrag
     tmp/defrag                             # play from level 1, with a random seed
     tmp/defrag play --seed 7 --level 4     # play a level that a friend sent you
+    tmp/defrag play --any-order            # choose the layout yourself
 
 ## Playing
 
@@ -21,6 +22,7 @@ Par is the fewest moves that sort the disk: one for each misplaced piece, plus o
 | Arrows, or a block's number | Chooses a block |
 | Backspace | Cancels the number, so that you can type another |
 | Enter or Space | Moves its piece into the free block |
+| [, ] | With `--any-order`, changes your plan |
 | h | Chooses a best move for you |
 | r, n, q | Restarts the level, goes on to the next once it's sorted, or quits |
 
@@ -44,11 +46,26 @@ Par is the fewest moves that sort the disk: one for each misplaced piece, plus o
 
 On four cores, a million blocks take about 0.01 s to deal and 0.02 s to solve, with every move printed. Ten million take 0.1 s and 0.15 s, in about 60 MB, and a hundred million are dealt and quietly solved in about 2 s and 450 MB. Those times leave out the cost of a pipe or a file for the moves. The work is linear, but a disk of many tiny cycles needs up to four times the memory, and one that's built to defeat the search for cycles takes about 0.1 s for a million blocks and 3 s for ten million. `bench/load.py` times any builds side by side.
 
-It exits with 1 for a disk that makes no sense, with 2 for a wrong option, or a file or terminal that it can't use, and with 102 if it can't get the memory for a disk.
+It exits with 1 for a disk that makes no sense, with 2 for a wrong option, a disk that's too large for `--any-order`, or a file or terminal that it can't use, and with 102 if it can't get the memory for a disk.
+
+## Any order
+
+With `--any-order`, any *packed* disk counts as sorted: each file's pieces lie side by side in order from 1, and the free block is first, last or between two files. An *order* names such a layout, as in `B . A`. Par is the fewest moves that reach any of them, and the *nearest* order is the one that takes that many. Ties go to the first in dictionary order, with the dot after Z.
+
+    $ echo 'A2 B2 . A1 B1 C1' | tmp/defrag solve --any-order
+    Goal: B A . C
+    A1 4 -> 3
+    A2 1 -> 4
+    B1 5 -> 1
+    Sorted in 3 moves (par 3), through 0 strikes. Pieces that read back whole: 5 of 5.
+
+`solve --any-order` takes at most 8 files and 100 blocks. Such a disk usually takes under 0.01 s, and the slowest that we've found takes about 0.1 s.
+
+In `play --any-order`, the goal row shows your *plan*, which starts alphabetical. `[` and `]` swap the file or free block that the plan has at the cursor with its neighbour, at no cost. You win as soon as the disk is packed, and "on par" counts to the order that's nearest now, whatever your plan. `h` changes your plan only if another order takes fewer moves.
 
 ## How a large disk is solved
 
-`solve` doesn't go through the game a move at a time. It reads the words as they arrive (`reader`, `words`), and plans the whole route of the free block by following all the cycles at once (`survey`, `census`, `outline`, `ring`, `route`). It forecasts the storm from its seed (`draws`, `forecast`). Then the cores each take a stretch of the route, play it and write its lines (`transcript`, `legs`, `lines`).
+Without `--any-order`, `solve` doesn't go through the game a move at a time. It reads the words as they arrive (`reader`, `words`), and plans the whole route of the free block by following all the cycles at once (`survey`, `census`, `outline`, `ring`, `route`). It forecasts the storm from its seed (`draws`, `forecast`). Then the cores each take a stretch of the route, play it and write its lines (`transcript`, `legs`, `lines`).
 
 A stretch is played on a `window`, which holds the contents of just the blocks that it uses. Each move copies what its block holds, lightning spoils the copy, and the pieces are read back at the end. So "Pieces that read back whole" would fall if a move copied from the wrong block, or a spoiled copy were linked.
 
@@ -56,11 +73,11 @@ A stretch is played on a `window`, which holds the contents of just the blocks t
 
 **Par** (`par` has its definition, and `fewest` the argument):
 
-- The par of a game, and the one that `solve` reports, is the spec's formula for the starting disk. `solve` counts it from the misplaced pieces and the cycles, and counts its moves separately, as they're relinked.
+- Without `--any-order`, the par of a game, and the one that `solve` reports, is the spec's formula for the starting disk. `solve` counts it from the misplaced pieces and the cycles, and counts its moves separately, as they're relinked.
 - No sequence of moves sorts a disk in fewer than par, and best moves sort it in just that many.
 - A game's par never changes, and no player can finish under it.
 
-**The game,** which `play` uses:
+**The game,** which `play` and `solve --any-order` use:
 
 - Wherever the power fails in a move, and whatever it leaves in the copy, every piece of every file reads back whole, both before recovery and after.
 - No two pieces ever claim the same block, and none claims the free one.
@@ -69,13 +86,21 @@ A stretch is played on a `window`, which holds the contents of just the blocks t
 - A hint puts the cursor on a piece whose move brings the end one move nearer.
 - When the plain solver ends, the disk is sorted, at par. It makes no attempt past par, so only lightning that never let up could keep it going.
 
+**Any order** (`packing` says what's packed, and `nearest` is the search):
+
+- No sequence of moves packs a disk in fewer than the game's par. The game is won just when the disk is packed.
+- After any moves, the game's nearest layout is packed, and no packed layout takes fewer moves.
+- When the solver ends, it has reached that layout at par, in any storm, and every piece reads back whole.
+- The plan is always packed. A hint changes it just if another order takes fewer moves, and points at a move that brings the end one move nearer.
+- Changing the plan, by a swap or a hint, changes nothing about the disk, the score, par or the storm.
+
 **Reading a disk** (`wording` says what a text means), however the text is cut into chunks:
 
 - A text is accepted just if it has one dot, each file's numbers run from 1 with no gap, no piece is repeated, and there are at most 4,294,967,295 blocks. So a repeated piece is never accepted.
 - The reader gives up early only on a text that no ending could make into a disk.
 - Each block of the disk that's read has the piece that its word names.
 
-**The code that `solve` runs** (`solution` says what it is to solve a disk):
+**The code that `solve` runs without `--any-order`** (`solution` says what it is to solve a disk):
 
 - Each move takes its piece from the block that has it by then, into the block that's free by then. Those are the piece and the blocks that its line is written from.
 - After every move, no two pieces share a block. The disk ends sorted, at par.
@@ -85,9 +110,9 @@ A stretch is played on a `window`, which holds the contents of just the blocks t
 
 ### Where the proofs stop
 
-- Both simulations take it as given that a relink happens wholly or not at all. In `solve`, a spoiled copy always has the same bits wrong.
-- `solve` never holds the contents of the whole disk. That the windows add up to one disk is proved of the pieces' numbers, and a piece that's parked in one window is checked against what a later one takes.
-- The claims are about calls that return. Working out par, finding a hint and playing a window are proved to end, and so is going around the cycles. It isn't proved that all of `solve` ends, or that nothing panics: indexes and sums that the compiler can't prove safe are checked at run time.
+- Both simulations take it as given that a relink happens wholly or not at all. In a window, a spoiled copy always has the same bits wrong.
+- Without `--any-order`, `solve` never holds the contents of the whole disk. That the windows add up to one disk is proved of the pieces' numbers, and a piece that's parked in one window is checked against what a later one takes.
+- The claims are about calls that return. Working out the moves to a given layout, finding a hint's move and playing a window are proved to end, and so is going around the cycles. It isn't proved that all of `solve` ends, or the search for the nearest order, or that nothing panics: indexes and sums that the compiler can't prove safe are checked at run time.
 - The fast search for cycles (`census`, `outline`) isn't proved right. What it proposes is checked on every run, and if that's refused on a good disk, a slower planner takes over, which is proved to find a route.
 - They start at the chunks that the reader is given, and stop at the numbers that a line or a summary is written from. In the game, they start at the cursor and stop short of the screen.
 
@@ -98,6 +123,7 @@ A stretch is played on a `window`, which holds the contents of just the blocks t
 - That a bad word is refused at once, and which message a refused disk gets. It's that of the plain reader in `src/plain.tests`.
 - A million blocks are solved in under two seconds. A script replays the moves that are printed, and works out par for itself.
 - Dealing and writing disks give the same answers as the plain versions. A script checks the output for up to ten million blocks against that of the first version, and for up to a million on 1, 3 and 4 cores.
+- With `--any-order`: that the option reaches the game, which pieces begin a file, how ties are broken, the order's name, the lines that are printed, and what a swap does to the plan and the cursor. Most are compared with the slow model in `src/orders.tests`. A script times the search on awkward disks of 36 and 100 blocks.
 - Levels and storms from a seed, stars, which key does what, which block a typed number chooses, and the screen.
 
-As a check on the definitions that the proofs rest on, par also matches an exhaustive search on every disk of up to 8 blocks, and the solver, the hints and `solve`'s route do on those of up to 7.
+As a check on the definitions that the proofs rest on, par also matches an exhaustive search on every disk of up to 8 blocks, and the solver, the hints and `solve`'s route do on those of up to 7. So does the distance to the nearest order, on every disk of 2 to 6 blocks.

@@ -18,8 +18,8 @@ pub type News =
   | chose_free_block
   | no_such_block(number: Int)
 
-// `plan` is the layout that the goal row shows.
-// `cursor` is a block, and `typed` is the block number that's being typed, counting from 1.
+// `plan` is the layout that the goal row shows, `cursor` is a block, and `typed` is the block
+// number that's being typed, counting from 1.
 pub type App {
   pub readonly seed: u64,
   pub readonly level: Level,

@@ -16,7 +16,7 @@ pub fn best_move(layout: Layout, goal: Layout) -> Size? {
 }
 
 // Plays to the nearest sorted layout, and shows `watch` each attempt. This is the plain solver,
-// which the tests compare the solve command with.
+// which `solve --any-order` uses, and the tests compare the fast one with.
 pub fn solve<E>(edit game: Game, watch: fn(Attempt) fails E) {
   spec end = old game.moves + distance(old game.disk.layout.links, old game.nearest.links)
   claim if succeeds {
