@@ -1,7 +1,7 @@
 # Notes
 
 ## Open questions about the spec
-None.
+- What should `u` do once lightning has destroyed the old copy? The ticket says that an undo copies nothing, because the move left the piece's old copy in the block that it freed. But that's the free block: the next attempt writes over it, and recovery erases it after any strike, even one just after the move's own relink. Linking back to it would then lose the piece, against rule 1. So in just that case, `u` first copies the piece back, still at once and safe from lightning. The other way would be to refuse the undo. To see it, on seed 2, level 1, move 3, `u`, move 3, move 1 (which is struck) and `u`.
 
 ## Rules that must always hold
 1. Wherever the power fails, every file reads back whole after recovery.
@@ -14,17 +14,19 @@ None.
 8. The disk that's solved is the one that my text describes, and a text that repeats a piece is refused.
 9. With `--any-order`, the solver, or a player who follows every hint, packs the disk at par in any storm.
 10. Changing my plan never moves a piece, costs a move, or changes par or the storm.
+11. After an undo, every piece is where it was before that move. Par is unchanged, and I still can't finish under it.
+12. An undo never changes the storm: my next attempt meets the weather that it would have met anyway.
 
 ## Other rules
 - A move counts if lightning strikes just after its relink, since it was finished.
 - The free block is never misplaced, and a piece that's home isn't a cycle.
 - Without `--any-order`, a disk is sorted when its files are in alphabetical order, each with its pieces in order, and the free block is last.
-- A level earns three stars at par with no hint, two at up to two moves over par, and otherwise one.
-- A restart brings back the same disk and the same storm, and forgets any hint, so three stars can still be earned.
+- A level earns three stars at par with no help, two at up to two moves over par, and otherwise one. A hint is help, and so is taking back a second move.
+- A restart brings back the same disk and the same storm, and forgets any hint or undo, so three stars can still be earned.
 - After the last level comes the first level of the next seed. Nothing is saved, so quitting prints the command that returns to the level.
 - Choosing the free block, or a number that isn't on the disk, costs no move. A sorted disk takes no more moves.
 - The cursor follows a number as it's typed, for as long as it names a block, and stays there if the number is canceled or refused. Digits after the third, not counting leading zeros, are ignored.
-- Keys work while a move is being played back, and the next move cuts the playback short.
+- Keys work while a move is being played back, and the next move or undo cuts the playback short.
 - A terminal that's too small for the level shows the size it needs, and takes no moves.
 - A storm's percentage is the chance that each attempt is struck. Of those strikes, 8 in 10 land in the copy, 1 just before the relink and 1 just after it, so even a storm of 100% can be played through.
 - A disk has at most 26 files, one for each letter, and 4,294,967,295 blocks, since a link is 32 bits wide. It may skip letters, but not a file's piece numbers. `deal --blocks` goes up to the same limit.
@@ -33,6 +35,14 @@ None.
 - `solve` needn't hold one whole disk. It may hold the contents a window at a time, and add up "Pieces that read back whole" from those.
 - `solve` stops reading at the first word that can't be a piece, without waiting for the input to end. A letter followed only by digits is read to its end, however long it is.
 - `deal` and `solve` use seed 1 unless they're given another.
+
+### Taking back a move
+- `u` takes back the last move that counted, even if interrupted attempts have followed it. It's instant, and lightning can't strike it.
+- Moves falls by one, and "on par" or "2 over" is as it was before that move. Strikes and the plan stay.
+- The cursor goes to the piece, a half-typed number is canceled, and the screen says where the piece went.
+- It goes back one move only. Before a level's first move, or after an undo until the next move counts, `u` only says "There's no move to take back." A half-typed number stays, a strike's playback goes on, and it isn't help.
+- Once the level is won, `u` does nothing, even while the winning move is being played back.
+- Each level's first undo is free, and is free again after `r`.
 
 ### With `--any-order`
 - Any packed disk is sorted: each file's pieces lie side by side in order from 1, and the free block is first, last or between two files.
