@@ -74,6 +74,16 @@ pub fn Disk.move(edit self, piece: Size, cut: Cut?) -> Bool {
   true
 }
 
+// Links the piece back to the old copy that its move left in the free block. If lightning has
+// struck since, recovery has erased that copy, so it has to be written again first.
+pub fn Disk.move_back(edit self, piece: Size) {
+  require piece < @layout.piece_count()
+
+  data = @read(piece)
+  if @blocks[@layout.free_block()] != data { @write_free_block(data) }
+  @relink(piece)
+}
+
 // Runs when the power comes back. A cut can only have left a spoiled or stale copy in the free
 // block, so recovery erases that, and takes the same time on a disk of any size.
 pub fn Disk.recover(edit self) {

@@ -31,6 +31,25 @@ test "a relink that landed survives the cut" {
   expect disk.blocks == [contents(1), contents(2), contents(0), blank]
 }
 
+test "moving back links to the old copy, and changes no block" {
+  var disk = jumbled()
+  expect disk.move(0, none)
+  blocks = disk.blocks
+  disk.move_back(0)
+  expect disk.layout == jumbled().layout and disk.blocks == blocks
+}
+
+test "moving back restores an old copy that was lost to a strike" {
+  var disk = jumbled()
+  expect disk.move(0, none)
+  cut: Cut = each(:during_copy(2, 7), :before_relink, :after_relink)
+  if cut != :after_relink { expect not disk.move(1, cut) }
+  disk.recover()
+  expect disk.blocks[3] == blank
+  disk.move_back(0)
+  expect disk.layout == jumbled().layout and disk.blocks[3] == contents(0)
+}
+
 type Piece = Size where it < 3
 
 test "wherever the power fails, every piece is whole and has its own block" (

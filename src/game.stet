@@ -8,7 +8,8 @@ import ./layout { Layout }
 import ./par { par_of }
 import ./storm { Storm }
 
-// `nearest` is the sorted layout that takes the fewest moves from here.
+// `nearest` is the sorted layout that takes the fewest moves from here. `last_moved` is the piece
+// of the last move that counted, until that's taken back.
 pub type Game {
   pub readonly disk: Disk,
   pub readonly storm: Storm,
@@ -17,6 +18,7 @@ pub type Game {
   pub readonly par: Int,
   pub readonly moves: Int = 0,
   pub readonly strikes: Int = 0,
+  pub readonly last_moved: Size? = none,
 }
   claim @aim.is_nearest(@disk.layout.links, @nearest.links)
   // Nobody can finish under par, however they play and wherever lightning strikes.
@@ -75,7 +77,11 @@ pub fn Game.play(edit self, piece: Size) -> Attempt {
   cut = @storm.next_cut()
   has_moved = @disk.move(piece, cut)
   prove if has_moved { @disk.layout.links == moved(before, piece) }
-  if has_moved { @moves += 1 }
+  if has_moved {
+    @moves += 1
+    @last_moved = piece
+  }
+
   if has_moved and not is_on_course { @nearest = @aim.nearest(@disk.layout) }
   proof goals.move_gains(before, @nearest.links, piece)
   if cut is not none {
@@ -84,6 +90,16 @@ pub fn Game.play(edit self, piece: Size) -> Attempt {
   }
 
   Attempt { piece, from, to, cut, has_moved }
+}
+
+// Takes back the last move that counted, and returns its piece. It goes back one move only.
+pub fn Game.undo(edit self) -> Size? {
+  piece = try @last_moved
+  @disk.move_back(piece)
+  @moves -= 1
+  @last_moved = none
+  @nearest = @aim.nearest(@disk.layout)
+  piece
 }
 
 pub fn Game.is_won(self) -> Bool {
