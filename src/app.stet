@@ -17,6 +17,17 @@ pub type News =
   | hint(piece: Size, has_changed_plan: Bool)
   | chose_free_block
   | no_such_block(number: Int)
+  | went_back(piece: Size, to: Size)
+  | nothing_to_undo(last_shown: (Attempt, Duration)?)
+
+// The attempt to play back, and when it started.
+fn News.shown_attempt(self) -> (Attempt, Duration)? {
+  match self {
+    :attempt(attempt, started) => (attempt, started)
+    :nothing_to_undo(last_shown) => last_shown
+    else => none
+  }
+}
 
 // `plan` is the layout that the goal row shows, `cursor` is a block, and `typed` is the block
 // number that's being typed, counting from 1.
@@ -49,7 +60,7 @@ pub fn App.layout(self) -> read Layout { @game.disk.layout }
 
 // The move that's still being shown, if there is one.
 pub fn App.playback(self, now: Duration) -> Playback? {
-  :attempt(attempt, started) = @news else return none
+  (attempt, started) = try @news.shown_attempt()
   playback.at(attempt, now - started)
 }
 
@@ -110,6 +121,19 @@ pub fn App.move_chosen(edit self, now: Duration) {
     @news = :attempt(@game.play(@layout().owners()[@cursor]), now)
     if @game.is_won() { @plan = @game.nearest }
   }
+}
+
+// Takes back the last move that counted, and puts the cursor on its piece.
+pub fn App.undo(edit self) {
+  if @game.is_won() { return }
+  piece = @game.undo() else {
+    @news = :nothing_to_undo(@news.shown_attempt())
+    return
+  }
+
+  @cursor = @layout().links[piece]
+  @typed = none
+  @news = :went_back(piece, @cursor)
 }
 
 // Swaps the file, or the free block, that the plan has at the cursor with its neighbour. The cursor

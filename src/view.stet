@@ -81,6 +81,7 @@ fn handle_keys(edit state: App) {
 
   if ui.is_pressed(:backspace) { state.clear_typed() }
   if ui.is_pressed(:enter) or ui.is_pressed(:char(' ')) { state.move_chosen(ui.elapsed()) }
+  if ui.is_pressed(:char('u')) { state.undo() }
   if ui.is_pressed(:char('h')) { state.hint() }
   if ui.is_pressed(:char('[')) { state.swap_in_plan(:left) }
   if ui.is_pressed(:char(']')) { state.swap_in_plan(:right) }
@@ -93,8 +94,8 @@ fn help(state: App) -> Text {
   }
 
   if state.typed is some(number) { return "Block {number}_   Enter move   Backspace cancel" }
-  plan = if state.is_any_order() { "[ ] plan   " } else { "" }
-  "Arrows or number choose   Enter move   {plan}h hint   r restart   q quit"
+  plan = if state.is_any_order() { "[ ] plan  " } else { "" }
+  "Arrows/number choose  Enter move  u undo  {plan}h hint  r restart  q quit"
 }
 
 fn score(state: App) -> List<Run> {
@@ -114,7 +115,7 @@ fn score(state: App) -> List<Run> {
 }
 
 fn news(state: App, playing: Playback?) -> Text {
-  if playing is some(shown) {
+  if state.news is :attempt(_, _) and playing is some(shown) {
     if shown.is_dark() { return "CRACK! The power is out." }
     return "Copying {state.files.name(shown.attempt.piece)} to block {shown.attempt.to + 1}."
   }
@@ -126,6 +127,8 @@ fn news(state: App, playing: Playback?) -> Text {
     :hint(piece, has_changed_plan) => hint_news(state, piece, has_changed_plan)
     :chose_free_block => "That's the free block. Choose the piece to copy into it."
     :no_such_block(number) => "There's no block {number}."
+    :went_back(piece, to) => "{state.files.name(piece)} went back to block {to + 1}."
+    :nothing_to_undo(_) => "There's no move to take back."
   }
 }
 

@@ -23,10 +23,15 @@ fn Player.wait(edit self, time: Duration) -> Text {
   @screen()
 }
 
+// Types the keys, and returns the screen before any time has passed.
+fn Player.tap(edit self, keys: Str) -> Text {
+  @session.send_keys(keys)
+  @screen()
+}
+
 // Types the keys, and returns the screen once any move has been played back.
 fn Player.press(edit self, keys: Str) -> Text {
-  @session.send_keys(keys)
-  _ = @screen()
+  _ = @tap(keys)
   @wait(2s)
 }
 
@@ -50,6 +55,7 @@ test "every level fits 80 by 24, and shows its disk and its goal" (seed: u64, le
   goal = disk.words().list().sorted_by(word => (word == ".", word[0], word.size, word))
   expect words_after(screen, "goal") == goal
   expect screen.contains("q quit") and not screen.contains("…")
+  expect screen.contains("u undo")
 }
 
 test "a block is chosen by its number or by the arrows" {
@@ -198,4 +204,69 @@ test "packing in an order that takes one more move wins 1 move over par" {
   }
 
   expect wins > 0
+}
+
+fn disk_on(screen: Str) -> Text { row(screen, "holds").join(" ") }
+
+const no_move = "There's no move to take back."
+
+test "a slip that's taken back still wins three stars, and a win can't be taken back" {
+  var player = Player(7, 1)
+  expect player.press("4\r").contains("Moves 1   Par 4   2 over")
+  screen = player.press("u")
+  expect disk_on(screen) == "A2 B3 . B2 B1 A1" and screen.contains("Moves 0   Par 4   on par")
+  expect screen.contains("┏ 4  ┓") and screen.contains("B2 went back to block 4.")
+
+  won = player.press("5\r2\r1\r6\r")
+  expect won.contains("★★★ Sorted at par, and 5 of 5 pieces read back whole.")
+  expect player.tap("u") == won
+}
+
+test "an undo goes back one move only" {
+  var player = Player(7, 1)
+  expect player.press("u").contains(no_move)
+  for (keys, message) in [("5\r2\ru", "B3 went back to block 2."), ("u", no_move)] {
+    screen = player.press(keys)
+    expect disk_on(screen) == "A2 B3 B1 B2 . A1"
+    expect screen.contains("Moves 1 ") and screen.contains(message)
+  }
+
+  expect player.press("2\r1\r6\r").contains("★★★")
+}
+
+test "an undo leaves the storm alone, and reaches past an interrupted move" {
+  var player = Player(2, 1)
+  expect player.press("3\ru3\r").contains("Moves 1   Par 4   on par   Strikes 0")
+  expect player.press("1\r").contains("No move counted")
+
+  // That strike destroyed the old copy of A2.
+  screen = player.press("u")
+  expect disk_on(screen) == "A3 . A2 B1 A1 B2" and screen.contains("A2 went back to block 3.")
+  expect screen.contains("Moves 0   Par 4   on par   Strikes 1")
+  expect player.state.game.disk.blocks[2] == App(2, 1).game.disk.blocks[2]
+}
+
+test "an undo keeps the plan, and cancels a half-typed number" {
+  var player = Player(7, 2, is_any_order: true)
+  expect player.press("2\r").contains("Par 4   2 over")
+  expect player.press("]7").contains("Block 7_")
+  screen = player.press("u")
+  expect disk_on(screen) == "A4 A2 B2 . A3 B1 A1 B3" and screen.contains("Moves 0   Par 4   on par")
+  expect row(screen, "goal").join(" ") == "B1 B2 B3 A1 A2 A3 A4 ."
+  expect screen.contains("┏ 2  ┓") and player.state.typed is none
+}
+
+test "an undo cuts a playback short" {
+  var player = Player(7, 1)
+  expect player.tap("4\r").contains("Copying B2")
+  screen = player.tap("u")
+  expect disk_on(screen) == "A2 B3 . B2 B1 A1" and screen.contains("B2 went back to block 4.")
+}
+
+test "with no move to take back, a half-typed number stays and a strike's playback goes on" {
+  var player = Player(2, 1)
+  expect player.tap("3\ru3\ru1\r5uu").contains(no_move)
+  screen = player.wait(250ms)
+  expect screen.contains(no_move) and screen.contains("▟▘")
+  expect screen.contains("Block 5_") and screen.contains("┏ 5  ┓")
 }
