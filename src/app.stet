@@ -41,6 +41,7 @@ pub type App {
   pub readonly typed: Int? = none,
   pub readonly news: News = :instructions,
   pub readonly had_help: Bool = false,
+  pub readonly has_undone: Bool = false,
 }
   claim @plan.links.size == @game.disk.layout.links.size and @game.aim.accepts(@plan.links)
 
@@ -123,7 +124,7 @@ pub fn App.move_chosen(edit self, now: Duration) {
   }
 }
 
-// Takes back the last move that counted, and puts the cursor on its piece.
+// Takes back the last move that counted, and puts the cursor on its piece. The first one is free.
 pub fn App.undo(edit self) {
   if @game.is_won() { return }
   piece = @game.undo() else {
@@ -134,6 +135,8 @@ pub fn App.undo(edit self) {
   @cursor = @layout().links[piece]
   @typed = none
   @news = :went_back(piece, @cursor)
+  if @has_undone { @had_help = true }
+  @has_undone = true
 }
 
 // Swaps the file, or the free block, that the plan has at the cursor with its neighbour. The cursor

@@ -233,3 +233,27 @@ test "the plan can't be changed without the option, or after a win" {
   app.swap_in_plan(each(Side.all))
   expect (app.plan, app.cursor, app.typed) == before
 }
+
+fn App.slip_and_undo(edit self) {
+  @insist(0)
+  @undo()
+}
+
+test "each level has one free undo" {
+  var app = App(5, 9, each(false, true))
+  for _ in 0..2 {
+    app.slip_and_undo()
+    expect not app.had_help
+    app.slip_and_undo()
+    expect app.had_help
+    app.next_level()
+  }
+}
+
+test "a free undo doesn't forget a hint" {
+  var app = App(5, 9)
+  app.hint()
+  app.slip_and_undo()
+  app.finish()
+  expect app.game.moves == app.game.par and app.stars() == 2
+}

@@ -234,6 +234,12 @@ test "an undo goes back one move only" {
   expect player.press("2\r1\r6\r").contains("★★★")
 }
 
+test "a second undo counts as help, until a restart" {
+  var player = Player(7, 1)
+  expect player.press("4\ru1\ru5\r2\r1\r6\r").contains("★★☆ Sorted at par, with help,")
+  expect player.press("r4\ru5\r2\r1\r6\r").contains("★★★ Sorted at par, and")
+}
+
 test "an undo leaves the storm alone, and reaches past an interrupted move" {
   var player = Player(2, 1)
   expect player.press("3\ru3\r").contains("Moves 1   Par 4   on par   Strikes 0")
