@@ -126,6 +126,24 @@ pub fn App.move_chosen(edit self, now: Duration) {
 
 // Takes back the last move that counted, and puts the cursor on its piece. The first one is free.
 pub fn App.undo(edit self) {
+  spec before = old @game.disk.layout
+  claim identical(@game.storm, old @game.storm) and @game.strikes == old @game.strikes
+  claim @game.par == old @game.par and @plan == old @plan
+  claim if (old @game.aim).accepts(before.links) {
+    identical(self, old self)
+  } else if old @game.last_moved is some(piece) {
+    @game.disk.layout.is_one_move_after(before, piece)
+      and @game.moves == old @game.moves - 1
+      and @game.last_moved is none
+      and @cursor == @game.disk.layout.links[piece]
+      and @typed is none
+      and @news == :went_back(piece, @cursor)
+      and @has_undone
+      and @had_help == (old @had_help or old @has_undone)
+  } else {
+    @news is :nothing_to_undo(_) and identical(self, App { ..old self, news: @news })
+  }
+
   if @game.is_won() { return }
   piece = @game.undo() else {
     @news = :nothing_to_undo(@news.shown_attempt())

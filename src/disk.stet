@@ -62,6 +62,9 @@ pub fn Disk.move(edit self, piece: Size, cut: Cut?) -> Bool {
     @layout.links == old @layout.links
   }
 
+  // A move leaves the old copy behind.
+  claim if result { @blocks[@layout.free_block()] == contents(piece) }
+
   data = @read(piece)
   if cut is some(:during_copy(copied, noise)) {
     @write_free_block(spoiled(data, copied, noise))
@@ -78,6 +81,8 @@ pub fn Disk.move(edit self, piece: Size, cut: Cut?) -> Bool {
 // struck since, recovery has erased that copy, so it has to be written again first.
 pub fn Disk.move_back(edit self, piece: Size) {
   require piece < @layout.piece_count()
+  claim @layout.is_one_move_after(old @layout, piece)
+  claim if (old @blocks)[old @layout.free_block()] == contents(piece) { @blocks == old @blocks }
 
   data = @read(piece)
   if @blocks[@layout.free_block()] != data { @write_free_block(data) }

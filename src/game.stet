@@ -23,6 +23,14 @@ pub type Game {
   claim @aim.is_nearest(@disk.layout.links, @nearest.links)
   // Nobody can finish under par, however they play and wherever lightning strikes.
   claim @moves + distance(@disk.layout.links, @nearest.links) >= @par
+  // Nor can they by taking back a move.
+  claim if @last_moved is some(piece) {
+    piece < @disk.layout.piece_count() and every goal: List<u32> {
+      if goal.size == @disk.layout.links.size and @aim.accepts(goal) {
+        @moves - 1 + distance(moved(@disk.layout.links, piece), goal) >= @par
+      }
+    }
+  }
   claim every method { @par == old @par and @aim == old @aim }
 
 // What happened to one move. `from` and `to` are blocks.
@@ -33,6 +41,7 @@ pub fn Game.new(take layout: Layout, take storm: Storm, take aim: Aim = :alphabe
   claim result.par == distance(old layout.links, result.nearest.links)
   claim if result.aim is :alphabetical { result.par == par_of(old layout.links) }
   claim result.moves == 0 and result.strikes == 0
+  claim result.last_moved is none
 
   nearest = aim.nearest(layout)
   prove if aim is :alphabetical {
@@ -54,6 +63,9 @@ pub fn Game.play(edit self, piece: Size) -> Attempt {
   } else {
     @moves == old @moves and @disk.layout.links == old @disk.layout.links
   }
+
+  // The move to take back is the last one that counted.
+  claim if result.has_moved { @last_moved == piece } else { @last_moved == old @last_moved }
 
   // The report names the piece, the block that it was in, and the block that was free.
   claim result.piece == piece
@@ -77,6 +89,7 @@ pub fn Game.play(edit self, piece: Size) -> Attempt {
   cut = @storm.next_cut()
   has_moved = @disk.move(piece, cut)
   prove if has_moved { @disk.layout.links == moved(before, piece) }
+  prove if has_moved { moved(@disk.layout.links, piece) == before }
   if has_moved {
     @moves += 1
     @last_moved = piece
@@ -94,12 +107,44 @@ pub fn Game.play(edit self, piece: Size) -> Attempt {
 
 // Takes back the last move that counted, and returns its piece. It goes back one move only.
 pub fn Game.undo(edit self) -> Size? {
+  claim result == old @last_moved and @last_moved is none
+  claim if result is some(piece) {
+    @moves == old @moves - 1 and @disk.layout.is_one_move_after(old @disk.layout, piece)
+  } else {
+    identical(self, old self)
+  }
+
+  claim identical(@storm, old @storm) and @strikes == old @strikes
+
   piece = try @last_moved
+  spec before = @disk.layout.links
   @disk.move_back(piece)
+  prove @disk.layout.links == moved(before, piece)
   @moves -= 1
   @last_moved = none
   @nearest = @aim.nearest(@disk.layout)
   piece
+}
+
+// Only the claim below calls this.
+fn undone(game: Game) -> Game {
+  var after = game
+  _ = after.undo()
+  after
+}
+
+// An undo puts every piece back where it was before the move, and the score too. What's required
+// here is what `play` claims of a move that counts, and an interrupted one changes none of it.
+pub proof fn undo_restores(start: Game, later: Game, piece: Size) {
+  require later.disk.layout.is_one_move_after(start.disk.layout, piece), later.last_moved == piece
+  require later.moves == start.moves + 1, later.par == start.par, later.aim == start.aim
+  claim if undone(later) returns back {
+    back.disk.layout.links == start.disk.layout.links
+      and back.moves == start.moves
+      and back.par == start.par
+      and distance(back.disk.layout.links, back.nearest.links)
+        == distance(start.disk.layout.links, start.nearest.links)
+  }
 }
 
 pub fn Game.is_won(self) -> Bool {
