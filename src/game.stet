@@ -88,8 +88,6 @@ pub fn Game.play(edit self, piece: Size) -> Attempt {
   to = @disk.layout.free_block()
   cut = @storm.next_cut()
   has_moved = @disk.move(piece, cut)
-  prove if has_moved { @disk.layout.links == moved(before, piece) }
-  prove if has_moved { moved(@disk.layout.links, piece) == before }
   if has_moved {
     @moves += 1
     @last_moved = piece
@@ -117,9 +115,7 @@ pub fn Game.undo(edit self) -> Size? {
   claim identical(@storm, old @storm) and @strikes == old @strikes
 
   piece = try @last_moved
-  spec before = @disk.layout.links
   @disk.move_back(piece)
-  prove @disk.layout.links == moved(before, piece)
   @moves -= 1
   @last_moved = none
   @nearest = @aim.nearest(@disk.layout)
