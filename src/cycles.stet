@@ -40,11 +40,7 @@ proof fn meets_at_start(next: [u32], from: Int, early: Int, late: Int) {
   claim follow(next, from, late - early) == from
   decreases early
 
-  if early > 0 {
-    stays_in_range(next, from, early - 1)
-    stays_in_range(next, from, late - 1)
-    meets_at_start(next, from, early - 1, late - 1)
-  }
+  if early > 0 { meets_at_start(next, from, early - 1, late - 1) }
 }
 
 pub spec fn cycle_size(next: [u32], from: Int) -> Int { first_return(next, from, 1) }

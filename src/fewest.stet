@@ -177,9 +177,7 @@ proof fn ends_one_cycle_at_most(links: [u32], piece: Int, end: Int) {
     ends_one_cycle_at_most(links, piece, top)
     if opens_cycle(links, top) and in_cycle(links, top, piece) {
       cycles_agree(links, top, piece)
-      prove every lowest in 0..top { not in_cycle(links, lowest, piece) } by {
-        if in_cycle(links, lowest, piece) { cycles_agree(links, lowest, piece) }
-      }
+      prove every lowest in 0..top { not in_cycle(links, lowest, piece) }
     } else if opens_cycle(links, top) {
       keeps_other_cycle(links, piece, top)
     }

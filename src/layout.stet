@@ -77,13 +77,15 @@ pub fn Layout.par(self) -> Int {
 
   var is_visited = List.filled(@links.size, false), misplaced = 0, opened = 0
   visit_cycle(@links, @piece_count(), edit is_visited)
+
+  // The free block's cycle costs no extra move, so it's marked before any is counted.
   proof par.free_cycle_is_behind(@links)
   for piece in 0..@piece_count() {
-    invariant is_visited.size == @links.size
     invariant every other in 0..@links.size {
       is_visited[other] == not is_all_from(@links, other, piece)
     }
 
+    // Each misplaced piece so far is counted.
     invariant misplaced == range_list(0, piece).count(other => @links[other] != other)
 
     // Each cycle is counted once, at its lowest piece.

@@ -108,8 +108,10 @@ fn Reader.join(edit self, take chunk: Chunk) {
   @partial.extend(chunk.head)
   tail = chunk.tail else return
 
-  // Both joins are beside a space, so neither cuts a word.
+  // The first join is beside a space, so it cuts no word.
   proof words_join(@done, @partial)
+
+  // Nor does the second.
   proof words_join(@done + @partial, chunk.middle)
   @words.add_plainly(@partial)
   @words.append(chunk.words)
@@ -294,6 +296,8 @@ fn number_plainly(
   var is_seen = List.filled(codes.size, false), long_count = 0
   for block in 0..codes.size {
     invariant long_count == long_numbers_in(words[..block]).size and is_seen.size == codes.size
+
+    // The codes are rewritten in place, and those from here on are still as they were read.
     invariant every at in block..codes.size { is_code(codes[at], words[at]) }
     invariant every at in 0..block {
       is_numbered(words, words[at]) and codes[at] == home_of(words, words[at])
@@ -305,7 +309,6 @@ fn number_plainly(
       }
     }
 
-    proof next_long_number(words, block)
     file = file_of(codes[block])
     var number = Int(index_of(codes[block])) + 1
     if number > long_index {

@@ -10,15 +10,6 @@ proof fn same_counts(codes: [u32], words: [List<u8>], file: Int) {
   }
 }
 
-proof fn next_long_number(words: [List<u8>], at: Int) {
-  require 0 <= at < words.size
-
-  spec earlier = long_numbers_in(words[..at]).size
-  spec is_long = number_in(words[at]) > long_index
-  claim long_numbers_in(words[..at + 1]).size == earlier + Int(is_long)
-  claim if is_long { long_numbers_in(words).get(earlier) == number_in(words[at]) }
-}
-
 proof fn all_are_short(words: [List<u8>]) {
   require long_numbers_in(words).size == 0
   claim every at in 0..words.size { number_in(words[at]) <= long_index }
