@@ -31,7 +31,8 @@ try:
     wait_for("Cloudburst")
 
     # The extra Enters retry a move that was struck. After one that wasn't, they fall on the free
-    # block, and do nothing.
+    # block, and do nothing. A1 is already home, so moving it is a slip that has to be taken back.
+    os.write(keyboard, b"1" + b"\r" * 8 + b"u")
     for move in moves:
         os.write(keyboard, move.split()[1] + b"\r" * 8)
 
