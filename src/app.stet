@@ -105,13 +105,16 @@ pub fn App.move_chosen(edit self, now: Duration) {
       and told.to == before.free_block()
       and @game.moves == old @game.moves + Int(told.has_moved)
       and if told.has_moved {
-        @game.disk.layout.is_one_move_after(before, told.piece)
+        @game.disk.layout.is_one_move_after(before, told.piece) and @game.last_moved == told.piece
       } else {
         @game.disk.layout.links == before.links
       }
   } else {
     @game.moves == old @game.moves and @game.disk.layout.links == before.links
   }
+
+  // Only a move that counts changes which one would be taken back.
+  claim if @game.moves == old @game.moves { @game.last_moved == old @game.last_moved }
 
   if @game.is_won() { return }
   if @typed.take() is some(number) and not @has_block(number) {

@@ -1,7 +1,7 @@
 // One disk being sorted in one storm, and the score so far. The player and the plain solver both
 // move through this.
 import ./aim { Aim }
-import ./disk { Cut, Disk }
+import ./disk { Cut, Disk, contents }
 import ./fewest { moved }
 import ./goals { distance, is_best_for }
 import ./layout { Layout }
@@ -67,6 +67,9 @@ pub fn Game.play(edit self, piece: Size) -> Attempt {
   // The move to take back is the last one that counted.
   claim if result.has_moved { @last_moved == piece } else { @last_moved == old @last_moved }
 
+  // Unless lightning strikes, the piece's old copy stays in the block that it freed.
+  claim if result.cut is none { @disk.blocks[result.from] == contents(piece) }
+
   // The report names the piece, the block that it was in, and the block that was free.
   claim result.piece == piece
   claim result.from == (old @disk.layout.links)[piece]
@@ -113,6 +116,12 @@ pub fn Game.undo(edit self) -> Size? {
   }
 
   claim identical(@storm, old @storm) and @strikes == old @strikes
+
+  // It copies nothing while the old copy is there.
+  spec left_behind = (old @disk.blocks)[old @disk.layout.free_block()]
+  claim if result is some(piece) and left_behind == contents(piece) {
+    @disk.blocks == old @disk.blocks
+  }
 
   piece = try @last_moved
   @disk.move_back(piece)
