@@ -22,9 +22,14 @@ Par is the fewest moves that sort the disk: one for each misplaced piece, plus o
 | Arrows, or a block's number | Chooses a block |
 | Backspace | Cancels the number, so that you can type another |
 | Enter or Space | Moves its piece into the free block |
+| u | Takes back your last move |
 | [, ] | With `--any-order`, changes your plan |
 | h | Chooses a best move for you |
 | r, n, q | Restarts the level, goes on to the next once it's sorted, or quits |
+
+`u` goes back one move only, and not once the level is won. It's instant, and lightning can't strike it. Moves falls by one, and Strikes and your plan stay as they are. The first undo in a level is free, and a second counts as help, as a hint does, so it costs the third star.
+
+A move leaves the piece's old copy in the block that it freed, so an undo just links the file back to that. If lightning has struck since, the old copy is gone, and the undo writes it again first.
 
 ## Solving
 
@@ -86,6 +91,14 @@ A stretch is played on a `window`, which holds the contents of just the blocks t
 - A hint puts the cursor on a piece whose move brings the end one move nearer.
 - When the plain solver ends, the disk is sorted, at par. It makes no attempt past par, so only lightning that never let up could keep it going.
 
+**Taking back a move:**
+
+- An undo takes back the last move that counted, even if interrupted ones followed it. Every piece is then where it was before that move, and reads back whole. Moves, and the fewest moves that are left, are as they were too.
+- It changes neither par, the storm, the strikes nor the plan, and you still can't finish under par.
+- A move that isn't struck leaves its old copy behind, and while that's there, an undo changes no block's contents.
+- It puts the cursor on the piece and cancels a half-typed number.
+- Before the first move, or after an undo until a move counts, it changes only the message. Once the level is won, it changes nothing.
+
 **Any order** (`packing` says what's packed, and `nearest` is the search):
 
 - No sequence of moves packs a disk in fewer than the game's par. The game is won just when the disk is packed.
@@ -124,6 +137,7 @@ A stretch is played on a `window`, which holds the contents of just the blocks t
 - A million blocks are solved in under two seconds. A script replays the moves that are printed, and works out par for itself.
 - Dealing and writing disks give the same answers as the plain versions. A script checks the output for up to ten million blocks against that of the first version, and for up to a million on 1, 3 and 4 cores.
 - With `--any-order`: that the option reaches the game, which pieces begin a file, how ties are broken, the order's name, the lines that are printed, and what a swap does to the plan and the cursor. Most are compared with the slow model in `src/orders.tests`. A script times the search on awkward disks of 36 and 100 blocks.
+- That an undo cuts a playback short, that just the first in a level is free, and that `r` and `n` forget them. Undos among random moves, in any storm, are also compared with going back to a saved game.
 - Levels and storms from a seed, stars, which key does what, which block a typed number chooses, and the screen.
 
 As a check on the definitions that the proofs rest on, par also matches an exhaustive search on every disk of up to 8 blocks, and the solver, the hints and `solve`'s route do on those of up to 7. So does the distance to the nearest order, on every disk of 2 to 6 blocks.
