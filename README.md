@@ -78,7 +78,7 @@ A stretch is played on a `window`, which holds the contents of just the blocks t
 
 **Par** (`par` has its definition, and `fewest` the argument):
 
-- Without `--any-order`, the par of a game, and the one that `solve` reports, is the spec's formula for the starting disk. `solve` counts it from the misplaced pieces and the cycles, and counts its moves separately, as they're relinked.
+- Without `--any-order`, the par of a game, and the one that `solve` reports, is the spec's formula for the starting disk.
 - No sequence of moves sorts a disk in fewer than par, and best moves sort it in just that many.
 - A game's par never changes, and no player can finish under it.
 
@@ -86,30 +86,30 @@ A stretch is played on a `window`, which holds the contents of just the blocks t
 
 - Wherever the power fails in a move, and whatever it leaves in the copy, every piece of every file reads back whole, both before recovery and after.
 - No two pieces ever claim the same block, and none claims the free one.
-- A move that's interrupted changes neither the score nor the layout. One that's finished counts once and moves only its piece, and only lightning interrupts a move.
-- Choosing a piece on an unsorted disk tries to move that piece. The move's report has that piece, the block that it was in, the block that was free, and whether it moved.
+- Only lightning interrupts a move. An interrupted move isn't counted and moves no piece. A finished one counts once and moves only its piece.
+- The piece that a move tries is the one under the cursor. The move's report has that piece, the block that it was in, the block that was free, and whether it moved.
 - A hint puts the cursor on a piece whose move brings the end one move nearer.
-- When the plain solver ends, the disk is sorted, at par. It makes no attempt past par, so only lightning that never let up could keep it going.
+- When the game's own solver ends, the disk is sorted at par, in any storm. It tries no move past par.
 
 **Taking back a move:**
 
-- An undo takes back the last move that counted, even if interrupted ones followed it. Every piece is then where it was before that move, and reads back whole. Moves, and the fewest moves that are left, are as they were too.
+- An undo takes back the last move that counted, even if interrupted ones followed it. Every piece is then where it was before that move, and reads back whole. The count of moves, and the fewest that are left to make, are as they were too.
 - It changes neither par, the storm, the strikes nor the plan, and you still can't finish under par.
 - A move that isn't struck leaves its old copy behind, and while that's there, an undo changes no block's contents.
 - It puts the cursor on the piece and cancels a half-typed number.
-- Before the first move, or after an undo until a move counts, it changes only the message. Once the level is won, it changes nothing.
+- It goes back one move only. With no move to take back, it changes only the message. Once the level is won, it changes nothing.
 
-**Any order** (`packing` says what's packed, and `nearest` is the search):
+**Any order** (`packing` says what's packed, and `nearest` is the search). These proofs take it as given which piece begins each file. Working that out is only tested.
 
 - No sequence of moves packs a disk in fewer than the game's par. The game is won just when the disk is packed.
-- After any moves, the game's nearest layout is packed, and no packed layout takes fewer moves.
-- When the solver ends, it has reached that layout at par, in any storm, and every piece reads back whole.
-- The plan is always packed. A hint changes it just if another order takes fewer moves, and points at a move that brings the end one move nearer.
-- Changing the plan, by a swap or a hint, changes nothing about the disk, the score, par or the storm.
+- After any moves, no order takes fewer moves than the one that the game holds to be nearest.
+- When the solver ends, it has reached that order at par, in any storm, and every piece reads back whole.
+- The plan is always packed. A hint changes it when another order takes fewer moves, and only then.
+- Changing the plan never moves a piece, costs a move, or changes par or the storm. A hint that changes it still counts as help.
 
 **Reading a disk** (`wording` says what a text means), however the text is cut into chunks:
 
-- A text is accepted just if it has one dot, each file's numbers run from 1 with no gap, no piece is repeated, and there are at most 4,294,967,295 blocks. So a repeated piece is never accepted.
+- A text is accepted if it's a disk, and refused otherwise. A disk has one dot, every other word is a piece, each file's numbers run from 1 with no gap or repeat, and there are at most 4,294,967,295 blocks.
 - The reader gives up early only on a text that no ending could make into a disk.
 - Each block of the disk that's read has the piece that its word names.
 
@@ -117,27 +117,27 @@ A stretch is played on a `window`, which holds the contents of just the blocks t
 
 - Each move takes its piece from the block that has it by then, into the block that's free by then. Those are the piece and the blocks that its line is written from.
 - After every move, no two pieces share a block. The disk ends sorted, at par.
-- Whichever attempts lightning strikes, every piece in a window reads back whole, before recovery and after, and an interrupted move isn't counted. A window skips none of the strikes that it's given.
-- The route's moves are each made once, in order, and the summary comes only after the last. Its moves equal its par, and all its pieces read back whole.
+- Whichever attempts lightning strikes, every piece in a window reads back whole, before recovery and after, and an interrupted move isn't counted. A window takes the strikes that it's given in order, until its moves are made.
+- Each move is made once, in order, and the summary comes only after the last. The summary's moves equal its par, and it counts every piece as whole.
 - The fast code that turns numbers of up to eight digits into text gives the right digits.
 
 ### Where the proofs stop
 
-- Both simulations take it as given that a relink happens wholly or not at all. In a window, a spoiled copy always has the same bits wrong.
-- Without `--any-order`, `solve` never holds the contents of the whole disk. That the windows add up to one disk is proved of the pieces' numbers, and a piece that's parked in one window is checked against what a later one takes.
-- The claims are about calls that return. Working out the moves to a given layout, finding a hint's move and playing a window are proved to end, and so is going around the cycles. It isn't proved that all of `solve` ends, or the search for the nearest order, or that nothing panics: indexes and sums that the compiler can't prove safe are checked at run time.
-- The fast search for cycles (`census`, `outline`) isn't proved right. What it proposes is checked on every run, and if that's refused on a good disk, a slower planner takes over, which is proved to find a route.
-- They start at the chunks that the reader is given, and stop at the numbers that a line or a summary is written from. In the game, they start at the cursor and stop short of the screen.
+- They stop short of the keyboard, the screen and the printed text. In the game, they go from the cursor to the state that's drawn. In `solve`, they go from the input's chunks to the numbers that each line is written from.
+- They take it as given that a relink happens wholly or not at all.
+- Without `--any-order`, `solve` never holds the contents of the whole disk. Where each piece lies is proved for the whole disk, but its contents are read back one window at a time. A piece that never moves is counted as whole without being read, and a spoiled copy always has the same bits wrong.
+- They say that an answer is right, but not that one always comes. It isn't proved that `solve` or the search for the nearest order ends, or that the program never crashes. Indexes and sums that the compiler can't prove safe are checked as it runs.
+- The fast search for cycles (`census`, `outline`) isn't proved right. Its answer is checked on every run. If the check fails on a good disk, a slower search takes over, which is proved to find the moves.
 
 ## What's only tested
 
-- Passing the input's chunks to the reader, naming pieces, putting lines together, and printing every page in order. `solve` prints just what the plain solver does on the game's disk, on every disk of up to 6 blocks and on larger ones of many shapes, in any storm.
+- Passing the input's chunks to the reader, naming pieces, putting lines together, and printing every page in order. `solve` prints just what the game's own solver does, on every disk of up to 6 blocks and on larger ones of many shapes, in any storm.
 - That the forecast is what the storm would do, and so which strikes `solve` shows, counts and gives to its windows.
 - That a bad word is refused at once, and which message a refused disk gets. It's that of the plain reader in `src/plain.tests`.
 - A million blocks are solved in under two seconds. A script replays the moves that are printed, and works out par for itself.
 - Dealing and writing disks give the same answers as the plain versions. A script checks the output for up to ten million blocks against that of the first version, and for up to a million on 1, 3 and 4 cores.
-- With `--any-order`: that the option reaches the game, which pieces begin a file, how ties are broken, the order's name, the lines that are printed, and what a swap does to the plan and the cursor. Most are compared with the slow model in `src/orders.tests`. A script times the search on awkward disks of 36 and 100 blocks.
+- With `--any-order`: that the option reaches the game, how ties are broken, the order's name, the lines that are printed, and what a swap does to the plan and the cursor. Most are compared with the slow model in `src/orders.tests`. A script times the search on awkward disks of 36 and 100 blocks.
 - That an undo cuts a playback short, that just the first in a level is free, and that `r` and `n` forget them. Undos among random moves, in any storm, are also compared with going back to a saved game.
-- Levels and storms from a seed, stars, which key does what, which block a typed number chooses, and the screen.
+- Levels and storms from a seed, stars, the "on par" or "2 over" that's shown, which key does what, which block a typed number chooses, and the screen.
 
 As a check on the definitions that the proofs rest on, par also matches an exhaustive search on every disk of up to 8 blocks, and the solver, the hints and `solve`'s route do on those of up to 7. So does the distance to the nearest order, on every disk of 2 to 6 blocks.
