@@ -276,3 +276,11 @@ test "with no move to take back, a half-typed number stays and a strike's playba
   expect screen.contains(no_move) and screen.contains("▟▘")
   expect screen.contains("Block 5_") and screen.contains("┏ 5  ┓")
 }
+
+test "a Backspace that's sent as byte 8 cancels the number, and gives no hint" {
+  var player = Player(7, 4)
+  screen = player.press("1\x082\r")
+  expect screen.contains("C2 moved from block 2 to 8.")
+  expect screen.contains("Moves 1 ") and screen.contains("on par")
+  expect not player.state.had_help
+}
