@@ -1,4 +1,5 @@
 // A Session runs the view with no terminal.
+import random
 import ./levels { Level }
 import ./orders
 
@@ -283,4 +284,22 @@ test "a Backspace that's sent as byte 8 cancels the number, and gives no hint" {
   expect screen.contains("C2 moved from block 2 to 8.")
   expect screen.contains("Moves 1 ") and screen.contains("on par")
   expect not player.state.had_help
+}
+
+// The ways that terminals send each key, with the usual one first.
+table Press | sent_as: [Str] {
+  backspace | ["\x7f", "\x08"]
+  enter     | ["\r", "\r\n", "\x1bOM"]
+  left      | ["\x1b[D", "\x1bOD"]
+  hint      | ["h"]
+}
+
+test "a key does the same thing, once, however the terminal sends it" (seed: u64, level: Level) {
+  var usual = Player(seed, level), other = Player(seed, level), rng = random.new(seed)
+  for _ in 0..30 {
+    number = if rng.below(2) == 0 { "" } else { "{rng.below(14)}" }
+    ways = Press.all[rng.below(Press.all.size)].sent_as
+    expect other.press(number + ways[rng.below(ways.size)]) == usual.press(number + ways[0])
+    expect other.state.had_help == usual.state.had_help
+  }
 }
