@@ -16,6 +16,7 @@
 10. Changing my plan never moves a piece, costs a move, or changes par or the storm.
 11. After an undo, every piece is where it was before that move. Par is unchanged, and I still can't finish under it.
 12. An undo never changes the storm: my next attempt meets the weather that it would have met anyway.
+13. A key does the same thing, once, whichever of the ways below my terminal sends it.
 
 ## Other rules
 - A move counts if lightning strikes just after its relink, since it was finished.
@@ -26,6 +27,7 @@
 - After the last level comes the first level of the next seed. Nothing is saved, so quitting prints the command that returns to the level.
 - Choosing the free block, or a number that isn't on the disk, costs no move. A sorted disk takes no more moves.
 - The cursor follows a number as it's typed, for as long as it names a block, and stays there if the number is canceled or refused. Digits after the third, not counting leading zeros, are ignored.
+- Backspace may be sent as byte 127 or byte 8.
 - Keys work while a move is being played back, and the next move or undo cuts the playback short.
 - A terminal that's too small for the level shows the size it needs, and takes no moves.
 - A storm's percentage is the chance that each attempt is struck. Of those strikes, 8 in 10 land in the copy, 1 just before the relink and 1 just after it, so even a storm of 100% can be played through.

@@ -79,12 +79,17 @@ fn handle_keys(edit state: App) {
     if ui.is_pressed(:char(Char(u8(digit) + '0'))) { state.type_digit(digit) }
   }
 
-  if ui.is_pressed(:backspace) { state.clear_typed() }
+  if is_backspace_pressed() { state.clear_typed() }
   if ui.is_pressed(:enter) or ui.is_pressed(:char(' ')) { state.move_chosen(ui.elapsed()) }
   if ui.is_pressed(:char('u')) { state.undo() }
   if ui.is_pressed(:char('h')) { state.hint() }
   if ui.is_pressed(:char('[')) { state.swap_in_plan(:left) }
   if ui.is_pressed(:char(']')) { state.swap_in_plan(:right) }
+}
+
+// Some terminals send Backspace as byte 8, which is Ctrl-H.
+fn is_backspace_pressed() -> Bool {
+  ui.is_pressed(:backspace) or ui.is_pressed(:char('h'), mods: :ctrl)
 }
 
 fn help(state: App) -> Text {
