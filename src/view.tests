@@ -303,3 +303,21 @@ test "a key does the same thing, once, however the terminal sends it" (seed: u64
     expect other.state.had_help == usual.state.had_help
   }
 }
+
+test "Enter or Space after a refused number refuses it again, and a digit starts a new one" {
+  var player = Player(7, 1)
+  screen = player.press("12\r\r ")
+  expect disk_on(screen) == "A2 B3 . B2 B1 A1"
+  expect screen.contains("Moves 0 ") and screen.contains("Strikes 0 ")
+  expect screen.contains("There's no block 12.") and screen.contains("Block 12_")
+  expect player.press("5\r").contains("B1 moved from block 5 to 3.")
+}
+
+test "Backspace cancels a refused number, and a u with no move to take back leaves it" {
+  var player = Player(7, 1)
+  expect player.press("12\r\x7f\r").contains("A2 moved from block 1 to 3.")
+
+  screen = player.press("r12\ru\r")
+  expect screen.contains("There's no block 12.") and screen.contains("Moves 0 ")
+  expect player.press("u5\r").contains("B1 moved from block 5 to 3.")
+}
