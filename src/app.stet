@@ -113,6 +113,11 @@ pub fn App.move_chosen(edit self, now: Duration) {
     @game.moves == old @game.moves and @game.disk.layout.links == before.links
   }
 
+  // A number that isn't on the disk stays typed, so the next Enter moves nothing either.
+  claim if old @typed is some(number) and not 1 <= number <= before.links.size {
+    @typed == number and identical(@game, old @game)
+  }
+
   // Only a move that counts changes which one would be taken back.
   claim if @game.moves == old @game.moves { @game.last_moved == old @game.last_moved }
 

@@ -1,7 +1,11 @@
 import ./orders
 
-fn App.enter(edit self, number: Int) {
+fn App.type_number(edit self, number: Int) {
   for digit in "{number}".bytes { @type_digit(digit - '0') }
+}
+
+fn App.enter(edit self, number: Int) {
+  @type_number(number)
   @move_chosen(0s)
 }
 
@@ -78,6 +82,48 @@ test "Enter tries the block that all the typed digits name, or none" (
     expect app.news is :attempt(attempt, _) and named == attempt.from
   } else {
     expect app.game.moves == 0 and app.game.strikes == 0
+  }
+}
+
+type MissingBlock = Int where it == 0 or 37 <= it <= 999
+type OtherKey = arrow(i8) | backspace | undo | hint | bracket(Side) | restart
+
+fn App.press(edit self, key: OtherKey) {
+  match key {
+    :arrow(step) => @step_cursor(step)
+    :backspace => @clear_typed()
+    :undo => @undo()
+    :hint => @hint()
+    :bracket(side) => @swap_in_plan(side)
+    :restart => @restart()
+  }
+}
+
+test "a refused number lasts as long as a half-typed one, and Enter moves nothing meanwhile" (
+  seed: u64,
+  level: Level,
+  number: MissingBlock,
+  keys: List<OtherKey>,
+) {
+  var half_typed = App(seed, level, each(false, true))
+  if each(false, true) { half_typed.insist(0) }
+  if half_typed.game.is_won() { return }
+  half_typed.type_number(number)
+  var refused = copy half_typed
+  for key in keys {
+    refused.move_chosen(0s)
+    expect refused.news == :no_such_block(number)
+    expect refused.game.moves == half_typed.game.moves
+    expect refused.game.strikes == half_typed.game.strikes
+
+    half_typed.press(key)
+    refused.press(key)
+    expect (refused.typed is none) == (half_typed.typed is none)
+    if refused.typed is none { return }
+
+    var retyped = copy refused
+    retyped.enter(retyped.layout().links[0] + 1)
+    expect retyped.news is :attempt(attempt, _) and attempt.piece == 0
   }
 }
 
