@@ -17,6 +17,7 @@
 11. After an undo, every piece is where it was before that move. Par is unchanged, and I still can't finish under it.
 12. An undo never changes the storm: my next attempt meets the weather that it would have met anyway.
 13. A key does the same thing, once, whichever of the ways below my terminal sends it.
+14. Once my number is refused, Enter moves nothing until I've canceled it or typed another.
 
 ## Other rules
 - A move counts if lightning strikes just after its relink, since it was finished.
@@ -27,6 +28,7 @@
 - After the last level comes the first level of the next seed. Nothing is saved, so quitting prints the command that returns to the level.
 - Choosing the free block, or a number that isn't on the disk, costs no move. A sorted disk takes no more moves.
 - The cursor follows a number as it's typed, for as long as it names a block, and stays there if the number is canceled or refused. Digits after the third, not counting leading zeros, are ignored.
+- A number that isn't on the disk stays typed once it's refused, so Enter or Space refuses it again. A digit then starts a new number. Whatever cancels or leaves a half-typed number does the same to a refused one.
 - Backspace may be sent as byte 127 or byte 8.
 - Keys work while a move is being played back, and the next move or undo cuts the playback short.
 - A terminal that's too small for the level shows the size it needs, and takes no moves.

@@ -27,6 +27,8 @@ Par is the fewest moves that sort the disk: one for each misplaced piece, plus o
 | h | Chooses a best move for you |
 | r, n, q | Restarts the level, goes on to the next once it's sorted, or quits |
 
+A number that isn't on the disk is refused, and stays typed, so Enter moves nothing until you cancel it or type another.
+
 `u` goes back one move only, and not once the level is won. It's instant, and lightning can't strike it. Moves falls by one, and Strikes and your plan stay as they are. The first undo in a level is free, and a second counts as help, as a hint does, so it costs the third star.
 
 A move leaves the piece's old copy in the block that it freed, so an undo just links the file back to that. If lightning has struck since, the old copy is gone, and the undo writes it again first.
@@ -88,6 +90,7 @@ A stretch is played on a `window`, which holds the contents of just the blocks t
 - No two pieces ever claim the same block, and none claims the free one.
 - Only lightning interrupts a move. An interrupted move isn't counted and moves no piece. A finished one counts once and moves only its piece.
 - The piece that a move tries is the one under the cursor. The move's report has that piece, the block that it was in, the block that was free, and whether it moved.
+- While a number that isn't on the disk is typed, trying to move changes nothing in the game, and leaves that number typed.
 - A hint puts the cursor on a piece whose move brings the end one move nearer.
 - When the game's own solver ends, the disk is sorted at par, in any storm. It tries no move past par.
 
@@ -138,6 +141,6 @@ A stretch is played on a `window`, which holds the contents of just the blocks t
 - Dealing and writing disks give the same answers as the plain versions. A script checks the output for up to ten million blocks against that of the first version, and for up to a million on 1, 3 and 4 cores.
 - With `--any-order`: that the option reaches the game, how ties are broken, the order's name, the lines that are printed, and what a swap does to the plan and the cursor. Most are compared with the slow model in `src/orders.tests`. A script times the search on awkward disks of 36 and 100 blocks.
 - That an undo cuts a playback short, that just the first in a level is free, and that `r` and `n` forget them. Undos among random moves, in any storm, are also compared with going back to a saved game.
-- Levels and storms from a seed, stars, the "on par" or "2 over" that's shown, which key does what, which block a typed number chooses, and the screen.
+- Levels and storms from a seed, stars, the "on par" or "2 over" that's shown, which key does what, which block a typed number chooses, what cancels or replaces a refused one, and the screen.
 
 As a check on the definitions that the proofs rest on, par also matches an exhaustive search on every disk of up to 8 blocks, and the solver, the hints and `solve`'s route do on those of up to 7. So does the distance to the nearest order, on every disk of 2 to 6 blocks.

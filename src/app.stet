@@ -29,8 +29,10 @@ fn News.shown_attempt(self) -> (Attempt, Duration)? {
   }
 }
 
-// `plan` is the layout that the goal row shows, `cursor` is a block, and `typed` is the block
-// number that's being typed, counting from 1.
+// A block's number, counting from 1. Once it's refused it stays, but takes no more digits.
+pub data Typed { number: Int, is_refused: Bool = false }
+
+// `plan` is the layout that the goal row shows, and `cursor` is a block.
 pub type App {
   pub readonly seed: u64,
   pub readonly level: Level,
@@ -38,7 +40,7 @@ pub type App {
   pub readonly game: Game,
   pub readonly plan: Layout,
   pub readonly cursor: Size = 0,
-  pub readonly typed: Int? = none,
+  pub readonly typed: Typed? = none,
   pub readonly news: News = :instructions,
   pub readonly had_help: Bool = false,
   pub readonly has_undone: Bool = false,
@@ -81,10 +83,10 @@ pub fn App.step_cursor(edit self, step: Int) {
 
 // A number of three digits is past the end of every level's disk, so any more are ignored.
 pub fn App.type_digit(edit self, digit: Int) {
-  so_far = @typed else 0
+  so_far = if @typed is some(typed) and not typed.is_refused { typed.number } else { 0 }
   if so_far >= 100 { return }
   number = 10 * so_far + digit
-  @typed = number
+  @typed = Typed { number }
   if @has_block(number) { @cursor = number - 1 }
 }
 
@@ -95,7 +97,7 @@ pub fn App.move_chosen(edit self, now: Duration) {
   spec before = old @game.disk.layout
   spec is_move = not (old @game.aim).accepts(before.links)
     and old @cursor != before.free_block()
-    and 1 <= (old @typed else 1) <= before.links.size
+    and 1 <= ((old @typed)?.number else 1) <= before.links.size
 
   // The news is of the piece under the cursor, and tells what became of it.
   claim if is_move {
@@ -114,15 +116,16 @@ pub fn App.move_chosen(edit self, now: Duration) {
   }
 
   // A number that isn't on the disk stays typed, so the next Enter moves nothing either.
-  claim if old @typed is some(number) and not 1 <= number <= before.links.size {
-    @typed == number and identical(@game, old @game)
+  claim if (old @typed)?.number is some(number) and not 1 <= number <= before.links.size {
+    @typed?.number == number and identical(@game, old @game)
   }
 
   // Only a move that counts changes which one would be taken back.
   claim if @game.moves == old @game.moves { @game.last_moved == old @game.last_moved }
 
   if @game.is_won() { return }
-  if @typed.take() is some(number) and not @has_block(number) {
+  if @typed.take()?.number is some(number) and not @has_block(number) {
+    @typed = Typed { number, is_refused: true }
     @news = :no_such_block(number)
   } else if @cursor == @layout().free_block() {
     @news = :chose_free_block

@@ -98,7 +98,10 @@ fn help(state: App) -> Text {
     return "n {next}   r replay   q quit"
   }
 
-  if state.typed is some(number) { return "Block {number}_   Enter move   Backspace cancel" }
+  if state.typed?.number is some(number) {
+    return "Block {number}_   Enter move   Backspace cancel"
+  }
+
   plan = if state.is_any_order() { "[ ] plan  " } else { "" }
   "Arrows/number choose  Enter move  u undo  {plan}h hint  r restart  q quit"
 }
