@@ -18,6 +18,9 @@ test "solve prints each move, and a summary" with scenarios {
   with_tool(() => {
     expect run_command("solve swapped") == CommandResult { stdout: expected }
     expect run_command("solve", input: "A2 A1 .") == CommandResult { stdout: expected }
+    expect run_command("solve", input: "A3 B1 A1 . A2\n").stdout
+      == "B1 2 -> 4\nA2 5 -> 2\nA1 3 -> 5\nA3 1 -> 3\nA1 5 -> 1\n"
+        + "Sorted in 5 moves (par 5), through 0 strikes. Pieces that read back whole: 4 of 4.\n"
     expect run_command("solve -q -", input: ".").stdout
       == "Sorted in 0 moves (par 0), through 0 strikes. Pieces that read back whole: 0 of 0.\n"
   })
@@ -43,9 +46,14 @@ test "solve says what's wrong with its input" with scenarios {
       ("A1 ? .", "block 2 should be a piece such as B3, or a dot if it's free"),
       ("A1 A3 .", "a piece before A3 is missing"),
       ("B1 B1 .", "B1 is in two blocks"),
+      ("A2 B1 . B2 A1 B2\n", "B2 is in two blocks"),
+      ("A1 . A2 . A3\n", "a disk needs one free block, but block 4 is a second dot"),
+      ("B1 . A1 .\n", "a disk needs one free block, but block 4 is a second dot"),
     ] {
-      expect run_command("solve", input: input)
-        == CommandResult { exit_code: 1, stderr: "defrag: {message}\n" }
+      for command in ["solve", "solve --any-order"] {
+        expect run_command(command, input: input)
+          == CommandResult { exit_code: 1, stderr: "defrag: {message}\n" }
+      }
     }
 
     expect run_command("solve x")
@@ -61,6 +69,21 @@ test "solve refuses what isn't a disk without waiting for its end" with scenario
       process.type_text(start)
       expect process.wait_for_exit(1s) == 1
       expect process.stderr().starts_with("defrag: block 1 should be a piece")
+    }
+  })
+}
+
+test "solve refuses an endless line of dots, or of one piece" with scenarios {
+  command = each("solve", "solve --any-order")
+  with_tool(() => {
+    for (line, message) in [
+      (".\n", "a disk needs one free block, but block 2 is a second dot"),
+      ("A1\n", "A1 is in two blocks"),
+    ] {
+      process = start_command(command)
+      process.type_text(line.repeat(5000))
+      expect process.wait_for_exit(1s) == 1
+      expect process.stdout() == "" and process.stderr() == "defrag: {message}\n"
     }
   })
 }
