@@ -88,6 +88,13 @@ pub fn Reader.add(edit self, take chunk: Chunk) {
   claim @text() == old @text() + (old chunk).text()
   claim if fails { is_hopeless(@text()) }
 
+  // It never reads on past a bad word or a second dot.
+  claim if succeeds {
+    every word in @done.word_list() { number_in(word) >= 1 }
+  }
+
+  claim if succeeds { size_of(@done.word_list(), free_file) <= 1 }
+
   checked = if chunk.tail is none { @partial.size } else { 0 }
   @join(chunk)
   if @words.has_bad_word or starts_badly(@partial, checked) {

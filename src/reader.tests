@@ -3,8 +3,9 @@ import sim
 import ./levels
 import ./plain
 
-// Reads the text in chunks of these sizes, and then the rest.
-fn parse(text: [u8], sizes: [u16] = []) -> Puzzle {
+// Reads the text in chunks of these sizes, and then the rest, but doesn't yet take it to have
+// ended.
+fn read_so_far(text: [u8], sizes: [u16]) -> Reader {
   var reader = Reader(), at = 0
   for size in sizes {
     end = min(at + size, text.size)
@@ -13,8 +14,10 @@ fn parse(text: [u8], sizes: [u16] = []) -> Puzzle {
   }
 
   reader.add(Chunk.of(text[at..]))
-  reader.finish().0
+  reader
 }
+
+fn parse(text: [u8], sizes: [u16] = []) -> Puzzle { read_so_far(text, sizes).finish().0 }
 
 test "a disk is read from its words, however they're spaced" {
   puzzle = parse(" C1 A2\r\n.\tA1\n")
@@ -103,5 +106,31 @@ test "long disks, however they're spaced, cut or spoiled, are read as the plain 
     text.add(spaces[rng.below(kinds)])
   }
 
+  expect reads_as_plain(text, sizes)
+}
+
+// Words that all differ, though each number is in two files. Some numbers are too long for a code.
+fn different_words(count: Size) -> List<Text> {
+  first = sim.one_of([1, Int(long_index) - count / 4, 5_000_000_000])
+  List.filled_by(count, at => "{letter(at % 2)}{first + at / 2}")
+}
+
+test "a text that goes round and round is refused before its end, for a fault that it has" (
+  sizes: List<u16>,
+) {
+  lead = Sim.below(sim.one_of([3, 6000]))
+  round = 1 + Sim.below(sim.one_of([3, 600]))
+  var names = different_words(lead + round)
+  if Sim.below(2) == 0 { names[Sim.below(names.size)] = "." }
+  rounds = (3 * lead + 40 * round + 5000) / round
+  text = names[..lead].join(" ") + " {names[lead..].join(" ")}\n".repeat(rounds)
+
+  faults = List.filled_by(round, at => if names[lead + at] == "." {
+    "a disk needs one free block, but block {lead + round + at + 1} is a second dot"
+  } else {
+    "{names[lead + at]} is in two blocks"
+  })
+
+  expect read_so_far(text, sizes) fails problem and faults.has(problem.message())
   expect reads_as_plain(text, sizes)
 }
