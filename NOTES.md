@@ -18,6 +18,7 @@
 12. An undo never changes the storm: my next attempt meets the weather that it would have met anyway.
 13. A key does the same thing, once, whichever of the ways below my terminal sends it.
 14. Once my number is refused, Enter moves nothing until I've canceled it or typed another.
+15. What a refusal says is true of my text, and the same text always gets the same message, however it arrives and on any number of cores.
 
 ## Other rules
 - A move counts if lightning strikes just after its relink, since it was finished.
@@ -37,7 +38,8 @@
 - A piece's number may have leading zeros, so A01 is A1.
 - A text that begins with a byte-order mark is refused, as a bad word in block 1.
 - `solve` needn't hold one whole disk. It may hold the contents a window at a time, and add up "Pieces that read back whole" from those.
-- `solve` stops reading at the first word that can't be a piece, without waiting for the input to end. A letter followed only by digits is read to its end, however long it is.
+- `yes .` and `yes A1` are refused within a second and 100 MB, with or without `--any-order`.
+- Of a text's bad words, its second dot and the repeats that are caught early, the first is the one that's named. Any other fault is named only if there's none of those.
 - `deal` and `solve` use seed 1 unless they're given another.
 
 ### Taking back a move

@@ -55,6 +55,18 @@ On four cores, a million blocks take about 0.01 s to deal and 0.02 s to solve, w
 
 It exits with 1 for a disk that makes no sense, with 2 for a wrong option, a disk that's too large for `--any-order`, or a file or terminal that it can't use, and with 102 if it can't get the memory for a disk.
 
+### Texts that aren't disks
+
+`solve` stops reading at the first word that can't be a piece, or at a second dot, without waiting for the input to end. It also looks for a repeat at blocks 4,096, 8,192, 16,384 and so on, by comparing that block's piece with the sixteenth of the text just before it. So `yes A1` is refused at once, and any text that goes round and round is refused in time.
+
+Every other bad text is read to its end, so one that has no end can still fill memory:
+
+- one with no dot, a missing piece or too many blocks
+- one whose repeats that search doesn't meet
+- a letter followed only by digits, which is read to the end of the word, however long it is
+
+With `--any-order`, a disk that's too large is read to its end too.
+
 ## Any order
 
 With `--any-order`, any *packed* disk counts as sorted: each file's pieces lie side by side in order from 1, and the free block is first, last or between two files. An *order* names such a layout, as in `B . A`. Par is the fewest moves that reach any of them, and the *nearest* order is the one that takes that many. Ties go to the first in dictionary order, with the dot after Z.

@@ -30,18 +30,26 @@ pub fn text(files: Files, owners: [u32]) -> Text {
 
 pub fn parse(text: [u8]) -> Puzzle {
   // A piece's number depends on the sizes of the files before its own, so count those first.
-  var sizes: List<Size> = List.filled(max_files, 0), block_count = 0, free_count = 0
+  var sizes: List<Size> = List.filled(max_files, 0), pieces = List<(File, Int)?>()
   for word in text.words() {
-    if parse_word(word, block_count) is some((file, _)) {
+    piece = parse_word(word, pieces.size)
+    if piece is some((file, number)) {
       sizes[file] += 1
-    } else {
-      free_count += 1
+
+      // Blocks 4,096, 8,192 and so on are compared with the sixteenth of the text before them.
+      count = pieces.size + 1
+      if count >= 4096 and count & (count - 1) == 0 and pieces.last_items(count / 16).has(piece) {
+        fail ParseError.repeated(file, number)
+      }
+    } else if pieces.has(none) {
+      fail ParseError.second_dot(pieces.size)
     }
 
-    block_count += 1
+    pieces.push(piece)
   }
 
-  if free_count != 1 { fail ParseError.free_blocks(free_count) }
+  block_count = pieces.size
+  if not pieces.has(none) { fail ParseError.no_dot }
   if block_count > max_blocks { fail ParseError.too_large }
 
   files = Files(sizes)

@@ -17,7 +17,8 @@ import ./words { Words, count_in, index_bits, is_code, is_space, long_index, lon
 // Blocks are counted from 0 here, and from 1 wherever a person reads them.
 pub type ParseError =
   | bad_word(block: Size)
-  | free_blocks(count: Size)
+  | no_dot
+  | second_dot(block: Size)
   | out_of_sequence(file: File, number: Int)
   | repeated(file: File, number: Int)
   | too_large
@@ -25,7 +26,8 @@ pub type ParseError =
 pub fn ParseError.message(self) -> Text {
   match self {
     :bad_word(block) => "block {block + 1} should be a piece such as B3, or a dot if it's free"
-    :free_blocks(count) => "a disk needs one free block, written as a dot, but this has {count}"
+    :no_dot => "a disk needs one free block, written as a dot, but this has 0"
+    :second_dot(block) => "a disk needs one free block, but block {block + 1} is a second dot"
     :out_of_sequence(file, number) => "a piece before {letter(file)}{number} is missing"
     :repeated(file, number) => "{letter(file)}{number} is in two blocks"
     :too_large => "a disk can have at most {max_blocks} blocks"
@@ -83,7 +85,7 @@ pub fn Reader.new(text_size: Size? = none) -> Reader {
   reader
 }
 
-// Fails at a word that can't be a piece, since what isn't a disk may be huge, or have no end.
+// Fails at a fault that's cheap to find, since what isn't a disk may be huge, or have no end.
 pub fn Reader.add(edit self, take chunk: Chunk) {
   claim @text() == old @text() + (old chunk).text()
   claim if fails { is_hopeless(@text()) }
@@ -96,10 +98,64 @@ pub fn Reader.add(edit self, take chunk: Chunk) {
   claim if succeeds { size_of(@done.word_list(), free_file) <= 1 }
 
   checked = if chunk.tail is none { @partial.size } else { 0 }
+  first_new = @words.codes.size
   @join(chunk)
-  if @words.has_bad_word or starts_badly(@partial, checked) {
+  check_words(@words, first_new)
+  if starts_badly(@partial, checked) {
     proof wording.bad_word_stays(@done, @partial)
     fail ParseError.bad_word(@words.codes.size)
+  }
+}
+
+// Searching every block for a repeat would slow down a good disk. So that's done only for this
+// block, counting from 1, and each time the number doubles, and only a sixteenth of the way back.
+const first_searched = 4096
+const searched_share = 16
+
+// Fails at the first bad word, second dot or searched repeat. The blocks before `first_new` have
+// passed. It goes by the blocks' order alone, so that the chunks' cuts can't change the message.
+fn check_words(words: Words, first_new: Size) {
+  second_dot = find_second_dot(words)
+  var searched = first_searched
+  while searched <= (second_dot else words.codes.size) {
+    if searched > first_new {
+      search_for_repeat(words, searched - 1, searched / searched_share)
+    }
+
+    searched *= 2
+  }
+
+  if second_dot is some(block) { fail ParseError.second_dot(block) }
+  if words.has_bad_word { fail ParseError.bad_word(words.codes.size) }
+}
+
+fn find_second_dot(words: Words) -> Size? {
+  if words.counts[free_file] < 2 { return none }
+  var dots = 0
+  for block, code in words.codes {
+    if file_of(code) == free_file { dots += 1 }
+    if dots == 2 { return block }
+  }
+
+  none
+}
+
+// Fails if the block's piece is also in one of the `reach` blocks before it.
+fn search_for_repeat(words: Words, block: Size, reach: Size) {
+  // It starts from the last word, since that's where the count of long numbers is known.
+  var long_count = words.long_numbers.size, wanted = 0
+  for at in reverse block - reach..words.codes.size {
+    code = words.codes[at]
+    var number = Int(index_of(code)) + 1
+    if number > long_index {
+      long_count -= 1
+      number = words.long_numbers[long_count]
+    }
+
+    if at == block { wanted = number }
+    if number == wanted and at < block and code == words.codes[block] {
+      fail ParseError.repeated(file_of(code), number)
+    }
   }
 }
 
@@ -140,7 +196,9 @@ pub fn Reader.finish(take self) -> (Puzzle, Route) {
   }
 
   var words = take @words
+  first_new = words.codes.size
   words.add_plainly(@partial)
+  check_words(words, first_new)
   Puzzle { files, owners } = number_words(words)
   proof wording.homes_differ(all, owners)
   route = Route.of(owners) catch Tangled {} {
@@ -153,7 +211,7 @@ pub fn Reader.finish(take self) -> (Puzzle, Route) {
 
 // This may let a repeated piece through.
 fn number_words(take words: Words) -> Puzzle {
-  proved require words.is_right()
+  proved require words.is_right() and not words.has_bad_word and words.counts[free_file] <= 1
   spec all = old words.source
   claim if makes_sense(all) { succeeds }
   claim if succeeds {
@@ -163,12 +221,11 @@ fn number_words(take words: Words) -> Puzzle {
       and describe(all, result)
   }
 
-  if words.has_bad_word { fail ParseError.bad_word(words.codes.size) }
   prove every file in 0..32 { words.counts[file] == size_of(all, file) } by {
     same_counts(words.codes, all, file)
   }
 
-  if words.counts[free_file] != 1 { fail ParseError.free_blocks(words.counts[free_file]) }
+  if words.counts[free_file] == 0 { fail ParseError.no_dot }
   if words.codes.size > max_blocks { fail ParseError.too_large }
 
   proof wording.files_follow_on(all)

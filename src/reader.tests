@@ -27,8 +27,8 @@ test "a disk is read from its words, however they're spaced" {
 }
 
 test "a disk that makes no sense is refused" {
-  expect parse("") fails :free_blocks(0)
-  expect parse("A1 . .") fails :free_blocks(2)
+  expect parse("") fails :no_dot
+  expect parse("A1 . .") fails :second_dot(2)
   expect parse("A1 A1 .") fails :repeated(0, 1)
   expect parse("B1 B3 .") fails :out_of_sequence(1, 3)
   expect parse("Z9223372036854775807 .") fails :out_of_sequence(25, _)
@@ -133,4 +133,20 @@ test "a text that goes round and round is refused before its end, for a fault th
 
   expect read_so_far(text, sizes) fails problem and faults.has(problem.message())
   expect reads_as_plain(text, sizes)
+}
+
+test "of several faults near a searched block, the same is named however the text is cut" (
+  sizes: List<u16>,
+) {
+  block = sim.one_of([first_searched, 2 * first_searched]) - 1
+  var names = different_words(block + 1 + Sim.below(3))
+  names[block] = names[block - sim.one_of([1, 2, 256, 257, 512, 513])]
+  for _ in 0..Sim.below(4) {
+    names[names.size - 1 - Sim.below(6)] = sim.one_of([".", ".", "?x"])
+  }
+
+  text = names.join(" ") + sim.one_of(["", "\n"])
+
+  // The cuts fall among the last few words.
+  expect reads_as_plain(text, [u16(text.size / 2 - 30); 2][..] + sizes.map(size => size % 16))
 }
