@@ -321,3 +321,19 @@ test "Backspace cancels a refused number, and a u with no move to take back leav
   expect screen.contains("There's no block 12.") and screen.contains("Moves 0 ")
   expect player.press("u5\r").contains("B1 moved from block 5 to 3.")
 }
+
+test "an Enter that's sent as byte 10 makes the move" {
+  var player = Player(7, 1)
+  screen = player.press("5\n")
+  expect screen.contains("B1 moved from block 5 to 3.") and screen.contains("Moves 1 ")
+}
+
+test "bytes 13 and 10 together are one Enter, and a later byte 10 is another" {
+  var player = Player(2, 1)
+  struck = player.press("3\r\n1\r\n5\r\n")
+  expect struck.contains("Lightning spoiled the copy of A1")
+  expect struck.contains("Moves 2 ") and struck.contains("Strikes 1 ")
+
+  screen = player.press("\n")
+  expect screen.contains("A1 moved from block 5 to 1.") and screen.contains("Moves 3 ")
+}
