@@ -289,7 +289,7 @@ test "a Backspace that's sent as byte 8 cancels the number, and gives no hint" {
 // The ways that terminals send each key, with the usual one first.
 table Press | sent_as: [Str] {
   backspace | ["\x7f", "\x08"]
-  enter     | ["\r", "\r\n", "\x1bOM"]
+  enter     | ["\r", "\n", "\r\n", "\x1bOM"]
   left      | ["\x1b[D", "\x1bOD"]
   hint      | ["h"]
 }
@@ -301,6 +301,26 @@ test "a key does the same thing, once, however the terminal sends it" (seed: u64
     ways = Press.all[rng.below(Press.all.size)].sent_as
     expect other.press(number + ways[rng.below(ways.size)]) == usual.press(number + ways[0])
     expect other.state.had_help == usual.state.had_help
+  }
+}
+
+// An Enter too many would try a struck move again, or choose the block that a move has just freed.
+test "each Enter counts once, whatever bytes and pauses a run of them arrives in" (seed: u64) {
+  var usual = Player(seed, 10), other = Player(seed, 10), rng = random.new(seed), last = ""
+  for _ in 0..30 {
+    key = ["\r", "\n", "\r\n", " ", "x", "h"][rng.below(6)]
+
+    // Only a pause can tell a byte 10 that's a press of its own from the end of the last.
+    _ = other.wait(if last == "\r" and key == "\n" { 150ms } else { 150ms * rng.below(2) })
+    for byte in key.chars {
+      _ = other.tap("{byte}")
+      _ = other.wait(20ms * rng.below(2))
+    }
+
+    _ = usual.tap(if key.is_blank() { "\r" } else { key })
+    expect score(other.state) == score(usual.state)
+    expect (other.state.news is :chose_free_block) == (usual.state.news is :chose_free_block)
+    last = key
   }
 }
 
