@@ -30,7 +30,7 @@
 - Choosing the free block, or a number that isn't on the disk, costs no move. A sorted disk takes no more moves.
 - The cursor follows a number as it's typed, for as long as it names a block, and stays there if the number is canceled or refused. Digits after the third, not counting leading zeros, are ignored.
 - A number that isn't on the disk stays typed once it's refused, so Enter or Space refuses it again. A digit then starts a new number. Whatever cancels or leaves a half-typed number does the same to a refused one.
-- Backspace may be sent as byte 127 or byte 8.
+- Backspace may be sent as byte 127 or byte 8, and Enter as byte 13, byte 10 or both together. A byte 10 is part of the same press if it's the next key after a byte 13, and comes within a tenth of a second.
 - Keys work while a move is being played back, and the next move or undo cuts the playback short.
 - A terminal that's too small for the level shows the size it needs, and takes no moves.
 - A storm's percentage is the chance that each attempt is struck. Of those strikes, 8 in 10 land in the copy, 1 just before the relink and 1 just after it, so even a storm of 100% can be played through.

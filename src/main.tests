@@ -241,6 +241,18 @@ test "play takes keys from the terminal, and says how to come back" with scenari
   })
 }
 
+test "play takes each Enter once, whichever way the terminal sends it" with scenarios {
+  enter = each("\r", "\n", "\r\n")
+  with_tool(() => {
+    process = start_command("play --seed 2 --level 1", has_terminal: true)
+    expect shows(process, "Level 1 of 10")
+    process.type_text("3{enter}1{enter}5{enter}")
+    expect shows(process, "Lightning spoiled the copy of A1") and shows(process, "Moves 2 ")
+    process.type_text("\n")
+    expect shows(process, "A1 moved from block 5 to 1.")
+  })
+}
+
 test "the command that comes back to a level keeps --any-order" with scenarios {
   command = "play --seed 7 --level 2" + each("", " --any-order")
   with_tool(() => {

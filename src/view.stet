@@ -4,6 +4,7 @@ import extra/tui { Frame, Run, Style }
 import ./app { App }
 import ./board
 import ./game { Attempt }
+import ./keys
 import ./levels { last_level }
 import ./packing
 import ./playback { Playback }
@@ -79,17 +80,12 @@ fn handle_keys(edit state: App) {
     if ui.is_pressed(:char(Char(u8(digit) + '0'))) { state.type_digit(digit) }
   }
 
-  if is_backspace_pressed() { state.clear_typed() }
-  if ui.is_pressed(:enter) or ui.is_pressed(:char(' ')) { state.move_chosen(ui.elapsed()) }
+  if keys.is_backspace_pressed() { state.clear_typed() }
+  if keys.is_enter_pressed() or ui.is_pressed(:char(' ')) { state.move_chosen(ui.elapsed()) }
   if ui.is_pressed(:char('u')) { state.undo() }
   if ui.is_pressed(:char('h')) { state.hint() }
   if ui.is_pressed(:char('[')) { state.swap_in_plan(:left) }
   if ui.is_pressed(:char(']')) { state.swap_in_plan(:right) }
-}
-
-// Some terminals send Backspace as byte 8, which is Ctrl-H.
-fn is_backspace_pressed() -> Bool {
-  ui.is_pressed(:backspace) or ui.is_pressed(:char('h'), mods: :ctrl)
 }
 
 fn help(state: App) -> Text {

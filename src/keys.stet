@@ -1,0 +1,41 @@
+// The keys that terminals send in more than one way.
+import bytes { Bytes }
+import extra/term_ui as ui
+
+// Some terminals send Backspace as byte 8, which is Ctrl-H.
+pub fn is_backspace_pressed() -> Bool {
+  ui.is_pressed(:backspace) or ui.is_pressed(:char('h'), mods: :ctrl)
+}
+
+// Enter may come as a return (byte 13), a line feed (byte 10, which is Ctrl-J), or both together.
+pub fn is_enter_pressed() -> Bool {
+  drop_line_feed_after_return()
+  ui.is_pressed(:enter) or ui.is_pressed(:char('j'), mods: :ctrl)
+}
+
+// A slow link may part the two bytes of one press, but a hand takes longer than this to press
+// another Enter.
+const max_gap_in_press = 100ms
+
+// When the last key came, if it was a return.
+type LastKey { return_time: Duration? = none }
+
+LastKey is Bytes
+
+fn drop_line_feed_after_return() {
+  ui.with_state(
+    "keys",
+    "last",
+    LastKey {},
+    bytes.try_decode<LastKey>,
+    bytes.encode_to<LastKey>,
+    (edit last) => {
+      ui.intercept_keys(event => {
+        now = ui.elapsed()
+        follows_return = last.return_time is some(time) and now - time <= max_gap_in_press
+        last.return_time = if event is :key(:enter, _) { now } else { none }
+        follows_return and event == :key(:char('j'), :ctrl)
+      })
+    },
+  )
+}
