@@ -1,7 +1,9 @@
 // These tests run the real main on a simulated machine.
 import sim
 import extra/tui
-import server/scenarios { CommandResult, HostProcess, becomes_true, run_command, start_command }
+import server/scenarios {
+  CommandResult, HostProcess, becomes_true, run_command, start_command, write_file,
+}
 
 fn with_tool(scene: fn()) {
   scenarios.run(main, autostart: false, files: [("swapped", "A2 A1 .\n")], scene)
@@ -104,6 +106,48 @@ test "a word that can't be a piece ends the reading, wherever it is and however 
 
     expect process.wait_for_exit(1s) == 1
     expect process.stderr().starts_with("defrag: block {Int(good_words) + 1} should be a piece")
+  })
+}
+
+const mark_message =
+  "defrag: the text begins with a byte-order mark, so save it as UTF-8 without one\n"
+
+const utf8_mark: List<u8> = [0xef, 0xbb, 0xbf]
+
+test "solve says when a text begins with a byte-order mark" with scenarios {
+  texts: List<List<u8>> = [
+    concat([utf8_mark, "A1 .\n"]),
+    concat([utf8_mark, "A2 A1 .\r\n"]),
+    [0xff, 0xfe, 'A', 0, '1', 0, ' ', 0, '.', 0],
+    [0xfe, 0xff, 0, 'A', 0, '1', 0, ' ', 0, '.'],
+  ]
+
+  with_tool(() => {
+    for text in texts {
+      write_file("disk.txt", text)
+      for command in ["solve disk.txt", "solve --any-order disk.txt"] {
+        expect run_command(command) == CommandResult { exit_code: 1, stderr: mark_message }
+      }
+    }
+
+    expect run_command("solve", input: "\u{feff}A1 .\n")
+      == CommandResult { exit_code: 1, stderr: mark_message }
+    expect run_command("solve", input: "A1 \u{feff}A2 .\n") == CommandResult {
+      exit_code: 1,
+      stderr: "defrag: block 2 should be a piece such as B3, or a dot if it's free\n",
+    }
+  })
+}
+
+test "a byte-order mark is known when it arrives a byte at a time" with scenarios {
+  with_tool(() => {
+    process = start_command("solve")
+    for byte in utf8_mark {
+      expect process.wait_for_exit(10ms) is none
+      process.type_bytes([byte])
+    }
+
+    expect process.wait_for_exit(1s) == 1 and process.stderr() == mark_message
   })
 }
 
