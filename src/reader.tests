@@ -150,3 +150,24 @@ test "of several faults near a searched block, the same is named however the tex
   // The cuts fall among the last few words.
   expect reads_as_plain(text, [u16(text.size / 2 - 30); 2][..] + sizes.map(size => size % 16))
 }
+
+test "a byte-order mark is named just when it's whole and first, however the text is cut" (
+  rest: List<u8>,
+  sizes: List<u16>,
+) {
+  marks: List<List<u8>> = [[0xef, 0xbb, 0xbf], [0xff, 0xfe], [0xfe, 0xff]]
+  small_sizes = sizes.map(size => size % 4)
+  for before in ["", " ", "\n", "A", "A1 ", ". "] {
+    for mark in marks {
+      for size in 1..=mark.size {
+        spaced = concat([before, mark[..size], " ", mark[size..], rest])
+        for text in [spaced, concat([before, mark[..size], rest])] {
+          is_marked = marks.any(whole => text.starts_with(whole))
+          expect parse(text, small_sizes) fails problem
+            and problem.message().contains("byte-order mark") == is_marked
+          expect reads_as_plain(text, small_sizes)
+        }
+      }
+    }
+  }
+}
