@@ -36,7 +36,7 @@
 - A storm's percentage is the chance that each attempt is struck. Of those strikes, 8 in 10 land in the copy, 1 just before the relink and 1 just after it, so even a storm of 100% can be played through.
 - A disk has at most 26 files, one for each letter, and 4,294,967,295 blocks, since a link is 32 bits wide. It may skip letters, but not a file's piece numbers. `deal --blocks` goes up to the same limit.
 - A piece's number may have leading zeros, so A01 is A1.
-- A text that begins with a byte-order mark is refused, as a bad word in block 1.
+- A text whose very first bytes are the byte-order mark of UTF-8, or either of UTF-16's, is refused with a message that says so. A mark anywhere else is a bad word. After just the first two bytes of UTF-8's mark, `solve` waits for the third.
 - `solve` needn't hold one whole disk. It may hold the contents a window at a time, and add up "Pieces that read back whole" from those.
 - `yes .` and `yes A1` are refused within a second and 100 MB, with or without `--any-order`.
 - Of a text's bad words, its second dot and the repeats that are caught early, the first is the one that's named. Any other fault is named only if there's none of those.

@@ -57,7 +57,7 @@ It exits with 1 for a disk that makes no sense, with 2 for a wrong option, a dis
 
 ### Texts that aren't disks
 
-`solve` stops reading at the first word that can't be a piece, or at a second dot, without waiting for the input to end. It also looks for a repeat at blocks 4,096, 8,192, 16,384 and so on, by comparing that block's piece with the sixteenth of the text just before it. So `yes A1` is refused at once, and any text that goes round and round is refused in time.
+`solve` stops reading at a byte-order mark that begins the text, at the first word that can't be a piece, or at a second dot, without waiting for the input to end. It also looks for a repeat at blocks 4,096, 8,192, 16,384 and so on, by comparing that block's piece with the sixteenth of the text just before it. So `yes A1` is refused at once, and any text that goes round and round is refused in time.
 
 Every other bad text is read to its end, so one that has no end can still fill memory:
 

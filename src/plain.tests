@@ -29,6 +29,9 @@ pub fn text(files: Files, owners: [u32]) -> Text {
 }
 
 pub fn parse(text: [u8]) -> Puzzle {
+  marks: List<List<u8>> = [[0xef, 0xbb, 0xbf], [0xff, 0xfe], [0xfe, 0xff]]
+  if marks.any(mark => text.starts_with(mark)) { fail ParseError.byte_order_mark }
+
   // A piece's number depends on the sizes of the files before its own, so count those first.
   var sizes: List<Size> = List.filled(max_files, 0), pieces = List<(File, Int)?>()
   for word in text.words() {

@@ -16,6 +16,7 @@ import ./words { Words, count_in, index_bits, is_code, is_space, long_index, lon
 
 // Blocks are counted from 0 here, and from 1 wherever a person reads them.
 pub type ParseError =
+  | byte_order_mark
   | bad_word(block: Size)
   | no_dot
   | second_dot(block: Size)
@@ -25,6 +26,7 @@ pub type ParseError =
 
 pub fn ParseError.message(self) -> Text {
   match self {
+    :byte_order_mark => "the text begins with a byte-order mark, so save it as UTF-8 without one"
     :bad_word(block) => "block {block + 1} should be a piece such as B3, or a dot if it's free"
     :no_dot => "a disk needs one free block, written as a dot, but this has 0"
     :second_dot(block) => "a disk needs one free block, but block {block + 1} is a second dot"
@@ -34,12 +36,22 @@ pub fn ParseError.message(self) -> Text {
   }
 }
 
+// A text's opening is its first bytes, as many as the longest byte-order mark has.
+const opening_size = 3
+
 // What any core can make of a chunk by itself. The bytes before its first space and after its last
 // may be parts of words. If it has no space, it's all head.
-pub type Chunk { head: List<u8>, middle: ProofOnly<List<u8>>, words: Words, tail: List<u8>? }
+pub type Chunk {
+  opening: List<u8>,
+  head: List<u8>,
+  middle: ProofOnly<List<u8>>,
+  words: Words,
+  tail: List<u8>?,
+}
   claim @words.is_right() and @words.source == @middle.word_list()
   claim @tail is none or (is_space_at(@middle, 0) and is_space_at(@middle, @middle.size - 1))
   claim has_no_space(@head) and if @tail is some(tail) { has_no_space(tail) }
+  claim @opening == @text().first_items(opening_size)
 
 pub spec fn Chunk.text(self) -> List<u8> {
   if @tail is some(tail) { @head + @middle + tail } else { @head }
@@ -48,11 +60,13 @@ pub spec fn Chunk.text(self) -> List<u8> {
 pub fn Chunk.of(text: [u8]) -> Chunk {
   claim result.text() == text
 
+  opening = text.first_items(opening_size)
   first = text.find_where(is_space)
-    else return Chunk { head: text, middle: proof_only([]), words: Words {}, tail: none }
+    else return Chunk { opening, head: text, middle: proof_only([]), words: Words {}, tail: none }
   last = text.find_last_where(is_space) else first
   middle = text[first..=last]
   Chunk {
+    opening,
     head: text[..first],
     middle: proof_only(copy middle),
     words: Words.of(middle),
@@ -63,6 +77,7 @@ pub fn Chunk.of(text: [u8]) -> Chunk {
 // `partial` is the word that the chunks so far have left unfinished, and `done` is what's before
 // it.
 pub type Reader {
+  opening: List<u8> = [],
   words: Words = Words {},
   done: ProofOnly<List<u8>> = proof_only([]),
   partial: List<u8> = [],
@@ -70,6 +85,7 @@ pub type Reader {
   claim @words.is_right() and @words.source == @done.word_list()
   claim @done.size == 0 or is_space_at(@done, @done.size - 1)
   claim has_no_space(@partial)
+  claim @opening == @text().first_items(opening_size)
 
 pub spec fn Reader.text(self) -> List<u8> { @done + @partial }
 
@@ -100,6 +116,12 @@ pub fn Reader.add(edit self, take chunk: Chunk) {
   checked = if chunk.tail is none { @partial.size } else { 0 }
   first_new = @words.codes.size
   @join(chunk)
+  match @opening {
+    [0xef, 0xbb, 0xbf] | [0xff, 0xfe, ..] | [0xfe, 0xff, ..] => fail ParseError.byte_order_mark
+    [0xef, 0xbb] => return  // Only the next byte can tell a mark from a bad word.
+    else => {}
+  }
+
   check_words(@words, first_new)
   if starts_badly(@partial, checked) {
     proof wording.bad_word_stays(@done, @partial)
@@ -168,6 +190,7 @@ fn starts_badly(word: [u8], checked: Size) -> Bool {
 fn Reader.join(edit self, take chunk: Chunk) {
   claim @text() == old @text() + (old chunk).text()
 
+  @opening.extend(chunk.opening.first_items(opening_size - @opening.size))
   @partial.extend(chunk.head)
   tail = chunk.tail else return
 
