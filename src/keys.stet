@@ -1,5 +1,5 @@
 // The keys that terminals send in more than one way.
-import bytes { Bytes }
+import bytes
 import extra/term_ui as ui
 
 // Some terminals send Backspace as byte 8, which is Ctrl-H.
@@ -18,24 +18,20 @@ pub fn is_enter_pressed() -> Bool {
 const max_gap_in_press = 100ms
 
 // When the last key came, if it was a return.
-type LastKey { return_time: Duration? = none }
-
-LastKey is Bytes
+type ReturnTime = Duration?
 
 fn drop_line_feed_after_return() {
-  ui.with_state(
+  ui.with_state<ReturnTime>(
     "keys",
-    "last",
-    LastKey {},
-    bytes.try_decode<LastKey>,
-    bytes.encode_to<LastKey>,
-    (edit last) => {
-      ui.intercept_keys(event => {
-        now = ui.elapsed()
-        follows_return = last.return_time is some(time) and now - time <= max_gap_in_press
-        last.return_time = if event is :key(:enter, _) { now } else { none }
-        follows_return and event == :key(:char('j'), :ctrl)
-      })
-    },
+    "return",
+    none,
+    bytes.try_decode<ReturnTime>,
+    bytes.encode_to<ReturnTime>,
+    (edit return_time) => ui.intercept_keys(event => {
+      now = ui.elapsed()
+      follows_return = return_time is some(time) and now - time <= max_gap_in_press
+      return_time = if event is :key(:enter, _) { now } else { none }
+      follows_return and event == :key(:char('j'), :ctrl)
+    }),
   )
 }
