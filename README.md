@@ -125,7 +125,9 @@ A stretch is played on a `window`, which holds the contents of just the blocks t
 **Reading a disk** (`wording` says what a text means), however the text is cut into chunks:
 
 - A text is accepted if it's a disk, and refused otherwise. A disk has one dot, every other word is a piece, each file's numbers run from 1 with no gap or repeat, and there are at most 4,294,967,295 blocks.
-- The reader gives up early only on a text that no ending could make into a disk.
+- The reader gives up early only on a text that no ending could make into a disk. It does give up at the chunk in which a bad word or a second dot ends.
+- The fault that a refusal reports is in the text, with that block or that piece, and stays so whatever follows an early refusal. For a missing piece, that means that the file has fewer pieces than a number that it uses.
+- A byte-order mark is reported as soon as the text so far begins with one, and only then.
 - Each block of the disk that's read has the piece that its word names.
 
 **The code that `solve` runs without `--any-order`** (`solution` says what it is to solve a disk):
@@ -148,11 +150,12 @@ A stretch is played on a `window`, which holds the contents of just the blocks t
 
 - Passing the input's chunks to the reader, naming pieces, putting lines together, and printing every page in order. `solve` prints just what the game's own solver does, on every disk of up to 6 blocks and on larger ones of many shapes, in any storm.
 - That the forecast is what the storm would do, and so which strikes `solve` shows, counts and gives to its windows.
-- That a bad word is refused at once, and which message a refused disk gets. It's that of the plain reader in `src/plain.tests`.
+- That a word that starts badly is refused before it ends, and that a text that goes round and round is refused. A script pipes endless dots and `A1`s into the built program.
+- Which of a text's faults is named, that it's the same one however the text is cut, and the words of each message. The fault is compared with that of the plain reader in `src/plain.tests`.
 - A million blocks are solved in under two seconds. A script replays the moves that are printed, and works out par for itself.
 - Dealing and writing disks give the same answers as the plain versions. A script checks the output for up to ten million blocks against that of the first version, and for up to a million on 1, 3 and 4 cores.
 - With `--any-order`: that the option reaches the game, how ties are broken, the order's name, the lines that are printed, and what a swap does to the plan and the cursor. Most are compared with the slow model in `src/orders.tests`. A script times the search on awkward disks of 36 and 100 blocks.
 - That an undo cuts a playback short, that just the first in a level is free, and that `r` and `n` forget them. Undos among random moves, in any storm, are also compared with going back to a saved game.
-- Levels and storms from a seed, stars, the "on par" or "2 over" that's shown, which key does what, which block a typed number chooses, what cancels or replaces a refused one, and the screen.
+- Levels and storms from a seed, stars, the "on par" or "2 over" that's shown, which key does what and in which ways a terminal may send it, which block a typed number chooses, what cancels or replaces a refused one, and the screen.
 
 As a check on the definitions that the proofs rest on, par also matches an exhaustive search on every disk of up to 8 blocks, and the solver, the hints and `solve`'s route do on those of up to 7. So does the distance to the nearest order, on every disk of 2 to 6 blocks.

@@ -9,8 +9,9 @@ import ./puzzle { Puzzle }
 import ./route { Route }
 import ./survey { Tangled }
 import ./wording {
-  are_numbered, describe, file_in, free_file, has_no_space, have_homes, home_of, is_hopeless,
-  is_numbered, is_space_at, makes_sense, number_in, size_of, start_of, words_join,
+  are_numbered, describe, dots_in, has_mark, names, file_in, free_file, has_no_space, have_homes,
+  home_of, is_hopeless, is_numbered, is_space_at, makes_sense, number_in, size_of, start_of,
+  words_join,
 }
 import ./words { Words, count_in, index_bits, is_code, is_space, long_index, long_numbers_in }
 
@@ -33,6 +34,25 @@ pub fn ParseError.message(self) -> Text {
     :out_of_sequence(file, number) => "a piece before {letter(file)}{number} is missing"
     :repeated(file, number) => "{letter(file)}{number} is in two blocks"
     :too_large => "a disk can have at most {max_blocks} blocks"
+  }
+}
+
+// What each message says of a text's words.
+pub spec fn ParseError.is_true_of(self, words: [List<u8>]) -> Bool {
+  match self {
+    :byte_order_mark => words.size > 0 and has_mark(words[0])
+    :bad_word(block) => block < words.size and number_in(words[block]) == 0
+    :no_dot => not words.has(".")
+    :second_dot(block) =>
+      block < words.size and words[block] == "." and dots_in(words[..block]) == 1
+    :out_of_sequence(file, number) => number > size_of(words, file)
+      and any word in words { names(word, file, number) }
+    :repeated(file, number) => any b in 0..words.size {
+      any a in 0..b {
+        names(words[a], file, number) and names(words[b], file, number)
+      }
+    }
+    :too_large => words.size > max_blocks
   }
 }
 
@@ -106,6 +126,10 @@ pub fn Reader.add(edit self, take chunk: Chunk) {
   claim @text() == old @text() + (old chunk).text()
   claim if fails { is_hopeless(@text()) }
 
+  // The message is true however the text goes on.
+  claim if fails problem { stays_true(problem, @text()) }
+  claim (fails :byte_order_mark) == has_mark(@text())
+
   // It never reads on past a bad word or a second dot.
   claim if succeeds {
     every word in @done.word_list() { number_in(word) >= 1 }
@@ -117,14 +141,21 @@ pub fn Reader.add(edit self, take chunk: Chunk) {
   first_new = @words.codes.size
   @join(chunk)
   match @opening {
-    [0xef, 0xbb, 0xbf] | [0xff, 0xfe, ..] | [0xfe, 0xff, ..] => fail ParseError.byte_order_mark
+    [0xef, 0xbb, 0xbf] | [0xff, 0xfe, ..] | [0xfe, 0xff, ..] => {
+      proof mark_stays(@text())
+      fail ParseError.byte_order_mark
+    }
     [0xef, 0xbb] => return  // Only the next byte can tell a mark from a bad word.
     else => {}
   }
 
-  check_words(@words, first_new)
+  check_words(@words, first_new) catch problem {
+    proof fault_stays(problem, @done, @partial)
+    fail problem
+  }
+
   if starts_badly(@partial, checked) {
-    proof wording.bad_word_stays(@done, @partial)
+    proof bad_start_stays(@done, @partial, @words.codes.size)
     fail ParseError.bad_word(@words.codes.size)
   }
 }
@@ -137,6 +168,14 @@ const searched_share = 16
 // Fails at the first bad word, second dot or searched repeat. The blocks before `first_new` have
 // passed. It goes by the blocks' order alone, so that the chunks' cuts can't change the message.
 fn check_words(words: Words, first_new: Size) {
+  proved require words.is_right()
+  claim if succeeds {
+    not words.has_bad_word and size_of(words.source, free_file) <= 1
+  }
+
+  claim if fails problem { is_early(problem) and problem.is_true_of(words.source) }
+
+  proof if not words.has_bad_word { same_counts(words.codes, words.source, free_file) }
   second_dot = find_second_dot(words)
   var searched = first_searched
   while searched <= (second_dot else words.codes.size) {
@@ -152,9 +191,19 @@ fn check_words(words: Words, first_new: Size) {
 }
 
 fn find_second_dot(words: Words) -> Size? {
+  proved require words.is_right()
+  claim if result is some(block) {
+    block < words.codes.size and words.source[block] == "." and dots_in(words.source[..block]) == 1
+  } else {
+    words.counts[free_file] <= 1
+  }
+
   if words.counts[free_file] < 2 { return none }
   var dots = 0
   for block, code in words.codes {
+    invariant dots <= 1 and dots == count_in(words.codes[..block], free_file)
+    invariant dots == dots_in(words.source[..block])
+
     if file_of(code) == free_file { dots += 1 }
     if dots == 2 { return block }
   }
@@ -164,9 +213,19 @@ fn find_second_dot(words: Words) -> Size? {
 
 // Fails if the block's piece is also in one of the `reach` blocks before it.
 fn search_for_repeat(words: Words, block: Size, reach: Size) {
+  proved require words.is_right()
+  require reach <= block < words.codes.size
+  claim if fails problem {
+    problem is :repeated(_, _) and problem.is_true_of(words.source)
+  }
+
   // It starts from the last word, since that's where the count of long numbers is known.
   var long_count = words.long_numbers.size, wanted = 0
   for at in reverse block - reach..words.codes.size {
+    invariant long_count == long_numbers_in(words.source[..at]).size
+    invariant long_numbers_in(words.source[..at]) == words.long_numbers[..long_count]
+    invariant if at <= block { wanted == number_in(words.source[block]) }
+
     code = words.codes[at]
     var number = Int(index_of(code)) + 1
     if number > long_index {
@@ -174,6 +233,7 @@ fn search_for_repeat(words: Words, block: Size, reach: Size) {
       number = words.long_numbers[long_count]
     }
 
+    prove number == number_in(words.source[at])
     if at == block { wanted = number }
     if number == wanted and at < block and code == words.codes[block] {
       fail ParseError.repeated(file_of(code), number)
@@ -212,6 +272,7 @@ pub fn Reader.finish(take self) -> (Puzzle, Route) {
   // Just the texts that make sense are accepted, each as the disk that it describes.
   claim succeeds == makes_sense(all)
   claim if succeeds { describe(all, result.0) }
+  claim if fails problem { problem.is_true_of(all) }
 
   // So no piece is in two blocks. The route is for that disk.
   claim if succeeds {
@@ -221,10 +282,16 @@ pub fn Reader.finish(take self) -> (Puzzle, Route) {
   var words = take @words
   first_new = words.codes.size
   words.add_plainly(@partial)
-  check_words(words, first_new)
+  check_words(words, first_new) catch problem {
+    proof fault_rules_out(problem, all)
+    fail problem
+  }
+
   Puzzle { files, owners } = number_words(words)
   proof wording.homes_differ(all, owners)
   route = Route.of(owners) catch Tangled {} {
+    proof wording.files_follow_on(all)
+    proof repeats_are_named(all, files)
     refuse_repeats(owners, files)
     Route.plainly(owners) catch Tangled {} { never }
   }
@@ -234,14 +301,18 @@ pub fn Reader.finish(take self) -> (Puzzle, Route) {
 
 // This may let a repeated piece through.
 fn number_words(take words: Words) -> Puzzle {
-  proved require words.is_right() and not words.has_bad_word and words.counts[free_file] <= 1
+  proved require words.is_right()
+    and not words.has_bad_word
+    and size_of(words.source, free_file) <= 1
   spec all = old words.source
   claim if makes_sense(all) { succeeds }
+  claim if fails problem { problem.is_true_of(all) }
   claim if succeeds {
     1 <= all.size <= max_blocks
       and size_of(all, free_file) == 1
       and are_numbered(all)
       and describe(all, result)
+      and result.files.has_every_letter()
   }
 
   prove every file in 0..32 { words.counts[file] == size_of(all, file) } by {
@@ -279,10 +350,22 @@ fn number_words(take words: Words) -> Puzzle {
 }
 
 fn refuse_repeats(owners: [u32], files: Files) {
+  proved require files.has_every_letter()
   claim succeeds == is_shuffle(owners)
+  claim if fails problem {
+    any b in 0..owners.size {
+      names_repeat(problem, files, owners[b]) and any a in 0..b { owners[a] == owners[b] }
+    }
+  }
 
   var is_seen = List.filled(owners.size, false)
-  for piece in owners { note_piece(piece, files, edit is_seen) }
+  for block, piece in owners {
+    invariant is_seen.size == owners.size and every seen in 0..owners.size {
+      is_seen[seen] == any at in 0..block { owners[at] == seen }
+    }
+
+    note_piece(piece, files, edit is_seen)
+  }
 }
 
 const share = 1 << 17
@@ -378,8 +461,11 @@ fn number_plainly(
   proved require files.has_every_letter()
   proved require every file in 0..max_files + 1 { files.start(file) == start_of(words, file) }
   claim if makes_sense(words) { succeeds }
+  claim if fails problem { problem.is_true_of(words) }
   claim if succeeds { are_numbered(words) and have_homes(words, codes) }
 
+  proof wording.files_follow_on(words)
+  proof repeats_are_named(words, files)
   var is_seen = List.filled(codes.size, false), long_count = 0
   for block in 0..codes.size {
     invariant long_count == long_numbers_in(words[..block]).size and is_seen.size == codes.size
@@ -423,6 +509,10 @@ fn number_plainly(
 }
 
 fn note_piece(piece: Size, files: Files, edit is_seen: [Bool]) {
+  proved require files.has_every_letter()
+  claim fails == (old is_seen)[piece]
+  claim if fails problem { names_repeat(problem, files, piece) }
+
   if replace(edit is_seen[piece], true) {
     fail ParseError.repeated(files.file_of(piece), files.number_of(piece))
   }

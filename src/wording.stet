@@ -22,6 +22,19 @@ pub spec fn number_in(word: [u8]) -> Int {
   word[1..].parse_digits(10) else 0
 }
 
+pub spec fn names(word: [u8], file: Int, number: Int) -> Bool {
+  file_in(word) == file and number_in(word) == number
+}
+
+pub spec fn dots_in(words: [List<u8>]) -> Int { words.count(word => word == ".") }
+
+// It begins with the byte-order mark of UTF-8, or either of UTF-16's.
+pub spec fn has_mark(text: [u8]) -> Bool {
+  text.starts_with([0xef, 0xbb, 0xbf])
+    or text.starts_with([0xff, 0xfe])
+    or text.starts_with([0xfe, 0xff])
+}
+
 pub spec fn size_of(words: [List<u8>], file: Int) -> Int {
   words.count(word => file_in(word) == file)
 }
@@ -95,23 +108,11 @@ pub spec fn is_hopeless(text: [u8]) -> Bool {
   every rest: List<u8> { not makes_sense((text + rest).word_list()) }
 }
 
-spec fn is_bad_start(word: [u8]) -> Bool {
+pub spec fn is_bad_start(word: [u8]) -> Bool {
   any at in 1..word.size { file_in(word) == free_file or word[at] is not '0'..='9' }
 }
 
-// Nothing that follows can mend a finished word, or one that has started badly.
-pub proof fn bad_word_stays(done: [u8], partial: [u8]) {
-  require done.size == 0 or is_space_at(done, done.size - 1), has_no_space(partial)
-  require is_bad_start(partial) or any word in done.word_list() { number_in(word) == 0 }
-  claim is_hopeless(done + partial)
-
-  prove every rest: List<u8> { not makes_sense((done + partial + rest).word_list()) } by {
-    words_join(done, partial + rest)
-    if is_bad_start(partial) { first_word_is_bad(partial, rest) }
-  }
-}
-
-proof fn first_word_is_bad(start: [u8], rest: [u8]) {
+pub proof fn first_word_is_bad(start: [u8], rest: [u8]) {
   require has_no_space(start), is_bad_start(start)
   claim (start + rest).word_list().first() is some(word) and number_in(word) == 0
 }
