@@ -1,7 +1,7 @@
 # Notes
 
 ## Open questions about the spec
-- What should `u` do once lightning has destroyed the old copy? The ticket says that an undo copies nothing, because the move left the piece's old copy in the block that it freed. But that's the free block: the next attempt writes over it, and recovery erases it after any strike, even one just after the move's own relink. Linking back to it would then lose the piece, against rule 1. So in just that case, `u` first copies the piece back, still at once and safe from lightning. The other way would be to refuse the undo. To see it, on seed 2, level 1, move 3, `u`, move 3, move 1 (which is struck) and `u`.
+None.
 
 ## Rules that must always hold
 1. Wherever the power fails, every file reads back whole after recovery.
@@ -44,6 +44,7 @@
 
 ### Taking back a move
 - `u` takes back the last move that counted, even if interrupted attempts have followed it. It's instant, and lightning can't strike it.
+- It links the piece back to its old copy, in the free block. When lightning has destroyed that copy, `u` first copies the piece back, still at once and safe from lightning.
 - Moves falls by one, and "on par" or "2 over" is as it was before that move. Strikes and the plan stay.
 - The cursor goes to the piece, a half-typed number is canceled, and the screen says where the piece went.
 - It goes back one move only. Before a level's first move, or after an undo until the next move counts, `u` only says "There's no move to take back." A half-typed number stays, a strike's playback goes on, and it isn't help.
