@@ -222,7 +222,6 @@ fn search_for_repeat(words: Words, block: Size, reach: Size) {
   // It starts from the last word, since that's where the count of long numbers is known.
   var long_count = words.long_numbers.size, wanted = 0
   for at in reverse block - reach..words.codes.size {
-    invariant long_count == long_numbers_in(words.source[..at]).size
     invariant long_numbers_in(words.source[..at]) == words.long_numbers[..long_count]
     invariant if at <= block { wanted == number_in(words.source[block]) }
 
@@ -290,7 +289,6 @@ pub fn Reader.finish(take self) -> (Puzzle, Route) {
   Puzzle { files, owners } = number_words(words)
   proof wording.homes_differ(all, owners)
   route = Route.of(owners) catch Tangled {} {
-    proof wording.files_follow_on(all)
     proof repeats_are_named(all, files)
     refuse_repeats(owners, files)
     Route.plainly(owners) catch Tangled {} { never }
@@ -497,6 +495,8 @@ fn number_plainly(
     }
 
     prove is_numbered(words, words[block]) and piece == home_of(words, words[block])
+
+    // On a good disk, no earlier block has this piece.
     prove every at in 0..block {
       if makes_sense(words) { codes[at] != piece }
     } by {

@@ -72,15 +72,7 @@ proof fn mark_stays(text: [u8]) {
   prove every rest: List<u8> {
     ParseError.byte_order_mark.is_true_of((text + rest).word_list())
       and not makes_sense((text + rest).word_list())
-  } by {
-    first_word_has_mark(text + rest)
-    fault_rules_out(:byte_order_mark, (text + rest).word_list())
   }
-}
-
-proof fn first_word_has_mark(text: [u8]) {
-  require has_mark(text)
-  claim text.word_list().first() is some(word) and has_mark(word)
 }
 
 spec fn names_repeat(problem: ParseError, files: Files, piece: Int) -> Bool {
@@ -100,6 +92,4 @@ proof fn repeats_are_named(words: [List<u8>], files: Files) {
       }
     }
   }
-
-  wording.files_follow_on(words)
 }
