@@ -57,12 +57,12 @@ It exits with 1 for a disk that makes no sense, with 2 for a wrong option, a dis
 
 ### Texts that aren't disks
 
-`solve` stops reading at a byte-order mark that begins the text, at the first word that can't be a piece, or at a second dot, without waiting for the input to end. It also looks for a repeat at blocks 4,096, 8,192, 16,384 and so on, by comparing that block's piece with the sixteenth of the text just before it. So `yes A1` is refused at once, and any text that goes round and round is refused in time.
+`solve` stops reading at a byte-order mark that begins the text, at the first word that can't be a piece, or at a second dot, without waiting for the input to end. It also looks for a repeat at blocks 4,096, 8,192, 16,384 and so on, by comparing that block's piece with the sixteenth of the text just before it. So `yes A1` is refused at once, and any text whose words go round and round is refused in the end, the later the longer its round.
 
 Every other bad text is read to its end, so one that has no end can still fill memory:
 
 - one with no dot, a missing piece or too many blocks
-- one whose repeats that search doesn't meet
+- one that repeats a piece only where that search doesn't look
 - a letter followed only by digits, which is read to the end of the word, however long it is
 
 With `--any-order`, a disk that's too large is read to its end too.

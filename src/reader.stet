@@ -9,8 +9,8 @@ import ./puzzle { Puzzle }
 import ./route { Route }
 import ./survey { Tangled }
 import ./wording {
-  are_numbered, describe, dots_in, has_mark, names, file_in, free_file, has_no_space, have_homes,
-  home_of, is_hopeless, is_numbered, is_space_at, makes_sense, number_in, size_of, start_of,
+  are_numbered, describe, dots_in, file_in, free_file, has_mark, has_no_space, have_homes, home_of,
+  is_hopeless, is_numbered, is_space_at, makes_sense, names, number_in, size_of, start_of,
   words_join,
 }
 import ./words { Words, count_in, index_bits, is_code, is_space, long_index, long_numbers_in }
