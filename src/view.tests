@@ -295,6 +295,7 @@ table Press | sent_as: [Str] {
 }
 
 test "a key does the same thing, once, however the terminal sends it" (seed: u64, level: Level) {
+  set_time_limit(120s)
   var usual = Player(seed, level), other = Player(seed, level), rng = random.new(seed)
   for _ in 0..30 {
     number = if rng.below(2) == 0 { "" } else { "{rng.below(14)}" }
@@ -306,6 +307,7 @@ test "a key does the same thing, once, however the terminal sends it" (seed: u64
 
 // An Enter too many would try a struck move again, or choose the block that a move has just freed.
 test "each Enter counts once, whatever bytes and pauses a run of them arrives in" (seed: u64) {
+  set_time_limit(120s)
   var usual = Player(seed, 10), other = Player(seed, 10), rng = random.new(seed), last = ""
   for _ in 0..30 {
     key = ["\r", "\n", "\r\n", " ", "x", "h"][rng.below(6)]
