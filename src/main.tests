@@ -28,6 +28,26 @@ test "solve prints each move, and a summary" with scenarios {
   })
 }
 
+test "solve takes tabs, CR LF and leading zeros" with scenarios {
+  with_tool(() => {
+    write_file("disk.txt", "C01\tA2\r\n. A001\r\n")
+    expect run_command("solve disk.txt") == CommandResult {
+      stdout: "C1 1 -> 3\nA1 4 -> 1\n"
+        + "Sorted in 2 moves (par 2), through 0 strikes. Pieces that read back whole: 3 of 3.\n",
+    }
+  })
+}
+
+test "solve tries a struck move again until it's made" with scenarios {
+  expected = "! lightning spoiled the copy of A1\n".repeat(4)
+    + "! lightning struck before the relink of A1\nA1 2 -> 1\n"
+    + "Sorted in 1 move (par 1), through 5 strikes. Pieces that read back whole: 1 of 1.\n"
+  with_tool(() => {
+    expect run_command("solve --storm 50 --seed 4", input: ". A1\n")
+      == CommandResult { stdout: expected }
+  })
+}
+
 test "a storm adds strikes to the transcript, and no moves" with scenarios {
   with_tool(() => {
     lines = run_command("solve swapped --storm 100 --seed 4").stdout.lines().map(line => "{line}")
@@ -47,6 +67,9 @@ test "solve says what's wrong with its input" with scenarios {
       ("A1 A2", "a disk needs one free block, written as a dot, but this has 0"),
       ("A1 ? .", "block 2 should be a piece such as B3, or a dot if it's free"),
       ("A1 A3 .", "a piece before A3 is missing"),
+      ("A1 B3 . B1\n", "a piece before B3 is missing"),
+      ("A134217729 A1 .\n", "a piece before A134217729 is missing"),
+      ("x . .\n", "block 1 should be a piece such as B3, or a dot if it's free"),
       ("B1 B1 .", "B1 is in two blocks"),
       ("A2 B1 . B2 A1 B2\n", "B2 is in two blocks"),
       ("A1 . A2 . A3\n", "a disk needs one free block, but block 4 is a second dot"),
@@ -254,6 +277,13 @@ test "deal prints a disk that solve can read" with scenarios {
     expect run_command("solve -q", input: disk).stdout.ends_with("whole: 499 of 499.\n")
     expect run_command("deal --level 10").stdout.words().count() == 36
     expect run_command("deal") == run_command("deal --level 1 --seed 1")
+  })
+}
+
+test "deal prints twelve blocks to a line" with scenarios {
+  with_tool(() => {
+    expect run_command("deal --blocks 14 --seed 3")
+      == CommandResult { stdout: "B5 A3 A4 B1 A2 B2 C1 C3 C4 A1 B4 B3\n. C2\n" }
   })
 }
 

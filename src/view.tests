@@ -278,6 +278,42 @@ test "with no move to take back, a half-typed number stays and a strike's playba
   expect screen.contains("Block 5_") and screen.contains("┏ 5  ┓")
 }
 
+// Lightning strikes the third attempt, whose bolt is due from 180 ms after it until 480 ms.
+fn struck_player() -> Player {
+  var player = Player(2, 1)
+  _ = player.tap("3\r1\r5\r")
+  player
+}
+
+test "an arrow, a digit or Backspace lets a strike's playback go on" {
+  var player = struck_player()
+  _ = player.tap(each("\x1b[D", "2", "\x7f"))
+  flash = player.wait(470ms)
+  expect flash.contains("▟▘") and flash.contains("CRACK! The power is out.")
+  expect player.wait(30ms).contains("CRACK! The power is out.")
+}
+
+test "a hint or a refused Enter ends a strike's playback" {
+  for (keys, message) in [
+    ("h", "A1 belongs in the free block, so bring it home."),
+    ("9\r", "There's no block 9."),
+    ("1\r", "That's the free block. Choose the piece to copy into it."),
+  ] {
+    var player = struck_player()
+    _ = player.tap(keys)
+    for time in [470ms, 30ms] {
+      screen = player.wait(time)
+      expect not screen.contains("▟▘") and not screen.contains("▒") and screen.contains(message)
+    }
+  }
+}
+
+test "a change of plan lets a move's playback go on" {
+  var player = Player(7, 2, is_any_order: true)
+  screen = player.tap("2\r]")
+  expect screen.contains("Copying A2") and row(screen, "goal")[0] == "B1"
+}
+
 test "a Backspace that's sent as byte 8 cancels the number, and gives no hint" {
   var player = Player(7, 4)
   screen = player.press("1\x082\r")
