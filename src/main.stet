@@ -13,8 +13,9 @@ import ./app { App }
 import ./layout { BlockCount }
 import ./levels { Level }
 import ./page { Page }
+import ./parse_error { ParseError }
 import ./puzzle { Puzzle }
-import ./reader { Chunk, ParseError, Reader }
+import ./reader { Chunk, Reader }
 import ./route { Route }
 import ./storm { Percent, Storm }
 import ./transcript { Transcript }

@@ -4,8 +4,8 @@ import ./disk { Cut }
 import ./files { File, Files, max_files }
 import ./game { Attempt, Game }
 import ./layout { Layout, max_blocks }
+import ./parse_error { ParseError }
 import ./puzzle { Puzzle }
-import ./reader { ParseError }
 import ./solver
 import ./storm { Storm }
 

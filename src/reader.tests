@@ -1,5 +1,6 @@
 import random
 import sim
+import ./files { letter }
 import ./levels
 import ./plain
 
