@@ -9,11 +9,15 @@ import ./parse_error { ParseError }
 import ./puzzle { Puzzle }
 import ./route { Route }
 import ./survey { Tangled }
+import ./word_codes {
+  all_are_short, count_in, file_of, index_of, is_code, is_long, long_numbers_in, number_of,
+  same_counts,
+}
 import ./wording {
   are_numbered, describe, dots_in, file_in, free_file, has_mark, has_no_space, have_homes, home_of,
   is_hopeless, is_numbered, is_space_at, makes_sense, number_in, size_of, start_of, words_join,
 }
-import ./words { Words, count_in, index_bits, is_code, is_space, long_index, long_numbers_in }
+import ./words { Words, is_space }
 
 // A text's opening is its first bytes, as many as the longest byte-order mark has.
 const opening_size = 3
@@ -185,12 +189,8 @@ fn search_for_repeat(words: Words, block: Size, reach: Size) {
     invariant if at <= block { wanted == number_in(words.source[block]) }
 
     code = words.codes[at]
-    var number = Int(index_of(code)) + 1
-    if number > long_index {
-      long_count -= 1
-      number = words.long_numbers[long_count]
-    }
-
+    if is_long(code) { long_count -= 1 }
+    number = number_of(code, words.long_numbers, long_count)
     prove number == number_in(words.source[at])
     if at == block { wanted = number }
     if number == wanted and at < block and code == words.codes[block] {
@@ -328,10 +328,6 @@ fn refuse_repeats(owners: [u32], files: Files) {
 const share = 1 << 17
 const lanes = 16
 
-inline fn file_of(code: u32) -> Size { code >> index_bits }
-
-inline fn index_of(code: u32) -> u32 { code & long_index }
-
 fn are_all_below(codes: [u32], sizes: [u32; 32]) -> Bool {
   claim if result {
     every code in codes { index_of(code) < sizes[file_of(code)] }
@@ -439,13 +435,9 @@ fn number_plainly(
       }
     }
 
-    file = file_of(codes[block])
-    var number = Int(index_of(codes[block])) + 1
-    if number > long_index {
-      number = long_numbers[long_count]
-      long_count += 1
-    }
-
+    code = codes[block]
+    (file, number) = (file_of(code), number_of(code, long_numbers, long_count))
+    if is_long(code) { long_count += 1 }
     prove file == file_in(words[block]) and number == number_in(words[block])
     piece = if file == free_file {
       files.piece_count()

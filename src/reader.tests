@@ -3,6 +3,7 @@ import sim
 import ./files { letter }
 import ./levels
 import ./plain
+import ./word_codes { long_index }
 
 // Reads the text in chunks of these sizes, and then the rest, but doesn't yet take it to have
 // ended.

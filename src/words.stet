@@ -2,13 +2,8 @@
 part proofs/words
 
 import masks
+import ./word_codes { code_of, count_in, file_of, index_bits, is_code, long_index, long_numbers_in }
 import ./wording { file_in, free_file, is_space_at, number_in, words_join }
-
-// A word is kept in 32 bits: its file, and below that its number less one.
-pub const index_bits = 27
-
-// This index stands for any that doesn't fit, whose number is kept in `long_numbers`.
-pub const long_index: u32 = (1 << index_bits) - 1
 
 // `counts` has the number of words for each file. Reading stops at a bad word. `source` is the
 // words that it was given.
@@ -33,20 +28,6 @@ pub spec fn Words.are(self, words: [List<u8>]) -> Bool {
     } else {
       @codes.size == words.size
     }
-}
-
-pub spec fn is_code(code: u32, word: [u8]) -> Bool {
-  number_in(word) >= 1
-    and code >> index_bits == file_in(word)
-    and code & long_index == min(number_in(word) - 1, long_index)
-}
-
-pub spec fn long_numbers_in(words: [List<u8>]) -> List<Int> {
-  words.flat_map(word => if number_in(word) > long_index { [number_in(word)] } else { [] })
-}
-
-pub spec fn count_in(codes: [u32], file: Int) -> Int {
-  codes.count(code => code >> index_bits == file)
 }
 
 pub fn Words.append(edit self, later: Words) {
@@ -98,7 +79,7 @@ pub fn Words.add_plainly(edit self, text: [u8]) {
 }
 
 fn Words.push(edit self, file: Size, index: u32) {
-  @codes.push((u32(file) << index_bits) | index)
+  @codes.push(code_of(file, index))
   @counts[file] += 1
 }
 
@@ -373,14 +354,14 @@ fn count_files(codes: [u32]) -> [Size; 32] {
     for k in 0..lanes {
       invariant are_counts(counts, codes[..row * lanes + k])
 
-      counts[k % tables][codes[row * lanes + k] >> index_bits] += 1
+      counts[k % tables][file_of(codes[row * lanes + k])] += 1
     }
   }
 
   for at in codes.size.round_down(lanes)..codes.size {
     invariant are_counts(counts, codes[..at])
 
-    counts[0][codes[at] >> index_bits] += 1
+    counts[0][file_of(codes[at])] += 1
   }
 
   for file in 0..32 {
