@@ -1,6 +1,6 @@
 import random
 import sim
-import ./files { letter }
+import ./files { Files, letter }
 import ./levels
 import ./plain
 import ./word_codes { long_index }
