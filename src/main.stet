@@ -10,12 +10,13 @@ import terminal
 import extra/term_ui as ui
 import ./any_order { TooLarge }
 import ./app { App }
+import ./chunks { Chunk }
 import ./layout { BlockCount }
 import ./levels { Level }
 import ./page { Page }
 import ./parse_error { ParseError }
 import ./puzzle { Puzzle }
-import ./reader { Chunk, Reader }
+import ./reader { Reader }
 import ./route { Route }
 import ./storm { Percent, Storm }
 import ./transcript { Transcript }

@@ -2,6 +2,7 @@ import random
 import sim
 import ./files { Files, letter }
 import ./levels
+import ./parse_error { ParseError }
 import ./plain
 import ./word_codes { long_index }
 
@@ -140,7 +141,7 @@ test "a text that goes round and round is refused before its end, for a fault th
 test "of several faults near a searched block, the same is named however the text is cut" (
   sizes: List<u16>,
 ) {
-  block = sim.one_of([first_searched, 2 * first_searched]) - 1
+  block = sim.one_of([4096, 8192]) - 1
   var names = different_words(block + 1 + Sim.below(3))
   names[block] = names[block - sim.one_of([1, 2, 256, 257, 512, 513])]
   for _ in 0..Sim.below(4) {

@@ -1,16 +1,16 @@
-// What the reader's codes say about the words that they stand for.
-part of reader
+// Why a fault that's found early is still there, however the text goes on.
+part of early_faults
 
 // The faults that can be known before the text ends.
-spec fn is_early(problem: ParseError) -> Bool {
+pub spec fn is_early(problem: ParseError) -> Bool {
   problem is :byte_order_mark | :bad_word(_) | :second_dot(_) | :repeated(_, _)
 }
 
-spec fn stays_true(problem: ParseError, text: [u8]) -> Bool {
+pub spec fn stays_true(problem: ParseError, text: [u8]) -> Bool {
   every rest: List<u8> { problem.is_true_of((text + rest).word_list()) }
 }
 
-proof fn fault_rules_out(problem: ParseError, words: [List<u8>]) {
+pub proof fn fault_rules_out(problem: ParseError, words: [List<u8>]) {
   require is_early(problem), problem.is_true_of(words)
   claim not makes_sense(words)
 }
