@@ -10,24 +10,18 @@ import ./packing { Side }
 import ./playback { Playback }
 import ./solver
 
-// The latest thing that the player should be told. Times count from the program's start.
+// The latest thing that the player should be told.
 pub type News =
   | instructions
-  | attempt(Attempt, started: Duration)
+  | attempt(Attempt)
   | hint(piece: Size, has_changed_plan: Bool)
   | chose_free_block
   | no_such_block(number: Int)
   | went_back(piece: Size, to: Size)
-  | nothing_to_undo(last_shown: (Attempt, Duration)?)
+  | nothing_to_undo
 
-// The attempt to play back, and when it started.
-fn News.shown_attempt(self) -> (Attempt, Duration)? {
-  match self {
-    :attempt(attempt, started) => (attempt, started)
-    :nothing_to_undo(last_shown) => last_shown
-    else => none
-  }
-}
+// An attempt to play back, and when it was made, counting from the program's start.
+data Showing { attempt: Attempt, started: Duration }
 
 // A block's number, counting from 1. Once it's refused it stays, but takes no more digits.
 pub data Typed { number: Int, is_refused: Bool = false }
@@ -42,6 +36,7 @@ pub type App {
   pub readonly cursor: Size = 0,
   pub readonly typed: Typed? = none,
   pub readonly news: News = :instructions,
+  showing: Showing? = none,
   pub readonly had_help: Bool = false,
   pub readonly has_undone: Bool = false,
 }
@@ -63,8 +58,16 @@ pub fn App.layout(self) -> read Layout { @game.disk.layout }
 
 // The move that's still being shown, if there is one.
 pub fn App.playback(self, now: Duration) -> Playback? {
-  (attempt, started) = try @news.shown_attempt()
-  playback.at(attempt, now - started)
+  showing = try @showing
+  playback.at(showing.attempt, now - showing.started)
+}
+
+// A playback is cut short by the next attempt, by a new or restarted level, and by the keys that
+// call this: a hint, an undo that takes a move back, and an Enter that's refused. After any other
+// key, it goes on.
+fn App.end_playback_with(edit self, news: News) {
+  @news = news
+  @showing = none
 }
 
 pub fn App.restart(edit self) { self = App(@seed, @level, @is_any_order()) }
@@ -92,16 +95,19 @@ pub fn App.type_digit(edit self, digit: Int) {
 
 pub fn App.clear_typed(edit self) { @typed = none }
 
-// Moves the piece under the cursor. The cursor stays, so after a strike the same key tries again.
+// Tries to move the piece under the cursor, and uses up any typed number. If that number isn't on
+// the disk, it's refused instead, and stays typed. The cursor stays either way, so after a strike
+// the same key tries again.
 pub fn App.move_chosen(edit self, now: Duration) {
   spec before = old @game.disk.layout
   spec is_move = not (old @game.aim).accepts(before.links)
     and old @cursor != before.free_block()
     and 1 <= ((old @typed)?.number else 1) <= before.links.size
 
-  // The news is of the piece under the cursor, and tells what became of it.
+  // The news and the playback are of the piece under the cursor, and tell what became of it.
   claim if is_move {
-    @news is :attempt(told, _)
+    @news is :attempt(told)
+      and @showing?.attempt == told
       and told.from == old @cursor
       and told.from == before.links[told.piece]
       and told.to == before.free_block()
@@ -124,15 +130,18 @@ pub fn App.move_chosen(edit self, now: Duration) {
   claim if @game.moves == old @game.moves { @game.last_moved == old @game.last_moved }
 
   if @game.is_won() { return }
-  if @typed.take()?.number is some(number) and not @has_block(number) {
+  if @typed?.number is some(number) and not @has_block(number) {
     @typed = Typed { number, is_refused: true }
-    @news = :no_such_block(number)
-  } else if @cursor == @layout().free_block() {
-    @news = :chose_free_block
-  } else {
-    @news = :attempt(@game.play(@layout().owners()[@cursor]), now)
-    if @game.is_won() { @plan = @game.nearest }
+    return @end_playback_with(:no_such_block(number))
   }
+
+  @typed = none
+  if @cursor == @layout().free_block() { return @end_playback_with(:chose_free_block) }
+
+  attempt = @game.play(@layout().owners()[@cursor])
+  @news = :attempt(attempt)
+  @showing = Showing { attempt, started: now }
+  if @game.is_won() { @plan = @game.nearest }
 }
 
 // Takes back the last move that counted, and puts the cursor on its piece. The first one is free.
@@ -149,21 +158,22 @@ pub fn App.undo(edit self) {
       and @cursor == @game.disk.layout.links[piece]
       and @typed is none
       and @news == :went_back(piece, @cursor)
+      and @showing is none
       and @has_undone
       and @had_help == (old @had_help or old @has_undone)
   } else {
-    @news is :nothing_to_undo(_) and identical(self, App { ..old self, news: @news })
+    identical(self, App { ..old self, news: :nothing_to_undo })
   }
 
   if @game.is_won() { return }
   piece = @game.undo() else {
-    @news = :nothing_to_undo(@news.shown_attempt())
+    @news = :nothing_to_undo
     return
   }
 
   @cursor = @layout().links[piece]
   @typed = none
-  @news = :went_back(piece, @cursor)
+  @end_playback_with(:went_back(piece, @cursor))
   if @has_undone { @had_help = true }
   @has_undone = true
 }
@@ -193,6 +203,7 @@ pub fn App.hint(edit self) {
   spec fewest = distance(links, old @game.nearest.links)
   claim if not (old @game.aim).accepts(links) {
     @news is :hint(piece, has_changed_plan)
+      and @showing is none
       and @cursor == links[piece]
       and distance(moved(links, piece), @plan.links) == fewest - 1
       and has_changed_plan == (distance(links, old @plan.links) > fewest)
@@ -204,7 +215,7 @@ pub fn App.hint(edit self) {
   piece = solver.best_move(@layout(), @plan) else return
   @cursor = @layout().links[piece]
   @typed = none
-  @news = :hint(piece, is_detour)
+  @end_playback_with(:hint(piece, is_detour))
   @had_help = true
 }
 

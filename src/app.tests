@@ -79,7 +79,7 @@ test "Enter tries the block that all the typed digits name, or none" (
     and block != app.layout().free_block()
   app.move_chosen(0s)
   if has_piece {
-    expect app.news is :attempt(attempt, _) and named == attempt.from
+    expect app.news is :attempt(attempt) and named == attempt.from
   } else {
     expect app.game.moves == 0 and app.game.strikes == 0
   }
@@ -123,7 +123,7 @@ test "a refused number lasts as long as a half-typed one, and Enter moves nothin
 
     var retyped = copy refused
     retyped.enter(retyped.layout().links[0] + 1)
-    expect retyped.news is :attempt(attempt, _) and attempt.piece == 0
+    expect retyped.news is :attempt(attempt) and attempt.piece == 0
   }
 }
 

@@ -1,5 +1,5 @@
-// A move is decided at once, and then played back slowly enough to watch. The next key can cut the
-// playback short, so it never holds the player up.
+// A move is decided at once, and then played back slowly enough to watch. Keys work meanwhile, and
+// the next move cuts the playback short, so it never holds the player up.
 import ./game { Attempt }
 
 pub type Phase =

@@ -119,20 +119,16 @@ fn score(state: App) -> List<Run> {
 }
 
 fn news(state: App, playing: Playback?) -> Text {
-  if state.news is :attempt(_, _) and playing is some(shown) {
-    if shown.is_dark() { return "CRACK! The power is out." }
-    return "Copying {state.files.name(shown.attempt.piece)} to block {shown.attempt.to + 1}."
-  }
-
-  if state.game.is_won() { return victory(state) }
   match state.news {
+    :attempt(_) if playing is some(shown) => playback_news(state, shown)
+    _ if state.game.is_won() => victory(state)
     :instructions => instructions(state)
-    :attempt(attempt, _) => attempt_news(state, attempt)
+    :attempt(attempt) => attempt_news(state, attempt)
     :hint(piece, has_changed_plan) => hint_news(state, piece, has_changed_plan)
     :chose_free_block => "That's the free block. Choose the piece to copy into it."
     :no_such_block(number) => "There's no block {number}."
     :went_back(piece, to) => "{state.files.name(piece)} went back to block {to + 1}."
-    :nothing_to_undo(_) => "There's no move to take back."
+    :nothing_to_undo => "There's no move to take back."
   }
 }
 
@@ -157,6 +153,11 @@ fn hint_news(state: App, piece: Size, has_changed_plan: Bool) -> Text {
 
   if not has_changed_plan { return advice }
   "Changed your plan to the nearest order: {packing.order_of(state.files, state.plan)}\n{advice}"
+}
+
+fn playback_news(state: App, shown: Playback) -> Text {
+  if shown.is_dark() { return "CRACK! The power is out." }
+  "Copying {state.files.name(shown.attempt.piece)} to block {shown.attempt.to + 1}."
 }
 
 fn attempt_news(state: App, attempt: Attempt) -> Text {

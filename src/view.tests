@@ -125,9 +125,7 @@ test "a strike shows the bolt and the spoiled copy, and then the disk as it was"
     before = player.press("h")
     player.session.send_keys("\r")
     _ = player.screen()
-    if player.state.news is :attempt(attempt, _) and attempt.cut is some(:during_copy(_, _)) {
-      break
-    }
+    if player.state.news is :attempt(attempt) and attempt.cut is some(:during_copy(_, _)) { break }
   }
 
   flash = player.wait(250ms)
