@@ -7,13 +7,14 @@ import ./solver
 import ./storm { Storm }
 import ./transcript { Summary }
 
-const max_files = 8
-const max_blocks = 100
+// The search for the nearest order is offered only this far, well short of a disk's own limits.
+const max_search_files = 8
+const max_search_blocks = 100
 
 pub data TooLarge { files: Size, blocks: Size }
 
 pub fn TooLarge.message(self) -> Text {
-  "--any-order takes at most {max_files} files and {max_blocks} blocks, "
+  "--any-order takes at most {max_search_files} files and {max_search_blocks} blocks, "
     + "but this disk has {@files.with_noun("file", "files")} and {@blocks.with_commas()} blocks"
 }
 
@@ -24,7 +25,7 @@ pub fn transcript(puzzle: Puzzle, take storm: Storm, is_quiet: Bool) -> Text {
   claim before Summary.text(shown) { shown.moves == shown.par and shown.whole == shown.pieces }
 
   (files, blocks) = (puzzle.files, puzzle.owners.size)
-  if files.count() > max_files or blocks > max_blocks {
+  if files.count() > max_search_files or blocks > max_search_blocks {
     fail TooLarge { files: files.count(), blocks }
   }
 

@@ -8,8 +8,8 @@ pub fn is_backspace_pressed() -> Bool {
 }
 
 // Enter may come as a return (byte 13), a line feed (byte 10, which is Ctrl-J), or both together.
+// Both together count twice, unless `drop_line_feed_after_return` has been called first.
 pub fn is_enter_pressed() -> Bool {
-  drop_line_feed_after_return()
   ui.is_pressed(:enter) or ui.is_pressed(:char('j'), mods: :ctrl)
 }
 
@@ -20,7 +20,8 @@ const max_gap_in_press = 100ms
 // When the last key came, if it was a return.
 type ReturnTime = Duration?
 
-fn drop_line_feed_after_return() {
+// Notes the time of each return, and swallows a line feed that ends the same press.
+pub fn drop_line_feed_after_return() {
   ui.with_state<ReturnTime>(
     "keys",
     "return",

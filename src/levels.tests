@@ -7,19 +7,19 @@ fn weather(seed: u64, level: Level) -> List<Cut?> {
   List.filled_by(50, _ => storm.next_cut())
 }
 
-test "a level is as its plan says" (seed: u64, level: Level) {
-  shape = plan(level)
+test "a level is as its recipe says" (seed: u64, level: Level) {
+  recipe = recipe_for(level)
   puzzle = level_puzzle(seed, level)
-  expect puzzle.layout().block_count() == shape.blocks and puzzle.files.count() == shape.files
-  expect puzzle.layout().par() == (shape.blocks - 1 - shape.at_home) + (shape.cycles - 1)
+  expect puzzle.layout().block_count() == recipe.blocks and puzzle.files.count() == recipe.files
+  expect puzzle.layout().par() == (recipe.blocks - 1 - recipe.at_home) + (recipe.cycles - 1)
   expect plain.parse(puzzle.text()).layout() == puzzle.layout()
-  expect level_storm(seed, level).chance == shape.storm
+  expect level_storm(seed, level).chance == recipe.storm
 }
 
 test "each level takes more moves than the last, in weather that's no better" {
   for level in 2..=last_level {
     expect level_puzzle(1, level).layout().par() > level_puzzle(1, level - 1).layout().par()
-    expect plan(level).storm >= plan(level - 1).storm
+    expect recipe_for(level).storm >= recipe_for(level - 1).storm
   }
 }
 

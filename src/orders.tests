@@ -1,5 +1,5 @@
-// A slow model of --any-order, written from the ticket's words. A disk is its words, such as "B2"
-// or ".", and an order is its letters and dot. It calls none of the program's code.
+// A slow model of --any-order, as README.md describes it. A disk is its words, such as "B2" or
+// ".", and an order is its letters and dot. It calls none of the program's code.
 import random
 
 // A shuffled disk, whose files have these sizes. It skips every other letter.

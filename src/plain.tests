@@ -1,4 +1,5 @@
-// The first, plain versions of the code that has been tuned, for tests to compare it with.
+// Slow, plain models of dealing, writing, reading and solving a disk, for tests to compare the fast
+// code with. When a rule changes, its model here has to change too.
 import random { Rng }
 import ./disk { Cut }
 import ./files { File, Files, max_files }

@@ -1,5 +1,5 @@
 import random
-import ./disks { Shape }
+import ./shapes { Shape }
 import ./files { Files }
 import ./game { Game }
 import ./puzzle { Puzzle }
@@ -41,22 +41,22 @@ test "on every disk of up to 7 blocks, the route is the solver's, and as short a
 }
 
 test "on a disk of any shape, the route is the solver's" (shape: Shape, seed: u64, stride: u8) {
-  expect is_the_solvers(disks.of_shape(shape, 1 + Int(seed % 3000), seed), Int(stride) + 1)
+  expect is_the_solvers(shapes.disk_of(shape, 1 + Int(seed % 3000), seed), Int(stride) + 1)
 }
 
 test "so it is when several cores share the survey" {
-  expect is_the_solvers(disks.of_shape(each(Shape.all), 400_001, 1), 5000)
+  expect is_the_solvers(shapes.disk_of(each(Shape.all), 400_001, 1), 5000)
 }
 
 test "a piece that's in two blocks is noticed among many cycles that have no landmark" {
   var owners =
-    disks.of_shape(each(Shape.sorted, Shape.short_cycles, Shape.few_landmarks), 40_000, 1)
+    shapes.disk_of(each(Shape.sorted, Shape.short_cycles, Shape.few_landmarks), 40_000, 1)
   owners[each(0, 20_000, 39_999)] = owners[777]
   expect Route.of(owners) fails Tangled {}
 }
 
 test "a piece that's in two blocks is always noticed" (shape: Shape, seed: u64) {
-  var rng = random.new(seed), owners = disks.of_shape(shape, 2 + Int(seed % 3000), seed)
+  var rng = random.new(seed), owners = shapes.disk_of(shape, 2 + Int(seed % 3000), seed)
   block = rng.below(owners.size)
   owners[block] = owners[(block + 1 + rng.below(owners.size - 1)) % owners.size]
   expect Route.of(owners) fails Tangled {}

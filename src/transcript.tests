@@ -1,5 +1,5 @@
 import random
-import ./disks { Shape }
+import ./shapes { Shape }
 import ./files { Files }
 import ./plain
 import ./search
@@ -33,12 +33,12 @@ test "so does a disk of any shape, in any storm" (
   seed: u64,
   is_quiet: Bool,
 ) {
-  check_transcript(disks.of_shape(shape, 1 + Int(seed % 2500), seed), chance, seed, is_quiet)
+  check_transcript(shapes.disk_of(shape, 1 + Int(seed % 2500), seed), chance, seed, is_quiet)
 }
 
 test "so does one that takes many episodes" {
   (blocks, chance) = each((40_000, 0), (30_000, 30), (5000, 100))
-  check_transcript(disks.of_shape(each(Shape.shuffled, Shape.short_cycles), blocks, 1), chance, 2)
+  check_transcript(shapes.disk_of(each(Shape.shuffled, Shape.short_cycles), blocks, 1), chance, 2)
 }
 
 test "fewer pieces read back whole if the moves don't suit the disk" {

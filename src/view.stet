@@ -39,7 +39,10 @@ fn page(state: App, sky_rows: Size) {
   now = ui.elapsed()
   playing = state.playback(now)
   ui.row(() => {
-    ui.label("Level {state.level} of {last_level}: {levels.plan(state.level).name}", style: bold)
+    ui.label(
+      "Level {state.level} of {last_level}: {levels.recipe_for(state.level).name}",
+      style: bold,
+    )
     ui.spacer()
     ui.label("seed {state.seed}", style: Style { dim: true })
   })
@@ -81,6 +84,7 @@ fn handle_keys(edit state: App) {
   }
 
   if keys.is_backspace_pressed() { state.clear_typed() }
+  keys.drop_line_feed_after_return()
   if keys.is_enter_pressed() or ui.is_pressed(:char(' ')) { state.move_chosen(ui.elapsed()) }
   if ui.is_pressed(:char('u')) { state.undo() }
   if ui.is_pressed(:char('h')) { state.hint() }

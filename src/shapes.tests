@@ -3,7 +3,7 @@ import random
 
 pub type Shape = shuffled | sorted | short_cycles | one_cycle | few_landmarks | nearly_sorted
 
-pub fn of_shape(shape: Shape, blocks: Size, seed: u64) -> List<u32> {
+pub fn disk_of(shape: Shape, blocks: Size, seed: u64) -> List<u32> {
   var rng = random.new(seed), owners = List.filled_by(blocks, block => u32(block))
   match shape {
     :shuffled => rng.shuffle(edit owners)
