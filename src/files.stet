@@ -78,6 +78,7 @@ pub simd fn Names.set(edit self, files: Files, pieces: [u32]) {
   require pieces.size == batch, files.has_short_names()
 
   // Each lane does a binary search of this table, in which the free block follows the last letter.
+  // Its size is the power of two that the search's five levels cover.
   var starts = [u32.max_value(); 32], indexes = [u32(0); batch], has_free: u32 = 0
   for file in 0..=max_files {
     starts[file] = u32(files.starts[min(file, files.starts.size - 1)])

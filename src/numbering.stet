@@ -8,7 +8,8 @@ import ./layout { max_blocks }
 import ./parse_error { ParseError }
 import ./puzzle { Puzzle }
 import ./word_codes {
-  all_are_short, file_of, index_of, is_code, is_long, long_numbers_in, number_of, same_counts,
+  all_are_short, file_of, file_slots, index_of, is_code, is_long, long_numbers_in, number_of,
+  same_counts,
 }
 import ./wording {
   are_numbered, describe, file_in, free_file, have_homes, home_of, is_numbered, makes_sense,
@@ -36,7 +37,7 @@ pub fn number_words(take words: Words) -> Puzzle {
       and result.files.has_every_letter()
   }
 
-  prove every file in 0..32 { words.counts[file] == size_of(all, file) } by {
+  prove every file in 0..file_slots { words.counts[file] == size_of(all, file) } by {
     same_counts(words.codes, all, file)
   }
 
@@ -46,7 +47,7 @@ pub fn number_words(take words: Words) -> Puzzle {
   proof wording.files_follow_on(all)
   files = Files(words.counts[..max_files])
   prove every file in 0..max_files + 1 { files.start(file) == start_of(all, file) }
-  var owners = words.codes.take(), starts = [u32(0); 32], sizes = [u32(0); 32]
+  var owners = words.codes.take(), starts = [u32(0); file_slots], sizes = [u32(0); file_slots]
   for file in 0..free_file + 1 {
     invariant every k in 0..file { sizes[k] == size_of(all, k) }
     invariant every k in 0..file + 1 { starts[k] == start_of(all, k) }
@@ -93,7 +94,7 @@ pub fn refuse_repeats(owners: [u32], files: Files) {
 const share = 1 << 17
 const lanes = 16
 
-fn are_all_below(codes: [u32], sizes: [u32; 32]) -> Bool {
+fn are_all_below(codes: [u32], sizes: [u32; file_slots]) -> Bool {
   claim if result {
     every code in codes { index_of(code) < sizes[file_of(code)] }
   }
@@ -110,7 +111,7 @@ fn are_all_below(codes: [u32], sizes: [u32; 32]) -> Bool {
 }
 
 // Whether each piece's index is below its file's size.
-simd fn are_below(codes: [u32], sizes: [u32; 32]) -> Bool {
+simd fn are_below(codes: [u32], sizes: [u32; file_slots]) -> Bool {
   claim if result {
     every code in codes { index_of(code) < sizes[file_of(code)] }
   }
@@ -132,10 +133,12 @@ simd fn are_below(codes: [u32], sizes: [u32; 32]) -> Bool {
     and codes.last_items(codes.size % lanes).all(code => index_of(code) < sizes[file_of(code)])
 }
 
-spec fn piece_for(code: u32, starts: [u32; 32]) -> Int { starts[file_of(code)] + index_of(code) }
+spec fn piece_for(code: u32, starts: [u32; file_slots]) -> Int {
+  starts[file_of(code)] + index_of(code)
+}
 
 // Turns each code into its piece's number on the whole disk. No number may be long.
-fn number_all(edit codes: [u32], starts: [u32; 32]) {
+fn number_all(edit codes: [u32], starts: [u32; file_slots]) {
   claim every at, code in old codes { codes[at] == piece_for(code, starts) }
 
   codes.parallel_chunks(share, (first, edit some_codes) => {
@@ -147,7 +150,7 @@ fn number_all(edit codes: [u32], starts: [u32; 32]) {
   })
 }
 
-simd fn number_pieces(edit codes: [u32], starts: [u32; 32]) {
+simd fn number_pieces(edit codes: [u32], starts: [u32; file_slots]) {
   claim every at, code in old codes { codes[at] == piece_for(code, starts) }
 
   var table = starts

@@ -83,12 +83,16 @@ fn find_few_strays(owners: [u32], census: Census) -> List<u32>? {
   strays.sorted()
 }
 
+// Enough walks that their waits for memory overlap, and few enough that their blocks stay in the
+// cache. It's a guess, and any other number would find the same strays.
+const walks_at_once = 256
+
 // Finds any number of strays, by marking every block. It leaves out the pieces that are home.
 fn find_strays(owners: [u32], surveyed: [Walk]) -> List<u32> {
   var marks = List.filled(owners.size.ceil_div(64), u64(0)), left = owners.size
   var stretch = Stretch()
   var strays = List<u32>()
-  for walks in surveyed.chunks(256) {
+  for walks in surveyed.chunks(walks_at_once) {
     size = stretch.walk(walks.map(walk => Leg { last: walk.first, size: walk.size }), owners, 0)
     for block in stretch.blocks[..size] { _ = mark(edit marks, block) }
   }

@@ -17,6 +17,7 @@ import ./puzzle { Puzzle }
 import ./route { Route }
 import ./survey { Tangled }
 import ./wording { describe, free_file, has_mark, is_hopeless, makes_sense, number_in, size_of }
+import ./words { guess_word_count }
 
 pub type Reader { joined: Joined }
 
@@ -29,7 +30,7 @@ const max_reserved_words = 1 << 24
 pub fn Reader.new(text_size: Size? = none) -> Reader {
   claim result.text() == []
 
-  Reader { joined: Joined(min((text_size else 0) / 6, max_reserved_words)) }
+  Reader { joined: Joined(min(guess_word_count(text_size else 0), max_reserved_words)) }
 }
 
 // Takes the next chunk, and fails if the text so far has a fault that's cheap to find.

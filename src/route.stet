@@ -47,6 +47,11 @@ pub fn Route.of(owners: [u32]) -> Route {
   follow_outline(owners, outline, out_of_place)
 }
 
+// A route has a leg for each walk, and usually two more for each cycle. A cycle without a landmark
+// takes more if it's longer than a walk, and this is a guess at how many. The list grows if need
+// be.
+const spare_legs = 256
+
 fn follow_outline(owners: [u32], outline: Outline, out_of_place: Size) -> Route {
   require 1 <= owners.size <= max_blocks
   proved require out_of_place == misplaced(owners)
@@ -57,7 +62,7 @@ fn follow_outline(owners: [u32], outline: Outline, out_of_place: Size) -> Route 
   Outline { walks, cycles, strays } = outline
   var ring = Ring(owners), done = 1
   go_around(edit ring, walks, cycles[0])
-  var draft = Draft(owners, ring, walks.size + 2 * (cycles.size + strays.size) + 256)
+  var draft = Draft(owners, ring, walks.size + 2 * (cycles.size + strays.size) + spare_legs)
   for root in strays {
     while done < cycles.size and cycles[done].root < root {
       go_around(edit ring, walks, cycles[done])

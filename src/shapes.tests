@@ -1,5 +1,6 @@
 // Disks of awkward shapes, as the piece in each block.
 import random
+import ./survey { landmark_spacing }
 
 pub type Shape = shuffled | sorted | short_cycles | one_cycle | few_landmarks | nearly_sorted
 
@@ -14,7 +15,7 @@ pub fn disk_of(shape: Shape, blocks: Size, seed: u64) -> List<u32> {
     :one_cycle => owners.rotate_left(1)
     :few_landmarks => for block in 0..blocks {
       other = rng.below(block + 1)
-      if [block, other].all(each => (blocks - 1 - each) % 256 != 0) or block == 300 {
+      if [block, other].all(each => (blocks - 1 - each) % landmark_spacing != 0) or block == 300 {
         owners.swap(block, other)
       }
     }

@@ -7,7 +7,7 @@ import parallel
 import ./census { Census }
 import ./cycles { follow }
 
-const landmark_spacing = 256
+pub const landmark_spacing = 256
 
 // No walk is longer than this, so that any part of a cycle can later be walked side by side too.
 pub const longest_walk = 128
@@ -88,6 +88,14 @@ spec fn Lane.is_on(self, owners: [u32], walks: [Walk], round: Int) -> Bool {
     and (round == @began or @block != owners.size - 1)
 }
 
+// On a shuffled disk, the way from one landmark to the next averages `landmark_spacing` blocks, and
+// is cut after every `longest_walk` rounds. The extra sixteenth is a guess, to allow for chance. It
+// only saves growing the list.
+fn guess_walk_count(landmarks: Size) -> Size {
+  average = landmarks * (1 + landmark_spacing / longest_walk)
+  average + average / 16
+}
+
 // Walks from each of these landmarks, which count down from the last block, to the next one.
 fn walk_from(owners: [u32], start: Size, end: Size) -> Part {
   claim if succeeds {
@@ -99,7 +107,7 @@ fn walk_from(owners: [u32], start: Size, end: Size) -> Part {
   last = u32(owners.size - 1)
   all_landmarks = owners.size.ceil_div(landmark_spacing)
   var missed = Census(), walks = List<Walk>()
-  walks.reserve_exact((end - start) * (1 + landmark_spacing / longest_walk) * 17 / 16)
+  walks.reserve_exact(guess_walk_count(end - start))
   for landmark in start..end {
     invariant every walk in walks { walk.size == 0 }
 

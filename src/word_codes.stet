@@ -4,6 +4,10 @@ import ./wording { file_in, number_in, size_of }
 
 pub const index_bits = 27
 
+// A table of files has an entry for each value of the bits above the index, so that any code can
+// look one up with no guard. The 26 files and the free block have to fit in that.
+pub const file_slots = 1 << (32 - index_bits)
+
 // This index stands for any that doesn't fit. Such a word's number is *long*, and is kept beside
 // the codes, in a list that has just the long numbers in order.
 pub const long_index: u32 = (1 << index_bits) - 1

@@ -2,7 +2,9 @@
 part proofs/words
 
 import masks
-import ./word_codes { code_of, count_in, file_of, index_bits, is_code, long_index, long_numbers_in }
+import ./word_codes {
+  code_of, count_in, file_of, file_slots, index_bits, is_code, long_index, long_numbers_in,
+}
 import ./wording { file_in, free_file, is_space_at, number_in, words_join }
 
 // `counts` has the number of words for each file. Reading stops at a bad word. `source` is the
@@ -10,7 +12,7 @@ import ./wording { file_in, free_file, is_space_at, number_in, words_join }
 pub data Words {
   codes: List<u32> = [],
   long_numbers: List<Int> = [],
-  counts: [Size; 32] = [0; 32],
+  counts: [Size; file_slots] = [0; file_slots],
   has_bad_word: Bool = false,
   source: ProofOnly<List<List<u8>>> = proof_only([]),
 }
@@ -22,7 +24,7 @@ pub spec fn Words.are(self, words: [List<u8>]) -> Bool {
   @codes.size <= words.size
     and (every at, code in @codes { is_code(code, words[at]) })
     and @long_numbers == long_numbers_in(words[..@codes.size])
-    and (every file in 0..32 { @counts[file] == count_in(@codes, file) })
+    and (every file in 0..file_slots { @counts[file] == count_in(@codes, file) })
     and if @has_bad_word {
       @codes.size < words.size and number_in(words[@codes.size]) == 0
     } else {
@@ -42,7 +44,7 @@ pub fn Words.append(edit self, later: Words) {
   prove (first + second)[..@codes.size + later.codes.size] == first + second[..later.codes.size]
   @codes.extend(later.codes)
   @long_numbers.extend(later.long_numbers)
-  for file in 0..32 { @counts[file] += later.counts[file] }
+  for file in 0..file_slots { @counts[file] += later.counts[file] }
   @has_bad_word = later.has_bad_word
 }
 
@@ -90,22 +92,31 @@ const lanes = 16
 // A word is fetched by the eight bytes that end with it.
 const reach = 8
 
-// The words that end in a block of 64 bytes are fetched without a branch, up to this many.
+// A space follows each word, so no more than this many can end in a block of 64 bytes.
+const most_words = 64 / 2
+
+// This many of a block's words are fetched without a branch. Only speed depends on that guess.
 const usual_words = 10
 
 // There's room for a tile of the shortest words, and for a block's stores after them.
-const room = tile / 2 + 32
+const room = tile / 2 + most_words
 
 // The counts are spread over several tables, so that one increment seldom waits for another.
 const tables = 4
 
 type Scratch { fetched: [u64; room] = [0; room], codes: [u32; room] = [0; room] }
 
+// On a large disk, a word and its space seldom take fewer bytes than this. It's only a guess at how
+// much room to reserve, and a list that runs out of room grows.
+const guessed_word_size = 6
+
+pub fn guess_word_count(text_size: Size) -> Size { text_size / guessed_word_size }
+
 pub fn Words.of(text: [u8]) -> Words {
   claim result.is_right() and result.source == text.word_list()
 
   var words = Words {}, scratch = Scratch {}
-  words.codes.reserve(text.size / 6)
+  words.codes.reserve(guess_word_count(text.size))
 
   // Everything before `done` has been read, and a space or the end of the text is there.
   var done = space_from(text, reach)
@@ -169,7 +180,7 @@ fn Words.add_codes(edit self, codes: [u32], words: ProofOnly<List<List<u8>>>) {
   @source = proof_only(@source + words)
   @codes.extend(codes)
   counts = count_files(codes)
-  for file in 0..32 { @counts[file] += counts[file] }
+  for file in 0..file_slots { @counts[file] += counts[file] }
 }
 
 // The spaces that `words` splits at.
@@ -215,7 +226,7 @@ simd fn fetch(text: [u8], edit fetched: [u64; room]) -> (Size, Size)? {
 
     ends = spaces & ~after_space
     proof mask_has_ends(text, start, ends, 0)
-    fetch_ends(bytes, ends, edit fetched[count..][..32])
+    fetch_ends(bytes, ends, edit fetched[count..][..most_words])
     count += ends.count_ones()
   }
 
@@ -233,8 +244,8 @@ simd fn fetch(text: [u8], edit fetched: [u64; room]) -> (Size, Size)? {
 
 // Fetches the eight bytes at each of the mask's positions, and may write over what follows those.
 inline fn fetch_ends(bytes: [u8], mask: u64, edit out: [u64]) {
-  require bytes.size == reach + 64, out.size == 32
-  claim mask.count_ones() <= 32 and out[..mask.count_ones()] == fetched_by(bytes, mask)
+  require bytes.size == reach + 64, out.size == most_words
+  claim mask.count_ones() <= most_words and out[..mask.count_ones()] == fetched_by(bytes, mask)
 
   spec all = fetched_by(bytes, mask)
   var ends = mask
@@ -247,7 +258,7 @@ inline fn fetch_ends(bytes: [u8], mask: u64, edit out: [u64]) {
 
   var at = usual_words
   while ends != 0 {
-    invariant 0 <= at <= 32 and is_fetching(all, out, at, fetched_by(bytes, ends))
+    invariant 0 <= at <= most_words and is_fetching(all, out, at, fetched_by(bytes, ends))
 
     out[at] = bytes.load_be64(ends.trailing_zeros())
     ends &= ends - 1
@@ -346,10 +357,10 @@ inline fn value_of(bytes: u32) -> u32 {
   (pairs & 0xffff) + (pairs >> 16) * 100
 }
 
-fn count_files(codes: [u32]) -> [Size; 32] {
-  claim every file in 0..32 { result[file] == count_in(codes, file) }
+fn count_files(codes: [u32]) -> [Size; file_slots] {
+  claim every file in 0..file_slots { result[file] == count_in(codes, file) }
 
-  var counts = [[0; 32]; tables], totals: [Size; 32] = [0; 32]
+  var counts = [[0; file_slots]; tables], totals: [Size; file_slots] = [0; file_slots]
   for row in 0..codes.size / lanes {
     for k in 0..lanes {
       invariant are_counts(counts, codes[..row * lanes + k])
@@ -364,7 +375,7 @@ fn count_files(codes: [u32]) -> [Size; 32] {
     counts[0][file_of(codes[at])] += 1
   }
 
-  for file in 0..32 {
+  for file in 0..file_slots {
     totals[file] = counts[0][file] + counts[1][file] + counts[2][file] + counts[3][file]
   }
 

@@ -7,8 +7,8 @@ spec fn are_short_codes(codes: [u32], words: [List<u8>]) -> Bool {
   }
 }
 
-spec fn are_counts(counts: [[Int; 32]; tables], codes: [u32]) -> Bool {
-  every file in 0..32 {
+spec fn are_counts(counts: [[Int; file_slots]; tables], codes: [u32]) -> Bool {
+  every file in 0..file_slots {
     counts[0][file] + counts[1][file] + counts[2][file] + counts[3][file] == count_in(codes, file)
   }
 }
