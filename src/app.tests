@@ -1,5 +1,12 @@
 import ./orders
 
+type Digit = Int where 0 <= it <= 9
+
+type MissingBlock = Int where it == 0 or 37 <= it <= 999
+type OtherKey = arrow(i8) | backspace | undo | hint | bracket(Side) | restart
+
+type Swap { block: u8, side: Side }
+
 fn App.type_number(edit self, number: Int) {
   for digit in "{number}".bytes { @type_digit(digit - '0') }
 }
@@ -18,6 +25,30 @@ fn App.insist(edit self, piece: Size) {
   moves = @game.moves
   while @game.moves == moves { @enter(@layout().links[piece] + 1) }
 }
+
+fn App.slip_and_undo(edit self) {
+  @insist(0)
+  @undo()
+}
+
+fn App.press(edit self, key: OtherKey) {
+  match key {
+    :arrow(step) => @step_cursor(step)
+    :backspace => @clear_typed()
+    :undo => @undo()
+    :hint => @hint()
+    :bracket(side) => @swap_in_plan(side)
+    :restart => @restart()
+  }
+}
+
+fn App.order(self) -> Text { packing.order_of(@files, @plan) }
+
+fn App.goal_row(self) -> List<Text> {
+  @plan.owners().map(piece => if piece == @plan.piece_count() { "." } else { @files.name(piece) })
+}
+
+// Winning, stars and the way through the levels.
 
 test "typing the best moves wins any level at par, with three stars" (seed: u64, level: Level) {
   var app = App(seed, level)
@@ -47,19 +78,37 @@ test "wasted moves cost stars" {
   expect app.game.moves == app.game.par + wasted and app.stars() == stars
 }
 
-test "choosing the free block, or one that isn't there, costs nothing" {
-  var app = App(1, 1)
-  app.enter(app.layout().free_block() + 1)
-  expect app.news == :chose_free_block
-  for number in [0, 7, 19] {
-    app.enter(number)
-    expect app.news == :no_such_block(number)
-  }
-
-  expect app.game.moves == 0 and app.game.strikes == 0
+test "a restart deals the same disk, and the last level leads to a new seed" {
+  var app = App(5, 9)
+  app.insist(0)
+  app.restart()
+  expect app.layout() == App(5, 9).layout() and app.game.moves == 0
+  app.next_level()
+  expect (app.seed, app.level) == (5, 10)
+  app.next_level()
+  expect (app.seed, app.level) == (6, 1)
 }
 
-type Digit = Int where 0 <= it <= 9
+// Choosing a block, and typing its number.
+
+test "the cursor follows the digits, and stays on the disk" {
+  var app = App(1, 10)
+  for (digit, cursor) in [(2, 1), (7, 26), (3, 26), (6, 26)] {
+    app.type_digit(digit)
+    expect app.cursor == cursor
+  }
+
+  app.clear_typed()
+  for (digit, cursor) in [(3, 2), (6, 35)] {
+    app.type_digit(digit)
+    expect app.cursor == cursor
+  }
+
+  app.step_cursor(1)
+  expect app.cursor == 35 and app.typed is none
+  app.step_cursor(-12)
+  expect app.cursor == 23
+}
 
 test "Enter tries the block that all the typed digits name, or none" (
   seed: u64,
@@ -85,18 +134,16 @@ test "Enter tries the block that all the typed digits name, or none" (
   }
 }
 
-type MissingBlock = Int where it == 0 or 37 <= it <= 999
-type OtherKey = arrow(i8) | backspace | undo | hint | bracket(Side) | restart
-
-fn App.press(edit self, key: OtherKey) {
-  match key {
-    :arrow(step) => @step_cursor(step)
-    :backspace => @clear_typed()
-    :undo => @undo()
-    :hint => @hint()
-    :bracket(side) => @swap_in_plan(side)
-    :restart => @restart()
+test "choosing the free block, or one that isn't there, costs nothing" {
+  var app = App(1, 1)
+  app.enter(app.layout().free_block() + 1)
+  expect app.news == :chose_free_block
+  for number in [0, 7, 19] {
+    app.enter(number)
+    expect app.news == :no_such_block(number)
   }
+
+  expect app.game.moves == 0 and app.game.strikes == 0
 }
 
 test "a refused number lasts as long as a half-typed one, and Enter moves nothing meanwhile" (
@@ -127,41 +174,28 @@ test "a refused number lasts as long as a half-typed one, and Enter moves nothin
   }
 }
 
-test "the cursor follows the digits, and stays on the disk" {
-  var app = App(1, 10)
-  for (digit, cursor) in [(2, 1), (7, 26), (3, 26), (6, 26)] {
-    app.type_digit(digit)
-    expect app.cursor == cursor
-  }
+// Taking back a move.
 
-  app.clear_typed()
-  for (digit, cursor) in [(3, 2), (6, 35)] {
-    app.type_digit(digit)
-    expect app.cursor == cursor
+test "each level has one free undo" {
+  var app = App(5, 9, each(false, true))
+  for _ in 0..2 {
+    app.slip_and_undo()
+    expect not app.had_help
+    app.slip_and_undo()
+    expect app.had_help
+    app.next_level()
   }
-
-  app.step_cursor(1)
-  expect app.cursor == 35 and app.typed is none
-  app.step_cursor(-12)
-  expect app.cursor == 23
 }
 
-test "a restart deals the same disk, and the last level leads to a new seed" {
+test "a free undo doesn't forget a hint" {
   var app = App(5, 9)
-  app.insist(0)
-  app.restart()
-  expect app.layout() == App(5, 9).layout() and app.game.moves == 0
-  app.next_level()
-  expect (app.seed, app.level) == (5, 10)
-  app.next_level()
-  expect (app.seed, app.level) == (6, 1)
+  app.hint()
+  app.slip_and_undo()
+  app.finish()
+  expect app.game.moves == app.game.par and app.stars() == 2
 }
 
-fn App.order(self) -> Text { packing.order_of(@files, @plan) }
-
-fn App.goal_row(self) -> List<Text> {
-  @plan.owners().map(piece => if piece == @plan.piece_count() { "." } else { @files.name(piece) })
-}
+// Any order.
 
 test "in any order, the disk and the storm are the same, and the hints win at par" (
   seed: u64,
@@ -208,19 +242,27 @@ test "after any moves, the hints finish just as far over par as was shown" (
   expect app.game.is_won() and app.game.moves == app.game.par + wasted
 }
 
-test "a restart resets the plan, and it and the next level keep the option" {
-  var app = App(5, 9, true)
-  app.hint()
-  expect app.order() != "A B C D E F G ."
-  app.restart()
-  expect app.is_any_order() and app.order() == "A B C D E F G ."
-  for order in ["A B C D E F G H .", "A B ."] {
-    app.next_level()
-    expect app.is_any_order() and app.order() == order
-  }
-}
+test "a hint keeps a plan that ties with the nearest, and changes a worse one" {
+  var ties = 0
+  for seed in 0..40 {
+    var app = App(u64(seed), 1, true)
+    for block in [0, 0, 5, 2, 0, 3] {
+      app.step_cursor(block - app.cursor)
+      app.swap_in_plan(if block == 0 { :right } else { :left })
+      is_best = app.layout().distance_to(app.plan) == app.game.par
+      if is_best and app.plan != app.game.nearest { ties += 1 }
 
-type Swap { block: u8, side: Side }
+      var helped = copy app
+      helped.hint()
+      expect helped.plan == if is_best { app.plan } else { app.game.nearest }
+      expect helped.news is :hint(_, has_changed_plan) and has_changed_plan != is_best
+      helped.finish()
+      expect helped.game.moves == helped.game.par
+    }
+  }
+
+  expect ties > 0
+}
 
 test "a swap changes the plan as the model does, takes the cursor along, and leaves the game" (
   seed: u64,
@@ -248,28 +290,6 @@ test "a swap changes the plan as the model does, takes the cursor along, and lea
   }
 }
 
-test "a hint keeps a plan that ties with the nearest, and changes a worse one" {
-  var ties = 0
-  for seed in 0..40 {
-    var app = App(u64(seed), 1, true)
-    for block in [0, 0, 5, 2, 0, 3] {
-      app.step_cursor(block - app.cursor)
-      app.swap_in_plan(if block == 0 { :right } else { :left })
-      is_best = app.layout().distance_to(app.plan) == app.game.par
-      if is_best and app.plan != app.game.nearest { ties += 1 }
-
-      var helped = copy app
-      helped.hint()
-      expect helped.plan == if is_best { app.plan } else { app.game.nearest }
-      expect helped.news is :hint(_, has_changed_plan) and has_changed_plan != is_best
-      helped.finish()
-      expect helped.game.moves == helped.game.par
-    }
-  }
-
-  expect ties > 0
-}
-
 test "the plan can't be changed without the option, or after a win" {
   is_any_order = each(false, true)
   var app = App(3, 4, is_any_order)
@@ -280,26 +300,14 @@ test "the plan can't be changed without the option, or after a win" {
   expect (app.plan, app.cursor, app.typed) == before
 }
 
-fn App.slip_and_undo(edit self) {
-  @insist(0)
-  @undo()
-}
-
-test "each level has one free undo" {
-  var app = App(5, 9, each(false, true))
-  for _ in 0..2 {
-    app.slip_and_undo()
-    expect not app.had_help
-    app.slip_and_undo()
-    expect app.had_help
-    app.next_level()
-  }
-}
-
-test "a free undo doesn't forget a hint" {
-  var app = App(5, 9)
+test "a restart resets the plan, and it and the next level keep the option" {
+  var app = App(5, 9, true)
   app.hint()
-  app.slip_and_undo()
-  app.finish()
-  expect app.game.moves == app.game.par and app.stars() == 2
+  expect app.order() != "A B C D E F G ."
+  app.restart()
+  expect app.is_any_order() and app.order() == "A B C D E F G ."
+  for order in ["A B C D E F G H .", "A B ."] {
+    app.next_level()
+    expect app.is_any_order() and app.order() == order
+  }
 }

@@ -9,6 +9,24 @@ fn with_tool(scene: fn()) {
   scenarios.run(main, autostart: false, files: [("swapped", "A2 A1 .\n")], scene)
 }
 
+const mark_message =
+  "defrag: the text begins with a byte-order mark, so save it as UTF-8 without one\n"
+
+const utf8_mark: List<u8> = [0xef, 0xbb, 0xbf]
+
+fn check_any_order(options: Str, input: Str, expected: Str) {
+  expect run_command("solve --any-order {options}", input: input)
+    == CommandResult { stdout: "{expected}\n" }
+}
+
+fn shows(process: HostProcess, expected: Str) -> Bool {
+  becomes_true(2s, () => {
+    var pane = tui.Pane.new(80, 24, 0)
+    _ = pane.push(process.terminal_output().bytes)
+    pane.frame(0).text().contains(expected)
+  })
+}
+
 test "solve prints each move, and a summary" with scenarios {
   expected = """
     A1 2 -> 3
@@ -132,11 +150,6 @@ test "a word that can't be a piece ends the reading, wherever it is and however 
   })
 }
 
-const mark_message =
-  "defrag: the text begins with a byte-order mark, so save it as UTF-8 without one\n"
-
-const utf8_mark: List<u8> = [0xef, 0xbb, 0xbf]
-
 test "solve says when a text begins with a byte-order mark" with scenarios {
   texts: List<List<u8>> = [
     concat([utf8_mark, "A1 .\n"]),
@@ -172,11 +185,6 @@ test "a byte-order mark is known when it arrives a byte at a time" with scenario
 
     expect process.wait_for_exit(1s) == 1 and process.stderr() == mark_message
   })
-}
-
-fn check_any_order(options: Str, input: Str, expected: Str) {
-  expect run_command("solve --any-order {options}", input: input)
-    == CommandResult { stdout: "{expected}\n" }
 }
 
 test "solve --any-order prints the nearest order, and the moves that reach it" with scenarios {
@@ -292,14 +300,6 @@ test "deal refuses a disk that it can't make" with scenarios {
     for options in ["--blocks 0", "--blocks 4294967296", "--level 11", "--level 2 --blocks 9"] {
       expect run_command("deal {options}").exit_code == 2
     }
-  })
-}
-
-fn shows(process: HostProcess, expected: Str) -> Bool {
-  becomes_true(2s, () => {
-    var pane = tui.Pane.new(80, 24, 0)
-    _ = pane.push(process.terminal_output().bytes)
-    pane.frame(0).text().contains(expected)
   })
 }
 

@@ -22,6 +22,38 @@ fn read_so_far(text: [u8], sizes: [u16]) -> Reader {
 
 fn parse(text: [u8], sizes: [u16] = []) -> Puzzle { read_so_far(text, sizes).finish().0 }
 
+type SmallSize = Size where it <= 12
+
+table Word | text: Str {
+  free     | "."
+  a1       | "A1"
+  a2       | "A2"
+  b1       | "B1"
+  b2       | "B2"
+}
+
+type Outcome = accepted(Puzzle) | refused(ParseError)
+
+fn reads_as_plain(text: [u8], sizes: [u16]) -> Bool {
+  fast: Outcome = :accepted(parse(text, sizes)) catch e { :refused(e) }
+  slow: Outcome = :accepted(plain.parse(text)) catch e { :refused(e) }
+  fast == slow
+}
+
+fn odd_word() -> Text {
+  sim.one_of([
+    ".", "A1", "B2", "Z1", "A0", "A", "7", "a1", "A1B", "A1.", "@1", "[1", "A:", "A/", "é1",
+    "A1\x0b", "A999", "A9999999", "A10000001", "C134217727", "C134217728", "C134217729",
+    "A99999999999999999999",
+  ])
+}
+
+// Words that all differ, though each number is in two files. Some numbers are too long for a code.
+fn different_words(count: Size) -> List<Text> {
+  first = sim.one_of([1, Int(long_index) - count / 4, 5_000_000_000])
+  List.filled_by(count, at => "{letter(at % 2)}{first + at / 2}")
+}
+
 test "a disk is read from its words, however they're spaced" {
   puzzle = parse(" C1 A2\r\n.\tA1\n")
   expect puzzle.layout().links == [3, 1, 0, 2]
@@ -39,22 +71,12 @@ test "a disk that makes no sense is refused" {
   expect parse(". {word}") fails :bad_word(1)
 }
 
-type SmallSize = Size where it <= 12
-
 test "a disk that's written reads back the same" (some_sizes: [SmallSize; 26], seed: u64) {
   sizes: List<Size> = some_sizes.map(size => size)
   var links = List.filled_by(sizes.sum() + 1, block => u32(block)), rng = random.new(seed)
   rng.shuffle(edit links)
   puzzle = Puzzle { files: Files(sizes), owners: links }
   expect parse(puzzle.text()) == puzzle
-}
-
-table Word | text: Str {
-  free     | "."
-  a1       | "A1"
-  a2       | "A2"
-  b1       | "B1"
-  b2       | "B2"
 }
 
 test "whatever is accepted is what was written" (words: List<Word>) {
@@ -73,24 +95,8 @@ test "a file's size alone never uses up the memory" (size: Size) {
   expect reader.finish().0.owners == [0, 1]
 }
 
-type Outcome = accepted(Puzzle) | refused(ParseError)
-
-fn reads_as_plain(text: [u8], sizes: [u16]) -> Bool {
-  fast: Outcome = :accepted(parse(text, sizes)) catch e { :refused(e) }
-  slow: Outcome = :accepted(plain.parse(text)) catch e { :refused(e) }
-  fast == slow
-}
-
 test "any bytes are read as the plain version reads them" (text: List<u8>, sizes: List<u16>) {
   expect reads_as_plain(text, sizes.map(size => size % 8))
-}
-
-fn odd_word() -> Text {
-  sim.one_of([
-    ".", "A1", "B2", "Z1", "A0", "A", "7", "a1", "A1B", "A1.", "@1", "[1", "A:", "A/", "é1",
-    "A1\x0b", "A999", "A9999999", "A10000001", "C134217727", "C134217728", "C134217729",
-    "A99999999999999999999",
-  ])
 }
 
 test "long disks, however they're spaced, cut or spoiled, are read as the plain version does" (
@@ -110,12 +116,6 @@ test "long disks, however they're spaced, cut or spoiled, are read as the plain 
   }
 
   expect reads_as_plain(text, sizes)
-}
-
-// Words that all differ, though each number is in two files. Some numbers are too long for a code.
-fn different_words(count: Size) -> List<Text> {
-  first = sim.one_of([1, Int(long_index) - count / 4, 5_000_000_000])
-  List.filled_by(count, at => "{letter(at % 2)}{first + at / 2}")
 }
 
 test "a text that goes round and round is refused before its end, for a fault that it has" (

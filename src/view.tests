@@ -36,6 +36,19 @@ fn Player.press(edit self, keys: Str) -> Text {
   @wait(2s)
 }
 
+// Moves the piece in this block, however many tries that takes.
+fn Player.insist(edit self, block: Size) {
+  moves = @state.game.moves
+  while @state.game.moves == moves { _ = @press("{block + 1}\r") }
+}
+
+// Lightning strikes the third attempt, whose bolt is due from 180 ms after it until 480 ms.
+fn struck_player() -> Player {
+  var player = Player(2, 1)
+  _ = player.tap("3\r1\r5\r")
+  player
+}
+
 // The words on the screen's lines that have this label.
 fn words_after(screen: Str, label: Str) -> List<Str> {
   screen.lines().filter_map(line => line.trim().strip_prefix(label)).flat_map(line => {
@@ -47,6 +60,24 @@ fn without_marks(screen: Str) -> Text {
   screen.replace("┗", " ").replace("┛", " ").replace("✓", " ").replace("free", ".")
 }
 
+fn row(screen: Str, label: Str) -> List<Text> {
+  words_after(without_marks(screen), label).map(word => "{word}")
+}
+
+fn disk_on(screen: Str) -> Text { row(screen, "holds").join(" ") }
+
+const no_move = "There's no move to take back."
+
+// The ways that terminals send each key, with the usual one first.
+table Press | sent_as: [Str] {
+  backspace | ["\x7f", "\x08"]
+  enter     | ["\r", "\n", "\r\n", "\x1bOM"]
+  left      | ["\x1b[D", "\x1bOD"]
+  hint      | ["h"]
+}
+
+// The screen, and playing a level through.
+
 test "every level fits 80 by 24, and shows its disk and its goal" (seed: u64, level: Level) {
   var player = Player(seed, level, is_any_order: each(false, true))
   screen = without_marks(player.screen())
@@ -57,47 +88,6 @@ test "every level fits 80 by 24, and shows its disk and its goal" (seed: u64, le
   expect words_after(screen, "goal") == goal
   expect screen.contains("q quit") and not screen.contains("…")
   expect screen.contains("u undo")
-}
-
-test "a block is chosen by its number or by the arrows" {
-  var player = Player(1, 10)
-  expect player.press("14").contains("Block 14_") and player.state.cursor == 13
-  _ = player.press("\x1b[B\x1b[C\x1b[C\x1b[A\x1b[A\x1b[D")
-  expect player.state.cursor == 2
-  expect player.press("40\r").contains("There's no block 40.")
-}
-
-test "a number of three digits isn't taken for its last one" {
-  var player = Player(7, 10)
-  screen = player.press("101\r")
-  expect player.state.game.moves == 0
-  expect screen.contains("There's no block 101.")
-}
-
-test "a level is played to its end, through strikes, and the next one begins" {
-  var player = Player(1, 10), screen = player.press("n"), recoveries = 0
-  while not player.state.game.is_won() {
-    screen = player.press("h\r")
-    if screen.contains("After recovery, 35 of 35 pieces read back whole.") { recoveries += 1 }
-  }
-
-  expect recoveries > 0
-  expect screen.contains("Moves 39   Par 39   on par")
-  expect screen.contains("★★☆ Sorted at par, with help, and 35 of 35 pieces read back whole.")
-  expect player.press("n").contains("Level 1 of 10")
-}
-
-// Moves the piece in this block, however many tries that takes.
-fn Player.insist(edit self, block: Size) {
-  moves = @state.game.moves
-  while @state.game.moves == moves { _ = @press("{block + 1}\r") }
-}
-
-test "a win says how many moves it was over par" {
-  var player = Player(1, 1)
-  for _ in 0..2 { player.insist(player.state.layout().links[0]) }
-  while not player.state.game.is_won() { _ = player.press("h\r") }
-  expect player.screen().contains("★★☆ Sorted 2 moves over par, with help, and 5 of 5 pieces")
 }
 
 test "a terminal that's too small says so, and takes no moves" {
@@ -119,6 +109,121 @@ test "no keys panic, or push text off the screen" (seed: u64, level: Level, choi
   }
 }
 
+test "a level is played to its end, through strikes, and the next one begins" {
+  var player = Player(1, 10), screen = player.press("n"), recoveries = 0
+  while not player.state.game.is_won() {
+    screen = player.press("h\r")
+    if screen.contains("After recovery, 35 of 35 pieces read back whole.") { recoveries += 1 }
+  }
+
+  expect recoveries > 0
+  expect screen.contains("Moves 39   Par 39   on par")
+  expect screen.contains("★★☆ Sorted at par, with help, and 35 of 35 pieces read back whole.")
+  expect player.press("n").contains("Level 1 of 10")
+}
+
+test "a win says how many moves it was over par" {
+  var player = Player(1, 1)
+  for _ in 0..2 { player.insist(player.state.layout().links[0]) }
+  while not player.state.game.is_won() { _ = player.press("h\r") }
+  expect player.screen().contains("★★☆ Sorted 2 moves over par, with help, and 5 of 5 pieces")
+}
+
+// Choosing a block, and typing its number.
+
+test "a block is chosen by its number or by the arrows" {
+  var player = Player(1, 10)
+  expect player.press("14").contains("Block 14_") and player.state.cursor == 13
+  _ = player.press("\x1b[B\x1b[C\x1b[C\x1b[A\x1b[A\x1b[D")
+  expect player.state.cursor == 2
+  expect player.press("40\r").contains("There's no block 40.")
+}
+
+test "a number of three digits isn't taken for its last one" {
+  var player = Player(7, 10)
+  screen = player.press("101\r")
+  expect player.state.game.moves == 0
+  expect screen.contains("There's no block 101.")
+}
+
+test "Enter or Space after a refused number refuses it again, and a digit starts a new one" {
+  var player = Player(7, 1)
+  screen = player.press("12\r\r ")
+  expect disk_on(screen) == "A2 B3 . B2 B1 A1"
+  expect screen.contains("Moves 0 ") and screen.contains("Strikes 0 ")
+  expect screen.contains("There's no block 12.") and screen.contains("Block 12_")
+  expect player.press("5\r").contains("B1 moved from block 5 to 3.")
+}
+
+test "Backspace cancels a refused number, and a u with no move to take back leaves it" {
+  var player = Player(7, 1)
+  expect player.press("12\r\x7f\r").contains("A2 moved from block 1 to 3.")
+
+  screen = player.press("r12\ru\r")
+  expect screen.contains("There's no block 12.") and screen.contains("Moves 0 ")
+  expect player.press("u5\r").contains("B1 moved from block 5 to 3.")
+}
+
+// Keys that terminals send in more than one way.
+
+test "a Backspace that's sent as byte 8 cancels the number, and gives no hint" {
+  var player = Player(7, 4)
+  screen = player.press("1\x082\r")
+  expect screen.contains("C2 moved from block 2 to 8.")
+  expect screen.contains("Moves 1 ") and screen.contains("on par")
+  expect not player.state.had_help
+}
+
+test "an Enter that's sent as byte 10 makes the move" {
+  var player = Player(7, 1)
+  screen = player.press("5\n")
+  expect screen.contains("B1 moved from block 5 to 3.") and screen.contains("Moves 1 ")
+}
+
+test "bytes 13 and 10 together are one Enter, and a later byte 10 is another" {
+  var player = Player(2, 1)
+  struck = player.press("3\r\n1\r\n5\r\n")
+  expect struck.contains("Lightning spoiled the copy of A1")
+  expect struck.contains("Moves 2 ") and struck.contains("Strikes 1 ")
+
+  screen = player.press("\n")
+  expect screen.contains("A1 moved from block 5 to 1.") and screen.contains("Moves 3 ")
+}
+
+test "a key does the same thing, once, however the terminal sends it" (seed: u64, level: Level) {
+  set_time_limit(120s)
+  var usual = Player(seed, level), other = Player(seed, level), rng = random.new(seed)
+  for _ in 0..30 {
+    number = if rng.below(2) == 0 { "" } else { "{rng.below(14)}" }
+    ways = Press.all[rng.below(Press.all.size)].sent_as
+    expect other.press(number + ways[rng.below(ways.size)]) == usual.press(number + ways[0])
+    expect other.state.had_help == usual.state.had_help
+  }
+}
+
+// An Enter too many would try a struck move again, or choose the block that a move has just freed.
+test "each Enter counts once, whatever bytes and pauses a run of them arrives in" (seed: u64) {
+  set_time_limit(120s)
+  var usual = Player(seed, 10), other = Player(seed, 10), rng = random.new(seed), last = ""
+  for _ in 0..30 {
+    key = ["\r", "\n", "\r\n", " ", "x", "h"][rng.below(6)]
+
+    // Only a pause can tell a byte 10 that's a press of its own from the end of the last.
+    _ = other.wait(if last == "\r" and key == "\n" { 150ms } else { 150ms * rng.below(2) })
+    for byte in key.chars {
+      _ = other.tap("{byte}")
+      _ = other.wait(20ms * rng.below(2))
+    }
+
+    _ = usual.tap(if key.is_blank() { "\r" } else { key })
+    expect score(other.state) == score(usual.state)
+    expect (other.state.news is :chose_free_block) == (usual.state.news is :chose_free_block)
+    last = key
+  }
+}
+
+// Playing a move back, and which keys end that.
+
 test "a strike shows the bolt and the spoiled copy, and then the disk as it was" {
   var player = Player(1, 10), before = ""
   loop {
@@ -137,77 +242,51 @@ test "a strike shows the bolt and the spoiled copy, and then the disk as it was"
   expect words_after(recovered, "holds") == words_after(before, "holds")
 }
 
-fn row(screen: Str, label: Str) -> List<Text> {
-  words_after(without_marks(screen), label).map(word => "{word}")
+test "an arrow, a digit or Backspace lets a strike's playback go on" {
+  var player = struck_player()
+  _ = player.tap(each("\x1b[D", "2", "\x7f"))
+  flash = player.wait(470ms)
+  expect flash.contains("▟▘") and flash.contains("CRACK! The power is out.")
+  expect player.wait(30ms).contains("CRACK! The power is out.")
 }
 
-test "a hint shows the model's nearest order, its ticks and its first move" (seed: u64) {
-  var player = Player(seed, each(1, 5), is_any_order: true)
-  before = player.screen()
-  disk = row(before, "holds")
-  order = orders.nearest(disk)
-  goal = orders.packed(disk, order)
-
-  screen = player.press("h")
-  expect row(screen, "goal") == goal and row(screen, "holds") == disk
-  expect screen.contains("Changed your plan to the nearest order: {orders.name(order)}")
-    == (goal != row(before, "goal"))
-  for block, word in goal {
-    expect screen.contains("{word.pad_end(3)}✓") == (word != "." and word == disk[block])
-  }
-
-  first_move = orders.moves(disk, goal)[0]
-  (name, _) = first_move.cut(' ')
-  is_parked = disk.find(".") == goal.find(".")
-  expect disk[player.state.cursor] == name
-  expect screen.contains(if is_parked { "Park {name} there" } else { "{name} belongs in the free" })
-  expect not player.press("h").contains("Changed your plan")
+test "a change of plan lets a move's playback go on" {
+  var player = Player(7, 2, is_any_order: true)
+  screen = player.tap("2\r]")
+  expect screen.contains("Copying A2") and row(screen, "goal")[0] == "B1"
 }
 
-test "the brackets are explained and change the goal row, but only in any order" {
-  is_any_order = each(false, true)
-  var player = Player(7, 4, is_any_order: is_any_order)
-  screen = player.screen()
-  for words in ["files in any order.", "[ and ] swap", "to the left or right.", "[ ] plan"] {
-    expect screen.contains(words) == is_any_order
-  }
-
-  for (keys, order) in [("[", "ABC."), ("]", "BAC."), ("]]]", "BC.A"), ("9[", "B.CA")] {
-    expect row(player.press(keys), "goal")
-      == orders.packed(row(screen, "holds"), if is_any_order { order } else { "ABC." })
-  }
+test "with no move to take back, a half-typed number stays and a strike's playback goes on" {
+  var player = Player(2, 1)
+  expect player.tap("3\ru3\ru1\r5uu").contains(no_move)
+  screen = player.wait(250ms)
+  expect screen.contains(no_move) and screen.contains("▟▘")
+  expect screen.contains("Block 5_") and screen.contains("┏ 5  ┓")
 }
 
-test "a hint's advice goes when the plan changes" {
-  var player = Player(7, 4, is_any_order: true)
-  expect player.press("h").contains("belongs in the free block")
-  expect not player.press("1]").contains("belongs in the free block")
-}
-
-test "packing in an order that takes one more move wins 1 move over par" {
-  var wins = 0
-  for seed in 0..20 {
-    var player = Player(u64(seed), 1, is_any_order: true)
-    disk = row(player.screen(), "holds")
-    for line in orders.moves(disk, orders.packed(disk, ".BA")) {
-      from = line.words().list()[1].to_int() else panic("not a move")
-      if not player.state.game.is_won() { player.insist(from - 1) }
-    }
-
-    screen = player.press("[]]")
-    expect row(screen, "goal") == row(screen, "holds")
-    if player.state.game.moves == player.state.game.par + 1 {
-      wins += 1
-      expect screen.contains("1 over") and screen.contains("★★☆ Sorted 1 move over par, and 5 of")
+test "a hint or a refused Enter ends a strike's playback" {
+  for (keys, message) in [
+    ("h", "A1 belongs in the free block, so bring it home."),
+    ("9\r", "There's no block 9."),
+    ("1\r", "That's the free block. Choose the piece to copy into it."),
+  ] {
+    var player = struck_player()
+    _ = player.tap(keys)
+    for time in [470ms, 30ms] {
+      screen = player.wait(time)
+      expect not screen.contains("▟▘") and not screen.contains("▒") and screen.contains(message)
     }
   }
-
-  expect wins > 0
 }
 
-fn disk_on(screen: Str) -> Text { row(screen, "holds").join(" ") }
+test "an undo cuts a playback short" {
+  var player = Player(7, 1)
+  expect player.tap("4\r").contains("Copying B2")
+  screen = player.tap("u")
+  expect disk_on(screen) == "A2 B3 . B2 B1 A1" and screen.contains("B2 went back to block 4.")
+}
 
-const no_move = "There's no move to take back."
+// Taking back a move.
 
 test "a slip that's taken back still wins three stars, and a win can't be taken back" {
   var player = Player(7, 1)
@@ -261,135 +340,68 @@ test "an undo keeps the plan, and cancels a half-typed number" {
   expect screen.contains("┏ 2  ┓") and player.state.typed is none
 }
 
-test "an undo cuts a playback short" {
-  var player = Player(7, 1)
-  expect player.tap("4\r").contains("Copying B2")
-  screen = player.tap("u")
-  expect disk_on(screen) == "A2 B3 . B2 B1 A1" and screen.contains("B2 went back to block 4.")
-}
+// Any order.
 
-test "with no move to take back, a half-typed number stays and a strike's playback goes on" {
-  var player = Player(2, 1)
-  expect player.tap("3\ru3\ru1\r5uu").contains(no_move)
-  screen = player.wait(250ms)
-  expect screen.contains(no_move) and screen.contains("▟▘")
-  expect screen.contains("Block 5_") and screen.contains("┏ 5  ┓")
-}
+test "the brackets are explained and change the goal row, but only in any order" {
+  is_any_order = each(false, true)
+  var player = Player(7, 4, is_any_order: is_any_order)
+  screen = player.screen()
+  for words in ["files in any order.", "[ and ] swap", "to the left or right.", "[ ] plan"] {
+    expect screen.contains(words) == is_any_order
+  }
 
-// Lightning strikes the third attempt, whose bolt is due from 180 ms after it until 480 ms.
-fn struck_player() -> Player {
-  var player = Player(2, 1)
-  _ = player.tap("3\r1\r5\r")
-  player
-}
-
-test "an arrow, a digit or Backspace lets a strike's playback go on" {
-  var player = struck_player()
-  _ = player.tap(each("\x1b[D", "2", "\x7f"))
-  flash = player.wait(470ms)
-  expect flash.contains("▟▘") and flash.contains("CRACK! The power is out.")
-  expect player.wait(30ms).contains("CRACK! The power is out.")
-}
-
-test "a hint or a refused Enter ends a strike's playback" {
-  for (keys, message) in [
-    ("h", "A1 belongs in the free block, so bring it home."),
-    ("9\r", "There's no block 9."),
-    ("1\r", "That's the free block. Choose the piece to copy into it."),
-  ] {
-    var player = struck_player()
-    _ = player.tap(keys)
-    for time in [470ms, 30ms] {
-      screen = player.wait(time)
-      expect not screen.contains("▟▘") and not screen.contains("▒") and screen.contains(message)
-    }
+  for (keys, order) in [("[", "ABC."), ("]", "BAC."), ("]]]", "BC.A"), ("9[", "B.CA")] {
+    expect row(player.press(keys), "goal")
+      == orders.packed(row(screen, "holds"), if is_any_order { order } else { "ABC." })
   }
 }
 
-test "a change of plan lets a move's playback go on" {
-  var player = Player(7, 2, is_any_order: true)
-  screen = player.tap("2\r]")
-  expect screen.contains("Copying A2") and row(screen, "goal")[0] == "B1"
-}
+test "a hint shows the model's nearest order, its ticks and its first move" (seed: u64) {
+  var player = Player(seed, each(1, 5), is_any_order: true)
+  before = player.screen()
+  disk = row(before, "holds")
+  order = orders.nearest(disk)
+  goal = orders.packed(disk, order)
 
-test "a Backspace that's sent as byte 8 cancels the number, and gives no hint" {
-  var player = Player(7, 4)
-  screen = player.press("1\x082\r")
-  expect screen.contains("C2 moved from block 2 to 8.")
-  expect screen.contains("Moves 1 ") and screen.contains("on par")
-  expect not player.state.had_help
-}
-
-// The ways that terminals send each key, with the usual one first.
-table Press | sent_as: [Str] {
-  backspace | ["\x7f", "\x08"]
-  enter     | ["\r", "\n", "\r\n", "\x1bOM"]
-  left      | ["\x1b[D", "\x1bOD"]
-  hint      | ["h"]
-}
-
-test "a key does the same thing, once, however the terminal sends it" (seed: u64, level: Level) {
-  set_time_limit(120s)
-  var usual = Player(seed, level), other = Player(seed, level), rng = random.new(seed)
-  for _ in 0..30 {
-    number = if rng.below(2) == 0 { "" } else { "{rng.below(14)}" }
-    ways = Press.all[rng.below(Press.all.size)].sent_as
-    expect other.press(number + ways[rng.below(ways.size)]) == usual.press(number + ways[0])
-    expect other.state.had_help == usual.state.had_help
+  screen = player.press("h")
+  expect row(screen, "goal") == goal and row(screen, "holds") == disk
+  expect screen.contains("Changed your plan to the nearest order: {orders.name(order)}")
+    == (goal != row(before, "goal"))
+  for block, word in goal {
+    expect screen.contains("{word.pad_end(3)}✓") == (word != "." and word == disk[block])
   }
+
+  first_move = orders.moves(disk, goal)[0]
+  (name, _) = first_move.cut(' ')
+  is_parked = disk.find(".") == goal.find(".")
+  expect disk[player.state.cursor] == name
+  expect screen.contains(if is_parked { "Park {name} there" } else { "{name} belongs in the free" })
+  expect not player.press("h").contains("Changed your plan")
 }
 
-// An Enter too many would try a struck move again, or choose the block that a move has just freed.
-test "each Enter counts once, whatever bytes and pauses a run of them arrives in" (seed: u64) {
-  set_time_limit(120s)
-  var usual = Player(seed, 10), other = Player(seed, 10), rng = random.new(seed), last = ""
-  for _ in 0..30 {
-    key = ["\r", "\n", "\r\n", " ", "x", "h"][rng.below(6)]
+test "a hint's advice goes when the plan changes" {
+  var player = Player(7, 4, is_any_order: true)
+  expect player.press("h").contains("belongs in the free block")
+  expect not player.press("1]").contains("belongs in the free block")
+}
 
-    // Only a pause can tell a byte 10 that's a press of its own from the end of the last.
-    _ = other.wait(if last == "\r" and key == "\n" { 150ms } else { 150ms * rng.below(2) })
-    for byte in key.chars {
-      _ = other.tap("{byte}")
-      _ = other.wait(20ms * rng.below(2))
+test "packing in an order that takes one more move wins 1 move over par" {
+  var wins = 0
+  for seed in 0..20 {
+    var player = Player(u64(seed), 1, is_any_order: true)
+    disk = row(player.screen(), "holds")
+    for line in orders.moves(disk, orders.packed(disk, ".BA")) {
+      from = line.words().list()[1].to_int() else panic("not a move")
+      if not player.state.game.is_won() { player.insist(from - 1) }
     }
 
-    _ = usual.tap(if key.is_blank() { "\r" } else { key })
-    expect score(other.state) == score(usual.state)
-    expect (other.state.news is :chose_free_block) == (usual.state.news is :chose_free_block)
-    last = key
+    screen = player.press("[]]")
+    expect row(screen, "goal") == row(screen, "holds")
+    if player.state.game.moves == player.state.game.par + 1 {
+      wins += 1
+      expect screen.contains("1 over") and screen.contains("★★☆ Sorted 1 move over par, and 5 of")
+    }
   }
-}
 
-test "Enter or Space after a refused number refuses it again, and a digit starts a new one" {
-  var player = Player(7, 1)
-  screen = player.press("12\r\r ")
-  expect disk_on(screen) == "A2 B3 . B2 B1 A1"
-  expect screen.contains("Moves 0 ") and screen.contains("Strikes 0 ")
-  expect screen.contains("There's no block 12.") and screen.contains("Block 12_")
-  expect player.press("5\r").contains("B1 moved from block 5 to 3.")
-}
-
-test "Backspace cancels a refused number, and a u with no move to take back leaves it" {
-  var player = Player(7, 1)
-  expect player.press("12\r\x7f\r").contains("A2 moved from block 1 to 3.")
-
-  screen = player.press("r12\ru\r")
-  expect screen.contains("There's no block 12.") and screen.contains("Moves 0 ")
-  expect player.press("u5\r").contains("B1 moved from block 5 to 3.")
-}
-
-test "an Enter that's sent as byte 10 makes the move" {
-  var player = Player(7, 1)
-  screen = player.press("5\n")
-  expect screen.contains("B1 moved from block 5 to 3.") and screen.contains("Moves 1 ")
-}
-
-test "bytes 13 and 10 together are one Enter, and a later byte 10 is another" {
-  var player = Player(2, 1)
-  struck = player.press("3\r\n1\r\n5\r\n")
-  expect struck.contains("Lightning spoiled the copy of A1")
-  expect struck.contains("Moves 2 ") and struck.contains("Strikes 1 ")
-
-  screen = player.press("\n")
-  expect screen.contains("A1 moved from block 5 to 1.") and screen.contains("Moves 3 ")
+  expect wins > 0
 }
