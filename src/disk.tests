@@ -1,5 +1,7 @@
+import ./helpers { layout_of }
+
 // Three pieces, in blocks 3, 0 and 1. Block 2 is free.
-fn jumbled() -> Disk { Disk.new(Layout.of([3, 0, 1, 2]) else panic("not a layout")) }
+fn jumbled() -> Disk { Disk.new(layout_of([3, 0, 1, 2])) }
 
 test "a move copies the piece and frees its old place" {
   var disk = jumbled()

@@ -24,16 +24,16 @@ test "a forecast is what the storm then does" (seed: u64, chance: Percent, few_m
   check_forecasts(random.new(seed), chance, if few_moves is some(few) { Int(few) + 1 } else { run })
 }
 
-test "so it is in a calm and in the worst storm" {
+test "a forecast is right in a calm and in the worst storm" {
   check_forecasts(random.new(1), each(0, 100), each(1, min_moves_for_lanes, run))
 }
 
-test "so it is wherever a draw is rejected" {
+test "a forecast is right wherever a draw is rejected" {
   position = each(0, 1, draws_per_lane, draws_per_lane + 1, run - 1, run, run + 1)
   check_forecasts(rigged.with_draw(position, each(0, 1 << 63)), each(30, 100), run)
 }
 
-test "so it is for draws on both sides of each threshold" {
+test "a forecast is right for draws on both sides of each threshold" {
   draw = u64(i128(u64.max_value()) * each(10, 20, 30) / 100 + each(-1, 0, 1, 2))
   check_forecasts(rigged.with_draw(each(0, 1), draw), each(30, 100), run)
 }

@@ -1,10 +1,11 @@
 import random
+import ./helpers { layout_of }
 import ./plain
 import ./storm { Percent }
 
 // Two pieces that have swapped places, which takes three moves.
 fn swapped(chance: Percent, seed: u64) -> Game {
-  Game(Layout.of([1, 0, 2]) else panic("not a layout"), Storm(chance, random.new(seed)))
+  Game(layout_of([1, 0, 2]), Storm(chance, random.new(seed)))
 }
 
 test "a move is counted, and says where the piece went" {

@@ -40,7 +40,7 @@ test "a shuffled disk is the one that the plain version deals" (seed: u64, extra
   expect shuffled_puzzle(seed, blocks) == plain.shuffled(random.stream(seed, 0), blocks)
 }
 
-test "so is a large one, wherever a draw is rejected" {
+test "a large shuffled disk is the one that the plain version deals, wherever a draw is rejected" {
   blocks = 5 * draws.run + 3
   rng = rigged.with_draw(each(0, blocks - 99, blocks + 99, 2 * blocks - 99, 2 * blocks), 0)
   expect shuffled_by(rng, blocks) == plain.shuffled(rng, blocks)

@@ -1,8 +1,9 @@
+import ./helpers { layout_of }
 import ./orders
 import ./plain
 import ./search
 
-fn layout_of(disk: [Text]) -> Layout { plain.parse(disk.join(" ")).layout() }
+fn parse_layout(disk: [Text]) -> Layout { plain.parse(disk.join(" ")).layout() }
 
 fn nearest_order(disk: Str) -> Text {
   puzzle = plain.parse(disk)
@@ -30,9 +31,9 @@ test "on every disk of up to 6 blocks, an exhaustive search finds no packed disk
   }
 
   disk = orders.shuffled(sizes, 1)
-  ends = orders.all(disk).map(order => layout_of(orders.packed(disk, order)).links)
+  ends = orders.all(disk).map(order => parse_layout(orders.packed(disk, order)).links)
   for links, fewest in search.fewest_moves_to(ends) {
-    layout = Layout.of(links) else panic("not a layout")
+    layout = layout_of(links)
     goal = packed(Files(sizes), layout)
     expect ends.has(goal.links) and layout.distance_to(goal) == fewest
   }

@@ -44,7 +44,7 @@ test "on a disk of any shape, the route is the solver's" (shape: Shape, seed: u6
   expect is_the_solvers(shapes.disk_of(shape, 1 + Int(seed % 3000), seed), Int(stride) + 1)
 }
 
-test "so it is when several cores share the survey" {
+test "the route is the solver's when several cores share the survey" {
   expect is_the_solvers(shapes.disk_of(each(Shape.all), 400_001, 1), 5000)
 }
 

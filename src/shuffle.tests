@@ -5,7 +5,7 @@ test "a small disk is shuffled as the library shuffles its links" (seed: u64, ex
   expect shuffled_owners(rng, Int(extra) + 1) == shuffle_links(rng, Int(extra) + 1)
 }
 
-test "so is a disk that takes several runs, in order or by zones" {
+test "a disk that takes several runs is shuffled as the library does, in order or by zones" {
   blocks = each(run, run + 1, run + 2, 2 * run, 7 * run + 77)
   rng = random.new(blocks)
   expect shuffle_in_runs(rng, blocks, each(1, 9)) == shuffle_links(rng, blocks)

@@ -1,8 +1,7 @@
 import random
+import ./helpers { layout_of }
 import ./search
 import ./storm { Percent, Storm }
-
-fn layout_of(links: [u32]) -> Layout { Layout.of(links) else panic("not a layout") }
 
 test "every disk of up to 7 blocks is solved in the fewest moves, in calm or storm" {
   chance: Percent = each(0, 60)

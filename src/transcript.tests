@@ -27,7 +27,7 @@ test "every disk of up to 6 blocks has the plain version's transcript" {
   }
 }
 
-test "so does a disk of any shape, in any storm" (
+test "a disk of any shape has the plain version's transcript, in any storm" (
   shape: Shape,
   chance: Percent,
   seed: u64,
@@ -36,7 +36,7 @@ test "so does a disk of any shape, in any storm" (
   check_transcript(shapes.disk_of(shape, 1 + Int(seed % 2500), seed), chance, seed, is_quiet)
 }
 
-test "so does one that takes many episodes" {
+test "a disk that takes many episodes has the plain version's transcript" {
   (blocks, chance) = each((40_000, 0), (30_000, 30), (5000, 100))
   check_transcript(shapes.disk_of(each(Shape.shuffled, Shape.short_cycles), blocks, 1), chance, 2)
 }
