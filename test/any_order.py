@@ -1,15 +1,8 @@
 #!/usr/bin/env python3
 """Times --any-order in the built program, $PROGRAM, on its largest disks, and replays its moves."""
-import os
 import random
-import resource
-import subprocess
 
-
-def cpu_time():
-    """A busy machine hardly changes this."""
-    usage = resource.getrusage(resource.RUSAGE_CHILDREN)
-    return usage.ru_utime + usage.ru_stime
+from harness import check_solution, run_within
 
 
 def pieces(sizes):
@@ -17,25 +10,11 @@ def pieces(sizes):
 
 
 def check(disk, max_seconds):
-    before = cpu_time()
-    command = [os.environ["PROGRAM"], "solve", "--any-order", "--storm", "100"]
-    first, *lines, summary = subprocess.check_output(
-        command, input=" ".join(disk), text=True
-    ).splitlines()
-    seconds = cpu_time() - before
-    print(f"{len(disk)} blocks: {seconds:.3f} s")
-    assert seconds < max_seconds
-
+    output = run_within(max_seconds, "solve", "--any-order", "--storm", "100", given=" ".join(disk))
+    first, *lines = output.splitlines()
     order = first.split()[1:]
     goal = sorted(disk, key=lambda word: (order.index(word[0]), len(word), word))
-    moves = [line.split() for line in lines if not line.startswith("!")]
-    for piece, source, _, target in moves:
-        source, target = int(source) - 1, int(target) - 1
-        assert disk[source] == piece and disk[target] == "."
-        disk[source], disk[target] = ".", piece
-
-    assert disk == goal
-    assert summary.startswith(f"Sorted in {len(moves)} moves (par {len(moves)})"), summary
+    check_solution(disk, goal, lines)
 
 
 # 36 blocks are as many as a level has, and a key in the game makes one search at most.
