@@ -122,11 +122,12 @@ fn search_for_repeat(words: Words, block: Size, reach: Size) {
 
     code = words.codes[at]
     if is_long(code) { long_count -= 1 }
+    if code != words.codes[block] { continue }
+
+    // Long numbers can differ though their codes are the same.
     number = number_of(code, words.long_numbers, long_count)
     prove number == number_in(words.source[at])
     if at == block { wanted = number }
-    if number == wanted and at < block and code == words.codes[block] {
-      fail ParseError.repeated(file_of(code), number)
-    }
+    if number == wanted and at < block { fail ParseError.repeated(file_of(code), number) }
   }
 }
