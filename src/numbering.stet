@@ -220,6 +220,7 @@ fn number_plainly(
     prove every at in 0..block {
       if makes_sense(words) { codes[at] != piece }
     } by {
+      // Two words have the same home only if they name the same piece.
       wording.same_home(words, words[at], words[block])
     }
 

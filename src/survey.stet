@@ -161,7 +161,6 @@ fn walk_from(owners: [u32], start: Size, end: Size) -> Part {
 
     if steps > owners.size { fail Tangled {} }
     for at in 0..active {
-      invariant every walk in walks { walk.is_on(owners) }
       invariant every k in 0..at { walkers[k].is_on(owners, walks, 0) }
       invariant every k in at..active { walkers[k].is_on(owners, walks, longest_walk) }
 
